@@ -1,0 +1,84 @@
+// The tips that are holding on to sea fans. This keeps the second rule: when the pull is too great,
+// the most strained grip lets go first.
+import ./branches { Tip }
+
+pub const most_grips = 6
+
+// The pull that one grip adds to what the star can bear.
+pub const grip_strength = 100
+
+// Strains are whole numbers so that any two can be compared, which isn't so of floats.
+pub type Strain = Int where 0 <= it <= 1_000_000
+
+// A tip, and the twig of the fan that it's wrapped round.
+pub data Grip { tip: Tip, fan: Size, twig: Size, strain: Strain = 0 }
+
+// The grips are kept from oldest to newest.
+pub type Grips { pub readonly all: List<Grip> = [] }
+  claim @all.size <= most_grips
+  // No tip holds two things at once.
+  claim every later in 0..@all.size {
+    every earlier in 0..later { @all[earlier].tip != @all[later].tip }
+  }
+
+pub fn Grips.new() -> Grips { Grips {} }
+
+pub fn Grips.is_empty(self) -> Bool { @all.is_empty() }
+pub fn Grips.has(self, tip: Tip) -> Bool { @all.any(grip => grip.tip == tip) }
+
+// The pull on all of the grips together.
+pub fn Grips.pull(self) -> Int { @all.sum(grip => Int(grip.strain)) }
+
+// The most pull that the grips can bear together.
+pub fn Grips.limit(self) -> Int { @all.size * grip_strength }
+
+// Returns false if the tip is already holding something, or the star has all the grips it can keep.
+pub fn Grips.add(edit self, grip: Grip) -> Bool {
+  claim result == (old @all.size < most_grips and not old @has(grip.tip))
+  claim @all == if result { old @all + [grip] } else { old @all }
+
+  if @all.size >= most_grips or @has(grip.tip) { return false }
+  @all.push(grip)
+  true
+}
+
+pub fn Grips.set_strain(edit self, at: Size, strain: Strain) {
+  require at < @all.size
+
+  @all[at].strain = strain
+}
+
+// Lets go with one tip, because the player has opened it.
+pub fn Grips.release(edit self, tip: Tip) {
+  claim not @has(tip)
+
+  at = @all.find_where(grip => grip.tip == tip) else return
+  _ = @all.remove(at)
+}
+
+// If the pull is too great, this tears the most strained grip loose and returns it. Of grips that
+// are strained alike, the oldest goes.
+pub fn Grips.give_way(edit self) -> Grip? {
+  claim (result is none)
+    == (old @all.sum(grip => Int(grip.strain)) <= old @all.size * grip_strength)
+  claim if result is none { identical(self, old self) }
+  claim if result is some(torn) {
+    every grip in old @all { grip.strain <= torn.strain }
+  }
+
+  // That grip is the only one that's lost.
+  claim if result is some(torn) {
+    any at in 0..old @all.size { old @all[at] == torn and @all == (old @all).without(at) }
+  }
+
+  // A player never loses a grip that was within its own strength.
+  claim if result is some(torn) { torn.strain > grip_strength }
+
+  if @pull() <= @limit() { return none }
+  var worst = 0
+  for at, grip in @all {
+    if grip.strain > @all[worst].strain { worst = at }
+  }
+
+  @all.remove(worst)
+}
