@@ -1,0 +1,73 @@
+// The reef that one night is spent on, with its seabed, its sea fans and the current over them.
+import random { Rng }
+import ./fan { Fan }
+import ./geometry { Vector, at, mix, ramp }
+import ./tide
+
+// The reef is a row of stretches, each with a tall fan, a low one and an eddy.
+pub const stretch_count = 30
+pub const stretch_length = 1150.0
+
+pub const deepest = 1320.0
+pub const current_speed = 170.0
+pub const eddy_radius = 300.0
+
+// A reef's number is all that it takes to make it again.
+pub type Seed = Int where 1 <= it <= 9999
+
+// `turn` is 1 for an eddy that runs clockwise, and -1 for one that doesn't.
+pub data Eddy { center: Vector, turn: F64 }
+
+pub type Reef {
+  pub readonly seed: Seed,
+  pub readonly fans: List<Fan> = [],
+  pub readonly eddies: List<Eddy> = [],
+}
+
+pub fn Reef.new(seed: Seed) -> Reef {
+  var reef = Reef { seed }, rng = random.new(seed), depth = 860.0
+  for stretch in 0..stretch_count {
+    reef.add_stretch(edit rng, F64(stretch) * stretch_length, depth)
+    depth = mix(depth, mix(480.0, 1200.0, rng.float()), 0.75)
+  }
+
+  reef
+}
+
+// The tall fan is rooted `depth` down, on a stack of rock. The eddy goes wherever that leaves more
+// room, so that it doesn't spoil the current behind the fan.
+fn Reef.add_stretch(edit self, edit rng: Rng, start: F64, depth: F64) {
+  tall_x = start + mix(0.0, 100.0, rng.float())
+  tall_root = at(tall_x, min(depth, @floor(tall_x) - 40.0))
+  @fans.push(fan.grow(edit rng, tall_root, mix(270.0, 320.0, rng.float())))
+
+  low_x = start + mix(450.0, 800.0, rng.float())
+  @fans.push(fan.grow(edit rng, at(low_x, @floor(low_x) + 8.0), mix(170.0, 230.0, rng.float())))
+
+  is_above = depth > 780.0
+  center = at(start + 720.0, tall_root.y - 180.0 + (if is_above { -300.0 } else { 300.0 }))
+  @eddies.push(Eddy { center, turn: if is_above { -1.0 } else { 1.0 } })
+}
+
+pub fn Reef.tall_fan(self, stretch: Size) -> read Fan { @fans[2 * stretch] }
+
+// The depth of the seabed.
+pub fn Reef.floor(self, x: F64) -> F64 {
+  shift = F64(@seed)
+  1200.0 + 55.0 * (x / 410.0 + shift).sin() + 20.0 * (x / 157.0 + 2.0 * shift).sin()
+}
+
+// The water's velocity. It's quickest near the surface, and turns about each eddy.
+pub fn Reef.flow(self, point: Vector, seconds: F64) -> Vector {
+  speed = current_speed * mix(1.2, 0.8, (point.y / deepest).clamp(0.0, 1.0))
+  stream = at(speed, 22.0 * (point.x / 260.0 + 0.4 * seconds).sin())
+  stretch = (point.x / stretch_length).floor().to_int_clamped(0, stretch_count - 1)
+  @eddies[stretch].stir(stream, point) * tide.strength(seconds)
+}
+
+// The water spirals gently inward, which is enough to carry an open star round in a loop.
+fn Eddy.stir(self, stream: Vector, point: Vector) -> Vector {
+  offset = (point - @center) / eddy_radius
+  swirl = offset.turned_clockwise() * (620.0 * @turn) - offset * 150.0
+  stream.toward(swirl, ramp(1.0, 0.5, offset.length()))
+}
