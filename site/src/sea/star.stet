@@ -1,0 +1,83 @@
+// The basket star's body, and how the water moves it.
+import ../rules/arms { Arms }
+import ../rules/branches { first_tip, tip_count }
+import ./aim { Aim, bearing }
+import ./geometry { Vector, at, heading, mix }
+import ./reef { Reef, current_speed }
+
+pub const ticks_per_second = 60
+pub const tick_seconds = 1.0 / F64(ticks_per_second)
+
+// The disc stays this far from the seabed and from the surface.
+const clearance = 30.0
+
+// The star has a mass of 1, so forces are accelerations.
+const weight = 220.0
+const ball_drag = 0.8
+const sail_drag = 2.5
+const lift = 720.0
+
+// This holds the star back a little, so that there's always water moving through its arms.
+const lag = 0.6
+
+pub data Star {
+  position: Vector,
+  velocity: Vector = Vector {},
+  angle: F64 = 0.0,
+  spin: F64 = 0.0,
+  arms: Arms = Arms(),
+}
+
+// `area` is about 1 when half of the tips are open, and `side` points the way that they face.
+data Sail { area: F64, side: Vector }
+
+// Plays one tick.
+pub fn Star.advance(edit self, aim: Aim, reef: Reef, seconds: F64) {
+  @arms.flex(aim.wishes(@angle))
+  @feel_water(reef.flow(@position, seconds))
+  @position += @velocity * tick_seconds
+  @angle += @spin * tick_seconds
+  @stay_in_water(reef)
+}
+
+fn Star.sail(self) -> Sail {
+  var sail = Sail { area: 0.0, side: Vector {} }
+  for tip in first_tip..first_tip + tip_count {
+    share = @arms.spread(tip) * 2.0 / F64(tip_count)
+    sail.area += share
+    sail.side += heading(@angle + bearing(tip)) * share
+  }
+
+  sail
+}
+
+// Open arms are carried along by the current, and bear the star's weight. Like a kite, they also
+// pull across it toward the side that's open. A sail that's off to one side spins the star.
+fn Star.feel_water(edit self, flow: Vector) {
+  sail = @sail()
+  drag = (flow - @velocity) * (ball_drag + sail_drag * sail.area) - @velocity * lag
+  downstream = flow.unit()
+  across = sail.side - downstream * (0.6 * sail.side.dot(downstream))
+  pull = across * (lift * max(flow.length() / current_speed, 0.6))
+  sinking = at(0.0, weight * mix(1.0, 0.25, min(sail.area, 1.0)))
+  @velocity += (drag + pull + sinking) * tick_seconds
+
+  torque = 5.0 * sail.side.cross(flow) / current_speed
+  @spin += (torque - @spin * (0.4 + 2.0 * sail.area)) * tick_seconds
+}
+
+// The star bounces on the seabed and rolls along it.
+fn Star.stay_in_water(edit self, reef: Reef) {
+  if @position.y < clearance {
+    @position.y = clearance
+    @velocity.y = max(@velocity.y, 0.0)
+  }
+
+  bottom = reef.floor(@position.x) - clearance
+  if @position.y < bottom { return }
+  along = at(1.0, reef.floor(@position.x + 1.0) - reef.floor(@position.x)).unit()
+  down = along.turned_clockwise()
+  @position.y = bottom
+  @velocity -= down * (1.35 * max(@velocity.dot(down), 0.0))
+  @spin = mix(@spin, @velocity.dot(along) / (1.4 * clearance), 0.08)
+}

@@ -1,0 +1,41 @@
+import math { pi }
+
+// Lets go of a star in clear water, well upstream of the first eddy.
+fn after(seconds: Int, aim: Aim) -> Star {
+  reef = Reef(1)
+  var star = Star { position: at(-3000.0, 600.0) }
+  for _ in 0..seconds * 60 { star.advance(aim, reef, 0.0) }
+  star
+}
+
+fn open_toward(direction: F64) -> Aim { Aim { direction, width: 1.0 } }
+
+test "a curled star drops" {
+  star = after(3, Aim {})
+  expect star.position.y > 900.0 and star.spin == 0.0
+}
+
+test "a star that opens downstream sails twice as fast as a ball, and hardly sinks" {
+  star = after(3, open_toward(0.0))
+  expect star.velocity.x > 2.0 * after(3, Aim {}).velocity.x
+  expect star.velocity.y.abs() < 50.0
+}
+
+test "opening upward climbs and spins clockwise, and opening downward does the opposite" {
+  rising = after(3, open_toward(-pi / 2.0))
+  expect rising.position.y < 500.0 and rising.spin > 0.8
+
+  diving = after(3, open_toward(pi / 2.0))
+  expect diving.position.y > 900.0 and diving.spin < -0.8
+}
+
+test "opening upstream slows the star, but can't hold it still" {
+  expect 30.0 < after(3, open_toward(pi)).velocity.x < 110.0
+}
+
+test "a ball rolls along the seabed, and the surface stops a climb" {
+  ball = after(15, Aim {})
+  expect (Reef(1).floor(ball.position.x) - ball.position.y).is_near(30.0, 2.0)
+  expect ball.velocity.x > 20.0 and ball.spin > 0.5
+  expect after(12, open_toward(-pi / 2.0)).position.y == 30.0
+}
