@@ -1,24 +1,44 @@
 import browser
+import ./controls
 import ./paint/camera
+import ./paint/creature
 import ./paint/drawing
 import ./paint/scenery
 import ./paint/water
+import ./sea/geometry { at }
+import ./sea/pose { Stance }
 import ./sea/reef { Reef }
+import ./sea/star { Star, tick_seconds }
 
 fn animate(canvas: HTMLCanvasElement) {
-  context = canvas.get_context("2d") else return
-  reef = Reef(1)
+  pen = canvas.get_context("2d") else return
+  sea = Reef(1)
+  var body = Star { position: at(-400.0, 600.0) }, seconds = 0.0
   loop {
-    seconds = (await Window.next_frame()) / 1000.0
-    lens = camera.looking_at(reef.tall_fan(0).root, drawing.fit(canvas))
-    water.paint(context, lens, seconds, 0.0)
-    scenery.paint_fans(context, lens, reef, seconds, 0.0)
-    scenery.paint_seabed(context, lens, reef, seconds, 0.0)
+    _ = await Window.next_frame()
+    lens = camera.looking_at(body.position, drawing.fit(canvas))
+    body.advance(controls.aim_from(lens.to_screen(body.position), lens.scale), sea, seconds)
+    seconds += tick_seconds
+
+    stance = Stance { position: body.position, angle: body.angle, seconds }
+    water.paint(pen, lens, seconds, 0.0)
+    scenery.paint_fans(pen, lens, sea, seconds, 0.0)
+    creature.paint(pen, body.arms, pose.limbs(body.arms, stance), stance)
+    scenery.paint_seabed(pen, lens, sea, seconds, 0.0)
   }
 }
 
 view Page() {
-  <main>
-    <canvas class="sea" role="img" aria-label="The reef" on.mount={await animate(element)}></canvas>
+  <main on.keydown={controls.key_down(event)} on.keyup={controls.key_up(event)}>
+    <canvas
+      class="sea"
+      role="img"
+      aria-label="The reef"
+      on.mount={await animate(element)}
+      on.pointermove={controls.move_pointer(event)}
+      on.pointerdown={controls.press(event)}
+      on.pointerup={controls.lift(event)}
+      on.pointercancel={controls.lift(event)}
+    ></canvas>
   </main>
 }

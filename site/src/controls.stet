@@ -1,0 +1,65 @@
+// The pointer, a finger and the keys, which all come down to an aim for the star.
+import ./sea/aim { Aim }
+import ./sea/geometry { Vector, at }
+
+// A mouse aims wherever it rests, and a finger only while it's down.
+var pointer: Vector? = none
+var finger: Int? = none
+var is_pressed = false
+
+// Keys go by their place on the keyboard, so that W, A, S and D make a cross on any layout.
+var held_keys = Set<Text>()
+
+table push_of(code: Str) -> Vector? {
+  "ArrowLeft" or "KeyA"  => at(-1.0, 0.0)
+  "ArrowRight" or "KeyD" => at(1.0, 0.0)
+  "ArrowUp" or "KeyW"    => at(0.0, -1.0)
+  "ArrowDown" or "KeyS"  => at(0.0, 1.0)
+  else                   => none
+}
+
+// `star` is where the star is on the screen, and `scale` is the camera's.
+pub fn aim_from(star: Vector, scale: F64) -> Aim {
+  if @is_pressed { return aim.curled }
+  if @pointer is some(pixel) { return aim.toward((pixel - star) / scale) }
+  var push = Vector {}
+  for code in @held_keys { push += push_of(code) else Vector {} }
+  if push == Vector {} { aim.curled } else { Aim { direction: push.angle(), width: 1.0 } }
+}
+
+pub fn move_pointer(event: PointerEvent) {
+  // Only the newest finger aims, and a mouse that's nudged doesn't take over from held keys.
+  if event.touch and @finger != event.id { return }
+  if @held_keys.is_empty() { @pointer = at(event.x, event.y) }
+}
+
+pub fn press(event: PointerEvent) {
+  if event.touch { @finger = event.id } else if event.button == 0 { @is_pressed = true }
+  move_pointer(event)
+}
+
+pub fn lift(event: PointerEvent) {
+  @is_pressed = false
+  if event.touch and @finger == event.id {
+    @finger = none
+    @pointer = none
+  }
+}
+
+pub fn key_down(event: KeyEvent) {
+  if push_of(event.code) is none or event.ctrl or event.meta or event.alt { return }
+  event.prevent_default()
+  @held_keys.add(event.code)
+  @pointer = none
+}
+
+pub fn key_up(event: KeyEvent) { @held_keys.swap_remove(event.code) }
+
+// A key or a button that's let go in another window is never reported.
+task release_all {
+  loop {
+    await Window.wait_for(["blur"])
+    @held_keys = Set<Text>()
+    @is_pressed = false
+  }
+}
