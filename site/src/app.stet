@@ -6,7 +6,6 @@ import ./paint/drawing
 import ./paint/scenery
 import ./paint/water
 import ./sea/geometry { at }
-import ./sea/pose { Stance }
 import ./sea/reef { Reef }
 import ./sea/star { Star, tick_seconds }
 
@@ -17,13 +16,13 @@ fn animate(canvas: HTMLCanvasElement) {
   loop {
     _ = await Window.next_frame()
     lens = camera.looking_at(body.position, drawing.fit(canvas))
-    body.advance(controls.aim_from(lens.to_screen(body.position), lens.scale), sea, seconds)
+    _ = body.advance(controls.aim_from(lens.to_screen(body.position), lens.scale), sea, seconds)
     seconds += tick_seconds
 
-    stance = Stance { position: body.position, angle: body.angle, seconds }
+    stance = body.stance(sea, seconds)
     water.paint(pen, lens, seconds, 0.0)
     scenery.paint_fans(pen, lens, sea, seconds, 0.0)
-    creature.paint(pen, body.arms, pose.limbs(body.arms, stance), stance)
+    creature.paint(pen, body.arms, body.limbs(sea, stance), stance)
     scenery.paint_seabed(pen, lens, sea, seconds, 0.0)
   }
 }

@@ -4,6 +4,7 @@ import ../rules/arms { Wish }
 import ../rules/branches {
   Branch, arm_count, branch_count, children, first_tip, place_in_ring, ring,
 }
+import ../rules/grips { Grips }
 import ./geometry { Vector, angle_between, ramp }
 
 // A pointer this close to the star curls it right up, and one this far off opens it fully.
@@ -12,6 +13,9 @@ const opening_distance = 170.0
 
 // The open side reaches at most this far round the star in each direction, in radians.
 const widest = 1.55
+
+// A grip opens only for an aim that's this close to it, so that steering a swing doesn't end it.
+const releasing_angle = 0.8
 
 // `width` runs from 0, which opens nothing, to 1.
 pub data Aim { direction: F64 = 0.0, width: F64 = 0.0 }
@@ -29,21 +33,31 @@ pub fn toward(offset: Vector) -> Aim {
 // How far round the star the open side reaches in each direction, in radians.
 pub fn Aim.half_angle(self) -> F64 { @width * widest }
 
+// Whether the player is pointing squarely enough at a grip to let go of it.
+pub fn Aim.releases(self, grip_direction: F64) -> Bool {
+  angle_between(grip_direction, @direction) < min(@half_angle(), releasing_angle)
+}
+
 // Which way an open branch points, for a star that hasn't turned.
 pub fn bearing(branch: Branch) -> F64 {
   tau * (F64(place_in_ring(branch)) + 0.5) / F64(arm_count << ring(branch))
 }
 
-// Tips that face the aim wish to open, and so does every branch that leads to one. The rest curl.
-pub fn Aim.wishes(self, star_angle: F64) -> List<Wish> {
+// Tips that are gripping hold still, and others that face the aim wish to open. So does every
+// branch that leads to either kind. The rest curl.
+pub fn Aim.wishes(self, star_angle: F64, grips: Grips) -> List<Wish> {
   var wishes = List.filled(branch_count, Wish.curl)
-  for branch in reverse 0..branch_count {
-    is_wanted = match children(branch) {
-      some((left, right)) => wishes[left] != :curl or wishes[right] != :curl
-      none => angle_between(star_angle + bearing(branch), @direction) < @half_angle()
+  for tip in first_tip..branch_count {
+    if grips.has(tip) {
+      wishes[tip] = :hold
+    } else if angle_between(star_angle + bearing(tip), @direction) < @half_angle() {
+      wishes[tip] = :open
     }
+  }
 
-    if is_wanted { wishes[branch] = :open }
+  for branch in reverse 0..first_tip {
+    (left, right) = children(branch) else panic("only tips have no children")
+    if wishes[left] != :curl or wishes[right] != :curl { wishes[branch] = :open }
   }
 
   wishes

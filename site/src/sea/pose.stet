@@ -1,6 +1,6 @@
 // Where each of the star's branches lies, which decides both what's drawn and what it touches.
 import ../rules/arms { Arms }
-import ../rules/branches { Branch, branch_count, is_left, parent, place_in_ring, ring }
+import ../rules/branches { Branch, branch_count, is_left, parent, place_in_ring, ring, ring_count }
 import ./aim { bearing }
 import ./geometry { Vector, heading, mix, scatter }
 
@@ -80,4 +80,35 @@ fn coiling_side(branch: Branch) -> F64 {
   if ring(branch) == 0 { return 1.0 }
   half = place_in_ring(branch) >> (ring(branch) - 1)
   if half % 2 == 0 { -1.0 } else { 1.0 }
+}
+
+// Stretches the arms so that each of these branches ends at its point. The stretch is spread along
+// the line back to the disc, and whatever grows from that line is carried with it.
+pub fn pin(edit limbs: [Limb], pins: [(Branch, Vector)]) {
+  if pins.is_empty() { return }
+  var gaps = List.filled(branch_count, Vector {}), counts = List.filled(branch_count, 0.0)
+  for (pinned, point) in pins {
+    var line: Branch? = pinned
+    while line is some(branch) {
+      gaps[branch] += point - limbs[pinned].end
+      counts[branch] += 1.0
+      line = parent(branch)
+    }
+  }
+
+  var shifts = List<Vector>()
+  for branch in 0..branch_count {
+    inherited = parent(branch).map(inner => shifts[inner]) else Vector {}
+    share = F64(ring(branch) + 1) / F64(ring_count)
+    own = if counts[branch] == 0.0 { inherited } else { gaps[branch] * (share / counts[branch]) }
+    limbs[branch].shift(inherited, own)
+    shifts.push(own)
+  }
+}
+
+fn Limb.shift(edit self, at_start: Vector, at_end: Vector) {
+  @start += at_start
+  @leaving += at_start.toward(at_end, 1.0 / 3.0)
+  @arriving += at_start.toward(at_end, 2.0 / 3.0)
+  @end += at_end
 }

@@ -21,3 +21,15 @@ test "open tips reach over twice as far as a curled star does" {
   expect limbs(opened(0), stance).all(it => it.end.length() < 55.0)
   expect limbs(opened(30), stance)[75..].all(it => it.end.length() > 110.0)
 }
+
+test "pinned tips land on their points, with every branch still joined and other arms unmoved" {
+  free = limbs(opened(30), Stance { position: Vector {}, angle: 0.0 })
+  var pinned = copy free
+  pin(edit pinned, [(75, at(170.0, 0.0)), (78, at(120.0, 60.0))])
+  expect pinned[75].end.is_within(1e-9, at(170.0, 0.0))
+  expect pinned[78].end.is_within(1e-9, at(120.0, 60.0))
+  expect pinned[154] == free[154]
+  for branch, it in pinned {
+    if parent(branch) is some(inner) { expect it.start == pinned[inner].end }
+  }
+}

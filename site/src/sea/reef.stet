@@ -51,6 +51,15 @@ fn Reef.add_stretch(edit self, edit rng: Rng, start: F64, depth: F64) {
 
 pub fn Reef.tall_fan(self, stretch: Size) -> read Fan { @fans[2 * stretch] }
 
+// The numbers of a fan and of its twig that's within `reach` of a point, if there is one.
+pub fn Reef.twig_near(self, point: Vector, reach: F64, seconds: F64) -> (Size, Size)? {
+  for index, sea_fan in @fans {
+    if sea_fan.twig_near(point, reach, seconds) is some(twig) { return (index, twig) }
+  }
+
+  none
+}
+
 // The depth of the seabed.
 pub fn Reef.floor(self, x: F64) -> F64 {
   shift = F64(@seed)

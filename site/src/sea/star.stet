@@ -1,8 +1,10 @@
 // The basket star's body, and how the water moves it.
-import ../rules/arms { Arms }
-import ../rules/branches { first_tip, tip_count }
+import ../rules/arms { Arms, Wish }
+import ../rules/branches { Branch, Tip, branch_count, first_tip, tip_count }
 import ./aim { Aim, bearing }
+import ./clinging { Clinging, Event }
 import ./geometry { Vector, at, heading, mix }
+import ./pose { Limb, Stance }
 import ./reef { Reef, current_speed }
 
 pub const ticks_per_second = 60
@@ -26,23 +28,63 @@ pub data Star {
   angle: F64 = 0.0,
   spin: F64 = 0.0,
   arms: Arms = Arms(),
+  clinging: Clinging = Clinging(),
 }
 
 // `area` is about 1 when half of the tips are open, and `side` points the way that they face.
 data Sail { area: F64, side: Vector }
 
-// Plays one tick.
-pub fn Star.advance(edit self, aim: Aim, reef: Reef, seconds: F64) {
-  @arms.flex(aim.wishes(@angle))
+// Plays one tick, and returns what happened to the star's grips.
+pub fn Star.advance(edit self, aim: Aim, reef: Reef, seconds: F64) -> List<Event> {
+  @clinging.let_go(aim, @position, reef, seconds)
+  wishes = aim.wishes(@angle, @clinging.grips)
+  @arms.flex(wishes)
+
+  limbs = pose.limbs(@arms, @stance(reef, seconds))
+  caught = @clinging.catch_fans(@curling_tips(wishes), limbs, reef, seconds)
+  tug = @clinging.take_strain(@position, @velocity, limbs, reef, seconds)
+  torn = @clinging.give_way(reef, seconds)
+
+  @velocity += tug.force * tick_seconds
+  @spin += (tug.torque - tug.stiffness * @spin) * tick_seconds
   @feel_water(reef.flow(@position, seconds))
   @position += @velocity * tick_seconds
   @angle += @spin * tick_seconds
   @stay_in_water(reef)
+  [caught, torn].filter_map(event => event)
+}
+
+pub fn Star.stance(self, reef: Reef, seconds: F64) -> Stance {
+  Stance {
+    position: @position,
+    angle: @angle,
+    stream: reef.flow(@position, seconds) - @velocity,
+    seconds,
+  }
+}
+
+// Where the branches lie, with each grip on its twig.
+pub fn Star.limbs(self, reef: Reef, stance: Stance) -> List<Limb> {
+  var limbs = pose.limbs(@arms, stance)
+  pins =
+    @clinging.grips.all.map(grip => (Branch(grip.tip), clinging.anchor(grip, reef, stance.seconds)))
+  pose.pin(edit limbs, pins)
+  limbs
+}
+
+// A tip is curling from when it starts to close until it's wound up tight.
+fn Star.curling_tips(self, wishes: [Wish]) -> List<Tip> {
+  var tips = List<Tip>()
+  for tip in first_tip..branch_count {
+    if wishes[tip] == :curl and @arms.openness[tip] > 0 { tips.push(tip) }
+  }
+
+  tips
 }
 
 fn Star.sail(self) -> Sail {
   var sail = Sail { area: 0.0, side: Vector {} }
-  for tip in first_tip..first_tip + tip_count {
+  for tip in first_tip..branch_count {
     share = @arms.spread(tip) * 2.0 / F64(tip_count)
     sail.area += share
     sail.side += heading(@angle + bearing(tip)) * share

@@ -4,7 +4,7 @@ import math { pi }
 fn after(seconds: Int, aim: Aim) -> Star {
   reef = Reef(1)
   var star = Star { position: at(-3000.0, 600.0) }
-  for _ in 0..seconds * 60 { star.advance(aim, reef, 0.0) }
+  for _ in 0..seconds * 60 { _ = star.advance(aim, reef, 0.0) }
   star
 }
 

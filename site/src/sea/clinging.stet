@@ -1,0 +1,105 @@
+// How the star catches hold of sea fans, hangs from them and lets go.
+import ../rules/branches { Tip }
+import ../rules/grips { Grip, Grips }
+import ./aim { Aim }
+import ./geometry { Vector, mix }
+import ./pose { Limb }
+import ./reef { Reef }
+
+// A curling tip catches a twig that's this close.
+pub const catching_reach = 20.0
+
+// Each grip is an elastic line from the disc to its twig, which pulls but never pushes.
+const springiness = 12.0
+const damping = 1.1
+
+// This much force makes one unit of strain.
+const force_per_strain = 2.0
+
+// Strain builds and fades by this share each tick, so that a brief jolt can be ridden out.
+const strain_rate = 0.05
+
+// For this many ticks after it loses a grip, the star catches nothing. Otherwise the next tip would
+// take hold at once, and it could never get clear of a fan.
+const numb_ticks = 50
+
+pub type Event = caught(at: Vector, fan: Size) | torn(at: Vector)
+
+// What the grips do to the star. `stiffness` damps its spin.
+pub data Tug { force: Vector = Vector {}, torque: F64 = 0.0, stiffness: F64 = 0.0 }
+
+pub type Clinging { pub readonly grips: Grips = Grips(), numb_for: Int = 0 }
+
+pub fn Clinging.new() -> Clinging { Clinging {} }
+
+pub fn anchor(grip: Grip, reef: Reef, seconds: F64) -> Vector {
+  reef.fans[grip.fan].twig_end(grip.twig, seconds)
+}
+
+// Opens the grips that the player is pointing at.
+pub fn Clinging.let_go(edit self, aim: Aim, center: Vector, reef: Reef, seconds: F64) {
+  @numb_for = max(@numb_for - 1, 0)
+  for grip in copy @grips.all {
+    if not aim.releases((anchor(grip, reef, seconds) - center).angle()) { continue }
+    @grips.release(grip.tip)
+    @numb_for = numb_ticks
+  }
+}
+
+// Wraps the first of these tips that's touching a fan round its twig.
+pub fn Clinging.catch_fans(
+  edit self,
+  curling: [Tip],
+  limbs: [Limb],
+  reef: Reef,
+  seconds: F64,
+) -> Event? {
+  if @numb_for > 0 { return none }
+  for tip in curling {
+    (fan, twig) = reef.twig_near(limbs[tip].end, catching_reach, seconds) else continue
+    grip = Grip { tip, fan, twig }
+    if @grips.add(grip) { return :caught(anchor(grip, reef, seconds), fan) }
+  }
+
+  none
+}
+
+// Works out how hard each grip is pulled, and how they pull back. `limbs` are the branches as
+// they'd lie if they held nothing.
+pub fn Clinging.take_strain(
+  edit self,
+  center: Vector,
+  velocity: Vector,
+  limbs: [Limb],
+  reef: Reef,
+  seconds: F64,
+) -> Tug {
+  var tug = Tug {}
+  for index, grip in copy @grips.all {
+    arm = limbs[grip.tip].end - center
+    line = anchor(grip, reef, seconds) - center
+    tension = tension_in(line, arm.length(), velocity)
+    strain = mix(F64(grip.strain), tension / force_per_strain, strain_rate)
+    @grips.set_strain(index, strain.round().to_int_clamped(0, 1_000_000))
+
+    // A grip also turns the star until the arm that holds it points at the twig.
+    tug.force += line.unit() * tension
+    tug.torque += 70.0 * arm.unit().cross(line.unit()) / F64(@grips.all.size)
+    tug.stiffness = 9.0
+  }
+
+  tug
+}
+
+fn tension_in(line: Vector, slack_length: F64, velocity: Vector) -> F64 {
+  stretch = line.length() - slack_length
+  if stretch <= 0.0 { return 0.0 }
+  max(springiness * stretch - damping * velocity.dot(line.unit()), 0.0)
+}
+
+// Tears one grip loose, if the pull is too great.
+pub fn Clinging.give_way(edit self, reef: Reef, seconds: F64) -> Event? {
+  grip = try @grips.give_way()
+  @numb_for = numb_ticks
+  :torn(anchor(grip, reef, seconds))
+}

@@ -1,0 +1,71 @@
+import math { pi }
+import ./geometry { at }
+import ./star { Star }
+
+const calm = 0.0
+const surge = 15.0
+
+// A star on the first reef, with what has happened to it so far.
+data Trial { reef: Reef, star: Star, events: List<Event> = [] }
+
+fn Trial.play(edit self, ticks: Int, aim: Aim, seconds: F64) {
+  for _ in 0..ticks { @events.append(@star.advance(aim, @reef, seconds)) }
+}
+
+fn Trial.grip_count(self) -> Int { @star.clinging.grips.all.size }
+fn Trial.tears(self) -> Int { @events.count(event => event is :torn(_)) }
+fn Trial.pull(self) -> Int { @star.clinging.grips.pull() }
+
+fn open_toward(direction: F64) -> Aim { Aim { direction, width: 1.0 } }
+
+fn over_first_fan() -> Trial {
+  reef = Reef(1)
+  Trial { reef, star: Star { position: reef.tall_fan(0).heart() + at(-90.0, -170.0) } }
+}
+
+// The star reaches down into the fan, curls, and is left to settle.
+fn hanging() -> Trial {
+  var trial = over_first_fan()
+  trial.play(40, open_toward(pi / 2.0), calm)
+  trial.play(300, Aim {}, calm)
+  trial
+}
+
+test "a ball falls through a fan without catching" {
+  var trial = over_first_fan()
+  trial.play(180, Aim {}, calm)
+  expect trial.events.is_empty() and trial.star.position.y > trial.reef.tall_fan(0).root.y
+}
+
+test "tips that curl in a fan catch it, and the star swings round to hang downstream" {
+  trial = hanging()
+  expect trial.grip_count() == 6 and trial.star.velocity.length() < 15.0
+  expect trial.star.clinging.grips.all.any(grip => {
+    anchor(grip, trial.reef, calm).x < trial.star.position.x - 50.0
+  })
+}
+
+test "open arms pull much harder on the grips, which bear it in calm water" {
+  var trial = hanging()
+  curled_pull = trial.pull()
+  trial.play(400, open_toward(0.0), calm)
+  expect trial.pull() > 2 * curled_pull
+  expect trial.tears() == 0
+}
+
+test "a surge tears an open star off one grip at a time, and leaves a curled one" {
+  var open = hanging(), curled = hanging()
+  open.play(200, open_toward(0.0), calm)
+  open.play(180, open_toward(0.0), surge)
+  expect open.grip_count() == 0 and open.tears() == 6
+
+  curled.play(180, Aim {}, surge)
+  expect curled.grip_count() == 6 and curled.tears() == 0
+}
+
+test "pointing back at the fan lets go without tearing" {
+  var trial = hanging()
+  trial.play(200, open_toward(0.0), calm)
+  trial.play(90, open_toward(pi), calm)
+  expect trial.grip_count() == 0 and trial.tears() == 0
+}
