@@ -2,6 +2,7 @@
 import ../rules/branches { Tip }
 import ../rules/grips { Grip, Grips }
 import ./aim { Aim }
+import ./event { Event }
 import ./geometry { Vector, mix }
 import ./pose { Limb }
 import ./reef { Reef }
@@ -14,16 +15,14 @@ const springiness = 12.0
 const damping = 1.1
 
 // This much force makes one unit of strain.
-const force_per_strain = 2.0
+const force_per_strain = 1.9
 
 // Strain builds and fades by this share each tick, so that a brief jolt can be ridden out.
 const strain_rate = 0.05
 
 // For this many ticks after it loses a grip, the star catches nothing. Otherwise the next tip would
 // take hold at once, and it could never get clear of a fan.
-const numb_ticks = 50
-
-pub type Event = caught(at: Vector, fan: Size) | torn(at: Vector)
+const numb_ticks = 36
 
 // What the grips do to the star. `stiffness` damps its spin.
 pub data Tug { force: Vector = Vector {}, torque: F64 = 0.0, stiffness: F64 = 0.0 }
@@ -58,7 +57,7 @@ pub fn Clinging.catch_fans(
   for tip in curling {
     (fan, twig) = reef.twig_near(limbs[tip].end, catching_reach, seconds) else continue
     grip = Grip { tip, fan, twig }
-    if @grips.add(grip) { return :caught(anchor(grip, reef, seconds), fan) }
+    if @grips.add(grip) { return :gripped(anchor(grip, reef, seconds)) }
   }
 
   none

@@ -27,7 +27,7 @@ fn over_first_fan() -> Trial {
 fn hanging() -> Trial {
   var trial = over_first_fan()
   trial.play(40, open_toward(pi / 2.0), calm)
-  trial.play(300, Aim {}, calm)
+  trial.play(480, Aim {}, calm)
   trial
 }
 
@@ -39,7 +39,7 @@ test "a ball falls through a fan without catching" {
 
 test "tips that curl in a fan catch it, and the star swings round to hang downstream" {
   trial = hanging()
-  expect trial.grip_count() == 6 and trial.star.velocity.length() < 15.0
+  expect trial.grip_count() == 5 and trial.star.velocity.length() < 15.0
   expect trial.star.clinging.grips.all.any(grip => {
     anchor(grip, trial.reef, calm).x < trial.star.position.x - 50.0
   })
@@ -56,11 +56,11 @@ test "open arms pull much harder on the grips, which bear it in calm water" {
 test "a surge tears an open star off one grip at a time, and leaves a curled one" {
   var open = hanging(), curled = hanging()
   open.play(200, open_toward(0.0), calm)
-  open.play(180, open_toward(0.0), surge)
+  open.play(120, open_toward(0.0), surge)
   expect open.grip_count() == 0 and open.tears() == 6
 
   curled.play(180, Aim {}, surge)
-  expect curled.grip_count() == 6 and curled.tears() == 0
+  expect curled.grip_count() == 5 and curled.tears() == 0
 }
 
 test "pointing back at the fan lets go without tearing" {

@@ -9,7 +9,7 @@ pub const stretch_count = 30
 pub const stretch_length = 1150.0
 
 pub const deepest = 1320.0
-pub const current_speed = 170.0
+pub const current_speed = 210.0
 pub const eddy_radius = 300.0
 
 // A reef's number is all that it takes to make it again.
@@ -77,6 +77,6 @@ pub fn Reef.flow(self, point: Vector, seconds: F64) -> Vector {
 // The water spirals gently inward, which is enough to carry an open star round in a loop.
 fn Eddy.stir(self, stream: Vector, point: Vector) -> Vector {
   offset = (point - @center) / eddy_radius
-  swirl = offset.turned_clockwise() * (620.0 * @turn) - offset * 150.0
+  swirl = offset.turned_clockwise() * (520.0 * @turn) - offset * 220.0
   stream.toward(swirl, ramp(1.0, 0.5, offset.length()))
 }

@@ -2,7 +2,8 @@
 import ../rules/arms { Arms, Wish }
 import ../rules/branches { Branch, Tip, branch_count, first_tip, tip_count }
 import ./aim { Aim, bearing }
-import ./clinging { Clinging, Event }
+import ./clinging { Clinging }
+import ./event { Event }
 import ./geometry { Vector, at, heading, mix }
 import ./pose { Limb, Stance }
 import ./reef { Reef, current_speed }
@@ -14,13 +15,14 @@ pub const tick_seconds = 1.0 / F64(ticks_per_second)
 const clearance = 30.0
 
 // The star has a mass of 1, so forces are accelerations.
-const weight = 220.0
-const ball_drag = 0.8
-const sail_drag = 2.5
-const lift = 720.0
+const weight = 190.0
+const ball_drag = 0.9
+const sail_drag = 2.0
+const lift = 850.0
 
-// This holds the star back a little, so that there's always water moving through its arms.
-const lag = 0.6
+// The share of the current's speed that a ball keeps up with, and that an open star does.
+const ball_pace = 0.5
+const sail_pace = 0.88
 
 pub data Star {
   position: Vector,
@@ -97,9 +99,10 @@ fn Star.sail(self) -> Sail {
 // pull across it toward the side that's open. A sail that's off to one side spins the star.
 fn Star.feel_water(edit self, flow: Vector) {
   sail = @sail()
-  drag = (flow - @velocity) * (ball_drag + sail_drag * sail.area) - @velocity * lag
+  pace = mix(ball_pace, sail_pace, min(sail.area, 1.0))
+  drag = (flow * pace - @velocity) * (ball_drag + sail_drag * sail.area)
   downstream = flow.unit()
-  across = sail.side - downstream * (0.6 * sail.side.dot(downstream))
+  across = sail.side - downstream * (0.68 * sail.side.dot(downstream))
   pull = across * (lift * max(flow.length() / current_speed, 0.6))
   sinking = at(0.0, weight * mix(1.0, 0.25, min(sail.area, 1.0)))
   @velocity += (drag + pull + sinking) * tick_seconds

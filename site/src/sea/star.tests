@@ -30,7 +30,7 @@ test "opening upward climbs and spins clockwise, and opening downward does the o
 }
 
 test "opening upstream slows the star, but can't hold it still" {
-  expect 30.0 < after(3, open_toward(pi)).velocity.x < 110.0
+  expect 50.0 < after(3, open_toward(pi)).velocity.x < 130.0
 }
 
 test "a ball rolls along the seabed, and the surface stops a climb" {

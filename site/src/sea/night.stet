@@ -1,0 +1,96 @@
+// One night's drift, from dusk until the star has swallowed its last morsel at dawn.
+import ../rules/arms { Arms, fully_open }
+import ../rules/branches { Branch }
+import ../rules/food { Food, Progress, ticks_per_branch }
+import ./aim { Aim }
+import ./event { Event }
+import ./geometry { Vector, at, ramp }
+import ./plankton
+import ./pose { Limb }
+import ./reef { Reef, Seed, current_speed }
+import ./star { Star, tick_seconds, ticks_per_second }
+import ./tide
+
+pub const night_seconds = 90
+const night_ticks = night_seconds * ticks_per_second
+
+// At sunrise the star curls up by itself. That lasts long enough for a morsel on a tip to be eaten.
+const sunrise_ticks = 4 * ticks_per_second
+
+// A morsel sticks to an open branch that's this close.
+const sticking_reach = 5.0
+
+pub type Night {
+  pub readonly reef: Reef,
+  pub readonly star: Star,
+  pub readonly food: Food = Food(plankton.morsel_count),
+  pub readonly ticks: Int = 0,
+  // How far the current has run since dusk.
+  pub readonly swept: F64 = 0.0,
+}
+
+// The star starts a little upstream of the first fan, and level with the top of it.
+pub fn Night.new(seed: Seed) -> Night {
+  sea = Reef(seed)
+  position = sea.tall_fan(0).heart() + at(-900.0, -120.0)
+  Night { reef: sea, star: Star { position } }
+}
+
+pub fn Night.seconds(self) -> F64 { F64(@ticks) * tick_seconds }
+pub fn Night.is_dark(self) -> Bool { @ticks < night_ticks }
+pub fn Night.is_over(self) -> Bool { @ticks >= night_ticks + sunrise_ticks }
+
+// The whole seconds until sunrise, rounded up.
+pub fn Night.seconds_left(self) -> Int { max(night_ticks - @ticks, 0).ceil_div(ticks_per_second) }
+
+// From 0 for most of the night, to 1 when it's over.
+pub fn Night.daylight(self) -> F64 {
+  since_sunrise = @seconds() - F64(night_seconds)
+  0.25 * ramp(-14.0, 0.0, since_sunrise) + 0.75 * ramp(-1.0, 3.5, since_sunrise)
+}
+
+// Plays one tick, and returns what happened in it.
+pub fn Night.advance(edit self, player_aim: Aim) -> List<Event> {
+  if @is_over() { return [] }
+  var events = @star.advance(if @is_dark() { player_aim } else { aim.curled }, @reef, @seconds())
+
+  eaten_before = @food.eaten
+  @food.carry_inward()
+  if @food.eaten > eaten_before { events.push(:swallowed) }
+  if @is_dark() { events.append(@snare_morsels()) }
+
+  @swept += current_speed * tide.strength(@seconds()) * tick_seconds
+  @ticks += 1
+  events
+}
+
+fn Night.snare_morsels(edit self) -> List<Event> {
+  var events = List<Event>()
+  center = @star.position
+  limbs = @star.limbs(@reef, @star.stance(@reef, @seconds()))
+  (first, end) = plankton.numbers_between(center.x - pose.reach, center.x + pose.reach)
+  for morsel in first..end {
+    if not @food.is_adrift(morsel) { continue }
+    speck = plankton.speck(@reef, morsel, @swept)
+    if speck.brightness < 0.3 or not speck.position.is_within(pose.reach, center) { continue }
+    (branch, progress) = open_branch_at(speck.position, @star.arms, limbs) else continue
+    @food.catch_on(morsel, branch, progress)
+    events.push(:snared(speck.position, branch))
+  }
+
+  events
+}
+
+// The open branch that touches a point, and how far in from that branch's outer end it touches.
+fn open_branch_at(point: Vector, spread: Arms, limbs: [Limb]) -> (Branch, Progress)? {
+  for branch, limb in limbs {
+    if spread.openness[branch] < fully_open { continue }
+    inward = limb.start - limb.end
+    share = ((point - limb.end).dot(inward) / inward.dot(inward)).clamp(0.0, 1.0)
+    if point.is_within(sticking_reach, limb.end + inward * share) {
+      return (branch, (share * F64(ticks_per_branch)).to_int_clamped(0, ticks_per_branch - 1))
+    }
+  }
+
+  none
+}

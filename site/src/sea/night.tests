@@ -1,0 +1,71 @@
+import ../rules/branches { branch_count }
+import ./autopilot
+import ./reef { stretch_count, stretch_length }
+
+fn played(seed: Seed, choose: fn(Night) -> Aim) -> Night {
+  var night = Night(seed)
+  while not night.is_over() { _ = night.advance(choose(night)) }
+  night
+}
+
+test "by dawn every morsel that a branch caught has been eaten, once" {
+  set_time_limit(120s)
+  var night = Night(1), snared = List.filled(branch_count, 0)
+  while not night.is_over() {
+    for event in night.advance(autopilot.choose_aim(night)) {
+      :snared(_, branch) = event else continue
+      expect night.star.arms.openness[branch] == 6
+      snared[branch] += 1
+    }
+  }
+
+  expect night.ticks == 94 * 60 and night.food.carried() == 0
+  expect night.food.catches == snared and night.food.eaten == snared.sum() and snared.sum() > 300
+}
+
+test "a star that stays curled eats nothing" {
+  set_time_limit(120s)
+  expect played(2, _ => aim.curled).food.eaten == 0
+}
+
+test "stopping at the fans feeds a star far better than sailing past them" {
+  set_time_limit(120s)
+  sailing = played(3, _ => Aim { direction: -0.3, width: 1.0 })
+  expect played(3, autopilot.choose_aim).food.eaten > 2 * sailing.food.eaten
+}
+
+test "the quickest water can't carry a star off the end of the reef" {
+  set_time_limit(120s)
+  night = played(4, it => Aim {
+    direction: if it.star.position.y > 35.0 { -1.0 } else { -0.1 },
+    width: 1.0,
+  })
+
+  expect night.star.position.x < F64(stretch_count - 2) * stretch_length
+}
+
+// The player holds an aim for up to a second. Its direction is in 256ths of a turn.
+data Gesture { direction: u8, width: u8, ticks: u8 }
+
+test "whatever the player does near a fan, the star stays whole and in the water" (
+  gestures: [Gesture; 6],
+) {
+  set_time_limit(120s)
+  var night = Night(1)
+  night.star.position = night.reef.tall_fan(0).heart() + at(-150.0, -100.0)
+  for gesture in gestures {
+    held = Aim { direction: F64(gesture.direction) / 40.7, width: F64(gesture.width) / 255.0 }
+    for _ in 0..gesture.ticks / 4 { _ = night.advance(held) }
+    star = night.star
+    expect 0.0 < star.position.y < night.reef.floor(star.position.x)
+    expect star.velocity.length() < 900.0 and star.spin.abs() < 20.0
+    expect star.clinging.grips.all.all(grip => star.arms.openness[grip.tip] > 0)
+  }
+}
+
+test "a night that's over stays as it ended" {
+  var night = Night { ..Night(1), ticks: 94 * 60 }
+  position = night.star.position
+  expect night.advance(aim.curled).is_empty() and night.star.position == position
+  expect night.seconds_left() == 0 and night.daylight() == 1.0
+}
