@@ -1,29 +1,21 @@
 import browser
 import ./controls
 import ./paint/camera
-import ./paint/creature
 import ./paint/drawing
-import ./paint/scenery
-import ./paint/water
-import ./sea/geometry { at }
-import ./sea/reef { Reef }
-import ./sea/star { Star, tick_seconds }
+import ./paint/effects { Effects }
+import ./paint/scene
+import ./sea/night { Night }
 
 fn animate(canvas: HTMLCanvasElement) {
   pen = canvas.get_context("2d") else return
-  sea = Reef(1)
-  var body = Star { position: at(-400.0, 600.0) }, seconds = 0.0
+  var tonight = Night(1), shown = Effects()
   loop {
     _ = await Window.next_frame()
-    lens = camera.looking_at(body.position, drawing.fit(canvas))
-    _ = body.advance(controls.aim_from(lens.to_screen(body.position), lens.scale), sea, seconds)
-    seconds += tick_seconds
-
-    stance = body.stance(sea, seconds)
-    water.paint(pen, lens, seconds, 0.0)
-    scenery.paint_fans(pen, lens, sea, seconds, 0.0)
-    creature.paint(pen, body.arms, body.limbs(sea, stance), stance)
-    scenery.paint_seabed(pen, lens, sea, seconds, 0.0)
+    lens = camera.looking_at(tonight.star.position, drawing.fit(canvas))
+    aim = controls.aim_from(lens.to_screen(tonight.star.position), lens.scale)
+    for event in tonight.advance(aim) { shown.show(event) }
+    shown.advance(tonight, lens, 1.0 / 60.0)
+    scene.paint(pen, lens, tonight, 0.0, aim, shown)
   }
 }
 

@@ -43,6 +43,8 @@ pub fn fill_view(pen: Pen, camera: Camera) {
   pen.fill_rect(corner.x, corner.y, camera.size.x / camera.scale, camera.size.y / camera.scale)
 }
 
+pub fn line_to(pen: Pen, point: Vector) { pen.line_to(point.x, point.y) }
+
 // These three add to the path, so that many shapes can be filled or stroked at once.
 pub fn add_line(pen: Pen, from: Vector, to: Vector) {
   pen.move_to(from.x, from.y)

@@ -1,11 +1,15 @@
 // The reef: its stacks of rock, its sea fans and its seabed.
 import browser
 import ../sea/fan { Fan, fan_forks }
-import ../sea/geometry { at, mix, scatter }
+import ../sea/geometry { Vector, at, mix, scatter }
 import ../sea/reef { Reef, deepest }
 import ../sea/tide
 import ./camera { Camera }
-import ./drawing { Pen, add_circle, add_skyline, each_column, fill, glow, rgb, stroke }
+import ./drawing {
+  Pen, add_circle, add_line, add_skyline, each_column, fill, glow, line_to, rgb, stroke,
+}
+
+const ledge_height = 34.0
 
 // The star passes in front of these.
 pub fn paint_fans(pen: Pen, camera: Camera, reef: Reef, seconds: F64, daylight: F64) {
@@ -20,6 +24,7 @@ pub fn paint_fans(pen: Pen, camera: Camera, reef: Reef, seconds: F64, daylight: 
 fn paint_fan(pen: Pen, sea_fan: Fan, seconds: F64) {
   pen.save()
   pen.transform(1.0, 0.0, -sea_fan.lean(seconds), 1.0, sea_fan.root.x, sea_fan.root.y)
+  paint_mesh(pen, sea_fan)
   for depth in 0..=fan_forks {
     pen.begin_path()
     for twig in sea_fan.twigs {
@@ -44,23 +49,52 @@ fn paint_fan(pen: Pen, sea_fan: Fan, seconds: F64) {
   pen.restore()
 }
 
-// A pile of boulders, from the fan's root down to the seabed.
-fn paint_stack(pen: Pen, sea_fan: Fan, index: Int, daylight: F64) {
-  stone = rgb(13, 30, 58).toward(rgb(44, 72, 104), daylight)
-  rim = rgb(34, 68, 104).toward(rgb(128, 140, 156), daylight)
-  boulders = ((deepest - sea_fan.root.y) / 52.0).to_int_clamped(1, 30)
-  for level in reverse 0..boulders {
-    drop = 52.0 * F64(level)
-    width = 44.0 + 0.13 * drop + 30.0 * scatter(31 * index + level, 3.0)
-    shift = min(drop, 52.0) * (scatter(31 * index + level, 4.0) - 0.5)
-    tilt = 0.5 * (scatter(31 * index + level, 5.0) - 0.5)
-    center = sea_fan.root + at(shift, drop + 34.0)
-    for (lift, color) in [(3.0, rim), (0.0, stone)] {
-      pen.begin_path()
-      pen.ellipse(center.x + lift, center.y - lift, width, 40.0, tilt, 0.0, 7.0)
-      fill(pen, color.css())
+// Fine threads join each twig to its neighbor, which makes the fan a net.
+fn paint_mesh(pen: Pen, sea_fan: Fan) {
+  var neighbors: List<Vector?> = List.filled(fan_forks + 1, none)
+  pen.begin_path()
+  for twig in sea_fan.twigs {
+    if twig.depth >= 3 and neighbors[twig.depth] is some(neighbor) {
+      add_line(pen, neighbor, twig.from.toward(twig.to, 0.45))
     }
+
+    neighbors[twig.depth] = twig.from.toward(twig.to, 0.8)
   }
+
+  stroke(pen, "hsl({sea_fan.hue} 60% 60% / 0.4)", 0.9)
+}
+
+// A crag of rock, from the fan's root down to the seabed, which is lit from downstream.
+fn paint_stack(pen: Pen, sea_fan: Fan, index: Int, daylight: F64) {
+  top = sea_fan.root - at(0.0, 4.0)
+  ledges = ((deepest - top.y) / ledge_height).to_int_clamped(1, 40) + 2
+  stone = pen.create_linear_gradient(top.x - 110.0, 0.0, top.x + 130.0, 0.0)
+  stone.add_color_stop(0.0, rgb(8, 20, 44).toward(rgb(38, 64, 98), daylight).css())
+  stone.add_color_stop(1.0, rgb(30, 58, 92).toward(rgb(104, 118, 140), daylight).css())
+  pen.begin_path()
+  for ledge in reverse 0..ledges { line_to(pen, top + crag_edge(index, ledge, -1.0)) }
+  for ledge in 0..ledges { line_to(pen, top + crag_edge(index, ledge, 1.0)) }
+  pen.fill_style = stone
+  pen.fill()
+  stroke(pen, rgb(44, 82, 118).toward(rgb(128, 140, 156), daylight).css(opacity: 0.55), 2.0)
+
+  pen.begin_path()
+  for spot in 0..3 * ledges {
+    edge = crag_edge(index, spot / 3, 1.0)
+    across = 1.3 * (scatter(spot + index, 8.0) - 0.5) * edge.x
+    center = top + at(across, edge.y + 12.0 + 30.0 * scatter(spot + index, 9.0))
+    add_circle(pen, center, mix(1.0, 3.6, scatter(spot, 10.0)))
+  }
+
+  fill(pen, "hsl({sea_fan.hue} 45% 60% / 0.22)")
+}
+
+// A corner of a crag, measured from its top. `side` is -1 for upstream and 1 for downstream.
+fn crag_edge(crag: Int, ledge: Int, side: F64) -> Vector {
+  drop = ledge_height * F64(ledge)
+  roughness = min(drop, 30.0) * scatter(41 * crag + ledge, side)
+  bulge = 14.0 * (drop / 75.0 + side * F64(crag)).sin() * min(drop / 60.0, 1.0)
+  at(side * (16.0 + 3.2 * drop.sqrt() + 0.05 * drop + roughness + bulge), drop + 0.4 * roughness)
 }
 
 // The star passes behind this, so that its arms seem to rest on the sand.

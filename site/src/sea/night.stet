@@ -40,6 +40,9 @@ pub fn Night.seconds(self) -> F64 { F64(@ticks) * tick_seconds }
 pub fn Night.is_dark(self) -> Bool { @ticks < night_ticks }
 pub fn Night.is_over(self) -> Bool { @ticks >= night_ticks + sunrise_ticks }
 
+// The speed of the open current.
+pub fn Night.current(self) -> F64 { current_speed * tide.strength(@seconds()) }
+
 // The whole seconds until sunrise, rounded up.
 pub fn Night.seconds_left(self) -> Int { max(night_ticks - @ticks, 0).ceil_div(ticks_per_second) }
 
@@ -59,7 +62,7 @@ pub fn Night.advance(edit self, player_aim: Aim) -> List<Event> {
   if @food.eaten > eaten_before { events.push(:swallowed) }
   if @is_dark() { events.append(@snare_morsels()) }
 
-  @swept += current_speed * tide.strength(@seconds()) * tick_seconds
+  @swept += @current() * tick_seconds
   @ticks += 1
   events
 }

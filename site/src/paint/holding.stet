@@ -1,0 +1,54 @@
+// The marks that show what the star is doing: which side it's opening, and how its grips are
+// faring.
+import browser
+import ../rules/branches { first_tip }
+import ../rules/grips { Grips, grip_strength }
+import ../sea/aim { Aim }
+import ../sea/clinging { catching_reach }
+import ../sea/geometry { Vector, heading, ramp }
+import ../sea/night { Night }
+import ../sea/pose { Limb }
+import ./drawing { Pen, add_circle, fill, glow, rgb, stroke }
+
+pub const easy_color = rgb(255, 244, 200)
+pub const strained_color = rgb(255, 72, 84)
+
+// A dotted arc round the open side, with a bead in the direction of the aim.
+pub fn paint_aim(pen: Pen, center: Vector, aim: Aim) {
+  if aim.width == 0.0 { return }
+  radius = pose.reach + 6.0
+  pen.begin_path()
+  for step in -12..=12 {
+    direction = aim.direction + aim.half_angle() * F64(step) / 12.0
+    add_circle(pen, center + heading(direction) * radius, if step == 0 { 3.6 } else { 1.2 })
+  }
+
+  fill(pen, easy_color.css(opacity: 0.4 * ramp(0.0, 0.2, aim.width)))
+}
+
+// Open tips light up where they'd catch if they curled now.
+pub fn paint_touches(pen: Pen, night: Night, limbs: [Limb]) {
+  if not night.star.clinging.grips.is_empty() { return }
+  pen.begin_path()
+  for tip in first_tip..limbs.size {
+    if night.star.arms.openness[tip] == 0 { continue }
+    if night.reef.twig_near(limbs[tip].end, catching_reach, night.seconds()) is none { continue }
+    add_circle(pen, limbs[tip].end, 3.0)
+  }
+
+  stroke(pen, easy_color.css(opacity: 0.22), 8.0)
+  fill(pen, "white")
+}
+
+// Each grip is a knot that reddens as it's strained.
+pub fn paint_grips(pen: Pen, grips: Grips, limbs: [Limb]) {
+  for grip in grips.all {
+    load = ramp(0.45, 1.15, F64(grip.strain) / F64(grip_strength))
+    color = easy_color.toward(strained_color, load)
+    knot = limbs[grip.tip].end
+    glow(pen, knot, 18.0 + 12.0 * load, color, 0.6)
+    pen.begin_path()
+    add_circle(pen, knot, 4.5)
+    stroke(pen, color.css(), 2.6)
+  }
+}

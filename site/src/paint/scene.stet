@@ -1,0 +1,41 @@
+// Paints one frame of a night, from the back to the front.
+import browser
+import ../sea/aim { Aim }
+import ../sea/night { Night }
+import ../sea/pose { Stance }
+import ./camera { Camera }
+import ./creature
+import ./drawing { Pen }
+import ./effects { Effects }
+import ./holding
+import ./morsels
+import ./scenery
+import ./water
+
+// A frame can fall between two ticks. Things are drawn as they'll be `ahead` seconds after the last
+// one, which keeps their motion smooth on a screen of any rate.
+pub fn paint(pen: Pen, camera: Camera, night: Night, ahead: F64, aim: Aim, effects: Effects) {
+  reef = night.reef
+  star = night.star
+  daylight = night.daylight()
+  seconds = night.seconds() + ahead
+  stance = Stance {
+    ..star.stance(reef, seconds),
+    position: star.position + star.velocity * ahead,
+    angle: star.angle + star.spin * ahead,
+  }
+
+  limbs = star.limbs(reef, stance)
+
+  water.paint(pen, camera, seconds, daylight)
+  effects.paint_flecks(pen)
+  scenery.paint_fans(pen, camera, reef, seconds, daylight)
+  morsels.paint_adrift(pen, camera, reef, night.food, night.swept + night.current() * ahead)
+  if night.is_dark() { holding.paint_aim(pen, stance.position, aim) }
+  creature.paint(pen, star.arms, limbs, stance)
+  holding.paint_touches(pen, night, limbs)
+  holding.paint_grips(pen, star.clinging.grips, limbs)
+  morsels.paint_carried(pen, night.food, limbs)
+  effects.paint_ripples(pen, stance.position)
+  scenery.paint_seabed(pen, camera, reef, seconds, daylight)
+}
