@@ -14,6 +14,10 @@ pub const catching_reach = 20.0
 const springiness = 12.0
 const damping = 1.1
 
+// A grip pays out this much line for each unit by which it's more strained than the average, and
+// one that's less strained takes line in. That spreads the pull between them.
+const give = 0.25
+
 // This much force makes one unit of strain.
 const force_per_strain = 1.9
 
@@ -73,18 +77,20 @@ pub fn Clinging.take_strain(
   reef: Reef,
   seconds: F64,
 ) -> Tug {
-  var tug = Tug {}
+  if @grips.is_empty() { return Tug {} }
+  count = F64(@grips.all.size)
+  average = F64(@grips.pull()) / count
+  var tug = Tug { stiffness: 9.0 }
   for index, grip in copy @grips.all {
     arm = limbs[grip.tip].end - center
     line = anchor(grip, reef, seconds) - center
-    tension = tension_in(line, arm.length(), velocity)
+    tension = tension_in(line, arm.length() + give * (F64(grip.strain) - average), velocity)
     strain = mix(F64(grip.strain), tension / force_per_strain, strain_rate)
     @grips.set_strain(index, strain.round().to_int_clamped(0, 1_000_000))
 
     // A grip also turns the star until the arm that holds it points at the twig.
     tug.force += line.unit() * tension
-    tug.torque += 70.0 * arm.unit().cross(line.unit()) / F64(@grips.all.size)
-    tug.stiffness = 9.0
+    tug.torque += 70.0 * arm.unit().cross(line.unit()) / count
   }
 
   tug

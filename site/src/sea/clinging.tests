@@ -69,3 +69,9 @@ test "pointing back at the fan lets go without tearing" {
   trial.play(90, open_toward(pi), calm)
   expect trial.grip_count() == 0 and trial.tears() == 0
 }
+
+test "the grips share the pull, so that none of them is slack" {
+  var trial = hanging()
+  trial.play(400, open_toward(0.0), calm)
+  expect trial.star.clinging.grips.all.all(grip => 10 < grip.strain < 150)
+}
