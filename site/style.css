@@ -3,8 +3,32 @@
 @palette { color: #ff9d76; gray: cool }
 
 :root {
+  --font-heading: "Iowan Old Style", "Palatino Linotype", Palatino, Georgia, serif;
+  --radius: 14px;
+  --ink: #eaf4ff;
+  --faint-ink: #b4cbe0;
+  --coral: #ffab80;
+  --morsel: #96ffd6;
+  --glass: rgb(5 16 38 / 0.72);
   color-scheme: dark;
+}
+
+body {
   background: #06122a;
+  color: var(--ink);
+}
+
+h1, h2 {
+  font-weight: 500;
+}
+
+button {
+  border-radius: 99px;
+}
+
+button.primary {
+  background: var(--coral);
+  color: #2a0f08;
 }
 
 .sea {
@@ -12,5 +36,8 @@
   inset: 0;
   width: 100%;
   height: 100%;
+  max-width: none;
+  cursor: crosshair;
   touch-action: none;
+  user-select: none;
 }

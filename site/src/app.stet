@@ -1,35 +1,88 @@
-import browser
+// Basket Star Adrift: a night in the life of a basket star, from the title to dawn.
+import icons { Icon }
+import widgets/dialog
+import widgets/shortcuts
 import ./controls
-import ./paint/camera
-import ./paint/drawing
-import ./paint/effects { Effects }
-import ./paint/scene
-import ./sea/night { Night }
+import ./game
+import ./hud
+import ./stage
 
-fn animate(canvas: HTMLCanvasElement) {
-  pen = canvas.get_context("2d") else return
-  var tonight = Night(1), shown = Effects()
-  loop {
-    _ = await Window.next_frame()
-    lens = camera.looking_at(tonight.star.position, drawing.fit(canvas))
-    aim = controls.aim_from(lens.to_screen(tonight.star.position), lens.scale)
-    for event in tonight.advance(aim) { shown.show(event) }
-    shown.advance(tonight, lens, 1.0 / 60.0)
-    scene.paint(pen, lens, tonight, 0.0, aim, shown)
+type Command = pause
+
+const commands = [
+  shortcuts.Command { id: Command.pause, label: "Pause", keys: "escape" },
+  shortcuts.Command { id: Command.pause, label: "Pause", keys: "p" },
+]
+
+var listener = shortcuts.Listener()
+
+fn press_key(event: KeyEvent) {
+  if game.phase != :playing { return }
+  match @listener.press(event, commands) {
+    some(:pause) => game.pause()
+    none => controls.key_down(event)
   }
 }
 
 view Page() {
-  <main on.keydown={controls.key_down(event)} on.keyup={controls.key_up(event)}>
-    <canvas
-      class="sea"
-      role="img"
-      aria-label="The reef"
-      on.mount={await animate(element)}
-      on.pointermove={controls.move_pointer(event)}
-      on.pointerdown={controls.press(event)}
-      on.pointerup={controls.lift(event)}
-      on.pointercancel={controls.lift(event)}
-    ></canvas>
+  <main
+    class="dark"
+    on.keydown={press_key(event)}
+    on.keyup={controls.key_up(event)}
+    on.pointermove={controls.move_pointer(event)}
+  >
+    <stage.Sea/>
+    match game.phase {
+      :title => <Title/>
+      :playing | :paused => <hud.Hud/>
+      :dawn => <h1>"Dawn"</h1>
+    }
+    if game.phase == :paused { <Paused/> }
   </main>
+}
+
+view Title() {
+  <section class="title">
+    <h1>"Basket Star " <em>"Adrift"</em></h1>
+    <p class="lead">"You have five branching arms, a current, and one night to feed."</p>
+    <HowToPlay/>
+    <button class="primary" autofocus on.click={game.begin(game.first_reef())}>
+      "Begin the night"
+    </button>
+  </section>
+}
+
+view HowToPlay() {
+  <ul class="how">
+    <li>
+      <Icon name={icons.wind}/>
+      <p><b>"Point to unfurl. "</b>"That side opens like a sail, and the rest curls up."</p>
+    </li>
+    <li>
+      <Icon name={icons.anchor}/>
+      <p>
+        <b>"Curl to catch. "</b>
+        "Reach into a sea fan, then {controls.device.to_curl}. Point back at it to let go."
+      </p>
+    </li>
+    <li>
+      <Icon name={icons.sparkles}/>
+      <p>
+        <b>"Open to feed. "</b>
+        "Open arms gather the glowing morsels, but they pull hard on your grip."
+      </p>
+    </li>
+  </ul>
+}
+
+view Paused() {
+  <dialog.Dialog class="paused" aria-label="Paused" on.close={game.resume()}>
+    <h2>"Slack water"</h2>
+    <HowToPlay/>
+    <p class="muted">"The arrow keys, or W, A, S and D, also steer. Escape pauses."</p>
+    <footer class="row">
+      <button class="primary" autofocus on.click={game.resume()}>"Drift on"</button>
+      <button on.click={game.begin(game.tonight.reef.seed)}>"Start over"</button>
+    </footer>
+  </dialog.Dialog>
 }

@@ -2,6 +2,15 @@
 import ./sea/aim { Aim }
 import ./sea/geometry { Vector, at }
 
+// What the player last steered with, so that advice can name the right gesture.
+pub table Device | to_curl: Str {
+  mouse          | "press and hold"
+  touch          | "lift your finger"
+  keys           | "release the keys"
+}
+
+pub var device = if Window.matches_media("(pointer: coarse)") { Device.touch } else { Device.mouse }
+
 // A mouse aims wherever it rests, and a finger only while it's down.
 var pointer: Vector? = none
 var finger: Int? = none
@@ -30,7 +39,9 @@ pub fn aim_from(star: Vector, scale: F64) -> Aim {
 pub fn move_pointer(event: PointerEvent) {
   // Only the newest finger aims, and a mouse that's nudged doesn't take over from held keys.
   if event.touch and @finger != event.id { return }
-  if @held_keys.is_empty() { @pointer = at(event.x, event.y) }
+  if not @held_keys.is_empty() { return }
+  @pointer = at(event.client_x, event.client_y)
+  @device = if event.touch { :touch } else { :mouse }
 }
 
 pub fn press(event: PointerEvent) {
@@ -50,16 +61,16 @@ pub fn key_down(event: KeyEvent) {
   if push_of(event.code) is none or event.ctrl or event.meta or event.alt { return }
   event.prevent_default()
   @held_keys.add(event.code)
+  @device = :keys
   @pointer = none
 }
 
 pub fn key_up(event: KeyEvent) { @held_keys.swap_remove(event.code) }
 
-// A key or a button that's let go in another window is never reported.
-task release_all {
-  loop {
-    await Window.wait_for(["blur"])
-    @held_keys = Set<Text>()
-    @is_pressed = false
-  }
+// A key or a button that's let go in another window is never reported, so a pause lets go of all.
+pub fn release_all() {
+  @held_keys = Set<Text>()
+  @is_pressed = false
+  @finger = none
+  if @device == :touch { @pointer = none }
 }

@@ -9,9 +9,14 @@ const lowest = deepest + 60.0
 // `size` is the canvas's, in CSS pixels, and `scale` is how many of those make a unit of the sea.
 pub data Camera { center: Vector, size: Vector, scale: F64 }
 
-// Shows about as much sea on a phone as on a desk, and never looks past the top or the bottom.
+// A phone shows about as much of the sea as a large screen does.
+pub fn scale_for(size: Vector) -> F64 {
+  max((size.x * size.y).sqrt() / 1080.0, size.y / (lowest - highest))
+}
+
+// The camera never looks past the top or the bottom of the sea.
 pub fn looking_at(focus: Vector, size: Vector) -> Camera {
-  scale = max((size.x * size.y).sqrt() / 1080.0, size.y / (lowest - highest))
+  scale = scale_for(size)
   half_height = size.y / scale / 2.0
   depth = min(max(focus.y, highest + half_height), lowest - half_height)
   Camera { center: at(focus.x, depth), size, scale }

@@ -1,0 +1,71 @@
+// Which night is being played, and how far the player has got with it.
+import router
+import ./controls
+import ./sea/aim { Aim }
+import ./sea/autopilot
+import ./sea/event { Event }
+import ./sea/night { Night }
+import ./sea/reef { Seed }
+import ./sea/star { tick_seconds, ticks_per_second }
+
+pub type Phase = title | playing | paused | dawn
+
+pub var phase = Phase.title
+
+// Behind the title, this is a night that plays itself.
+pub var tonight = demonstration()
+
+// Time that has passed but doesn't yet make up a tick.
+pub var spare_seconds = 0.0
+
+// It opens a few seconds in, with the star already feeding from a fan.
+fn demonstration() -> Night {
+  var shown = Night(1)
+  for _ in 0..7 * ticks_per_second { _ = shown.advance(autopilot.choose_aim(shown)) }
+  shown
+}
+
+// The reef that the address names, or else any reef.
+pub fn first_reef() -> Seed {
+  named = router.query("reef")?.to_int() else return any_reef()
+  Seed.of(named) else any_reef()
+}
+
+pub fn any_reef() -> Seed { 1 + Random.below(9999) }
+
+pub fn begin(seed: Seed) {
+  @tonight = Night(seed)
+  @spare_seconds = 0.0
+  @phase = :playing
+}
+
+pub fn pause() {
+  if @phase != :playing { return }
+  @phase = :paused
+  controls.release_all()
+}
+
+pub fn resume() {
+  if @phase == :paused { @phase = :playing }
+}
+
+task pause_when_left {
+  loop {
+    await Window.wait_for(["blur", "visibilitychange"])
+    pause()
+  }
+}
+
+// Plays as many ticks as fit in the time that has passed, and returns what happened in them.
+pub fn advance(seconds: F64, aim: Aim) -> List<Event> {
+  var events = List<Event>()
+  @spare_seconds += seconds
+  while @spare_seconds >= tick_seconds {
+    @spare_seconds -= tick_seconds
+    events.append(@tonight.advance(aim))
+  }
+
+  if @phase == :title and @tonight.seconds_left() < 15 { @tonight = demonstration() }
+  if @phase == :playing and @tonight.is_over() { @phase = :dawn }
+  events
+}

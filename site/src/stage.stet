@@ -1,0 +1,93 @@
+// The canvas that the night is played on, and the loop that runs it.
+import browser
+import ./controls
+import ./game
+import ./paint/camera { Camera }
+import ./paint/drawing { Pen }
+import ./paint/effects { Effects }
+import ./paint/scene
+import ./sea/aim { Aim }
+import ./sea/autopilot
+import ./sea/geometry { Vector, at }
+
+// A frame that takes longer than this slows the night, so that a stutter can't skip part of it.
+const longest_frame = 0.25
+
+// The camera closes on the star at this rate for each second.
+const camera_rate = 5.0
+
+data Stage { focus: Vector = Vector {}, effects: Effects = Effects(), ticks_shown: Int? = none }
+
+pub view Sea() {
+  <canvas
+    class="sea"
+    role="img"
+    aria-label="A basket star adrift over a reef at night"
+    on.mount={await animate(element)}
+    on.pointerdown={controls.press(event)}
+    on.pointermove={controls.move_pointer(event)}
+    on.pointerup={controls.lift(event)}
+    on.pointercancel={controls.lift(event)}
+  ></canvas>
+}
+
+fn animate(canvas: HTMLCanvasElement) {
+  pen = canvas.get_context("2d") else return
+  var stage = Stage {}, painted_size = Vector {}, last_frame = await Window.next_frame()
+  loop {
+    now = await Window.next_frame()
+    seconds = min((now - last_frame) / 1000.0, longest_frame)
+    last_frame = now
+
+    size = drawing.fit(canvas)
+    if is_moving() {
+      stage.play(pen, size, seconds)
+    } else if size != painted_size {
+      stage.play(pen, size, 0.0)
+    }
+
+    painted_size = size
+  }
+}
+
+fn is_moving() -> Bool {
+  match game.phase {
+    :title => not Window.matches_media("(prefers-reduced-motion: reduce)")
+    :playing => true
+    :paused | :dawn => false
+  }
+}
+
+fn Stage.play(edit self, pen: Pen, size: Vector, seconds: F64) {
+  // When a new night begins, the camera cuts to it.
+  is_new_night = game.tonight.ticks < (@ticks_shown else Int.max_value())
+  if is_new_night { self = Stage { focus: wanted_focus(size) } }
+
+  aim = choose_aim(camera.looking_at(@focus, size))
+  for event in game.advance(seconds, aim) { @effects.show(event) }
+  @ticks_shown = game.tonight.ticks
+  @focus = wanted_focus(size).toward(@focus, (-camera_rate * seconds).exp())
+
+  lens = camera.looking_at(@focus, size)
+  @effects.advance(game.tonight, lens, seconds)
+  scene.paint(pen, lens, game.tonight, game.spare_seconds, aim, @effects)
+}
+
+fn choose_aim(lens: Camera) -> Aim {
+  if game.phase == :title { return autopilot.choose_aim(game.tonight) }
+  controls.aim_from(lens.to_screen(game.tonight.star.position), lens.scale)
+}
+
+// The camera looks ahead of the star, except when it has to leave room for the title.
+fn wanted_focus(size: Vector) -> Vector {
+  star = game.tonight.star
+  shift = if game.phase != :title {
+    at(0.12 * size.x, 0.0)
+  } else if size.x > size.y {
+    at(-0.22 * size.x, 0.0)
+  } else {
+    at(0.0, 0.24 * size.y)
+  }
+
+  star.position + star.velocity * game.spare_seconds + shift / camera.scale_for(size)
+}
