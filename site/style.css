@@ -41,3 +41,10 @@ button.primary {
   touch-action: none;
   user-select: none;
 }
+
+/* On a tall screen the title takes the lower part, and the star plays above it. */
+@media (orientation: portrait) {
+  .sea.behind-title {
+    height: 60%;
+  }
+}

@@ -10,6 +10,10 @@
   background: linear-gradient(90deg, rgb(4 13 32 / 0.92) 18rem, rgb(4 13 32 / 0) 46rem);
 }
 
+.title > * {
+  margin: 0;
+}
+
 .title h1 {
   font-size: clamp(2.2rem, 9.5vmin, 4.4rem);
   line-height: 1;
@@ -68,7 +72,7 @@
     justify-content: center;
     gap: 0.9rem;
     padding-bottom: 2rem;
-    background: linear-gradient(0deg, rgb(4 13 32 / 0.94) 20rem, rgb(4 13 32 / 0) 34rem);
+    background: linear-gradient(0deg, #040d20 40%, rgb(4 13 32 / 0) 60%);
   }
 
   .title em {

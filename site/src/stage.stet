@@ -21,6 +21,7 @@ data Stage { focus: Vector = Vector {}, effects: Effects = Effects(), ticks_show
 pub view Sea() {
   <canvas
     class="sea"
+    class.behind-title={game.phase == :title}
     role="img"
     aria-label="A basket star adrift over a reef at night"
     on.mount={await animate(element)}
@@ -83,10 +84,10 @@ fn wanted_focus(size: Vector) -> Vector {
   star = game.tonight.star
   shift = if game.phase != :title {
     at(0.12 * size.x, 0.0)
-  } else if size.x > size.y {
-    at(-0.22 * size.x, 0.0)
+  } else if Window.matches_media("(orientation: portrait)") {
+    at(-0.1 * size.x, 0.0)
   } else {
-    at(0.0, 0.24 * size.y)
+    at(-0.22 * size.x, 0.0)
   }
 
   star.position + star.velocity * game.spare_seconds + shift / camera.scale_for(size)
