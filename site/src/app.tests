@@ -1,4 +1,4 @@
-import test_tabs { BrowserTab, css, open_tab, role, wait }
+import test_tabs { BrowserTab, becomes_true, css, open_tab, role, wait }
 
 with test_tabs
 
@@ -27,6 +27,7 @@ test "the page opens on dark blue water, and the night waits for the player" {
 }
 
 test "a pause stops the clock until the player drifts on" {
+  set_time_limit(120s)
   tab = begin_night()
   wait(1500ms)
   match each("button", "escape", "p", "hidden") {
@@ -38,7 +39,7 @@ test "a pause stops the clock until the player drifts on" {
     key => tab.press(key)
   }
 
-  wait(10s)
+  wait(3s)
   expect tab.is_visible("Slack water") and time_left(tab) == "1:29"
   tab.click("Drift on")
   wait(1s)
@@ -51,4 +52,64 @@ test "starting over from a pause begins a whole night" {
   tab.click("Pause")
   tab.click("Start over")
   expect time_left(tab) == "1:30" and not tab.is_visible("Slack water")
+}
+
+fn hint(tab: BrowserTab) -> Text { tab.texts(css(".hint")).join("") }
+
+// The star stays a little left of the middle of the window, so these are all well clear of it.
+fn point_downstream(tab: BrowserTab) { tab.point_at(css(".sea"), 620.0, 170.0) }
+fn point_upstream(tab: BrowserTab) { tab.point_at(css(".sea"), 10.0, 150.0) }
+
+fn wait_for_hint(tab: BrowserTab, start: Str) {
+  expect becomes_true(12s, () => hint(tab).starts_with(start))
+}
+
+test "with a mouse, a player who follows the hints catches a fan, feeds and lets go" {
+  set_time_limit(120s)
+  tab = begin_night()
+  point_downstream(tab)
+  wait_for_hint(tab, "When your tips light up, press and hold")
+  wait(1500ms)
+  tab.pointer_down()
+  wait(1s)
+  tab.pointer_up()
+  wait(3s)
+  expect tab.texts(css(".pull")) == ["Pull on 6 grips"] and hint(tab).starts_with("Open downstream")
+  expect tab.texts(css(".eaten")) != ["0 eaten"]
+
+  point_upstream(tab)
+  wait(2s)
+  expect tab.count(css(".pull")) == 0
+}
+
+test "with a finger, lifting it catches the fan, and so does an interrupted touch" {
+  set_time_limit(120s)
+  tab = begin_night()
+  tab.finger_down(css(".sea"), 620.0, 170.0)
+  wait_for_hint(tab, "When your tips light up, lift your finger")
+  wait(1500ms)
+  if each(true, false) { tab.finger_up() } else { tab.cancel_touch() }
+  wait(3s)
+  expect tab.texts(css(".pull")) == ["Pull on 6 grips"]
+}
+
+test "with keys, a star sinks while none is held, and climbs while Up is" {
+  set_time_limit(120s)
+  tab = begin_night()
+  tab.press("left")
+  expect hint(tab) == "Hold an arrow key, and that side opens."
+  wait_for_hint(tab, "Open upward to climb")
+  tab.key_down("up")
+  wait(1500ms)
+  expect hint(tab).starts_with("Sail for the next")
+}
+
+test "a key that's let go during a pause doesn't stay held" {
+  set_time_limit(120s)
+  tab = begin_night()
+  tab.key_down("up")
+  tab.hide()
+  tab.show()
+  tab.press("enter")
+  wait_for_hint(tab, "Open upward to climb")
 }

@@ -21,7 +21,7 @@ pub var spare_seconds = 0.0
 // It opens a few seconds in, with the star already feeding from a fan.
 fn demonstration() -> Night {
   var shown = Night(1)
-  for _ in 0..7 * ticks_per_second { _ = shown.advance(autopilot.choose_aim(shown)) }
+  for _ in 0..8 * ticks_per_second { _ = shown.advance(autopilot.choose_aim(shown)) }
   shown
 }
 

@@ -68,3 +68,22 @@
 .pull meter {
   width: 9rem;
 }
+
+.hint, .surge {
+  margin: 0;
+  padding: 0.4rem 1.1rem;
+  border-radius: 1.2rem;
+  background: var(--glass);
+  font-size: 1rem;
+  text-align: center;
+  text-wrap: balance;
+}
+
+.surge {
+  display: flex;
+  align-items: center;
+  gap: 0.5rem;
+  background: #ffd28a;
+  color: #2a1505;
+  font-weight: 600;
+}

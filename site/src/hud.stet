@@ -1,11 +1,16 @@
 // The figures that float over the sea while a night is played.
 import icons { Icon }
+import ./controls { Device }
 import ./game
+import ./sea/advice { Advice }
 import ./sea/night { night_seconds }
+import ./sea/tide
 
 pub view Hud() {
   live eaten = game.tonight.food.eaten
   live seconds_left = game.tonight.seconds_left()
+  live hint = advice.for_night(game.tonight)
+  live is_surging = game.tonight.is_dark() and tide.mood(game.tonight.seconds()) != :calm
 
   <header class="hud">
     <p class="eaten"><b>"{@eaten}"</b>" eaten"</p>
@@ -25,7 +30,11 @@ pub view Hud() {
       </button>
     </div>
   </header>
-  <footer class="advice"><Pull/></footer>
+  <footer class="advice">
+    if @is_surging { <p class="surge"><Icon name={icons.waves}/>"Surge"</p> }
+    <Pull/>
+    <p class="hint" role="status">{wording(@hint, controls.device)}</p>
+  </footer>
 }
 
 // How near the star is to losing a grip.
@@ -39,4 +48,17 @@ view Pull() {
       <meter min="0" max="100" low="70" high="88" optimum="0" value={@percent}></meter>
     </label>
   }
+}
+
+table wording(hint: Advice, device: Device) -> Text {
+  :unfurl  | :mouse => "Point where you want to go, and that side opens."
+  :unfurl  | :touch => "Hold a finger where you want to go, and that side opens."
+  :unfurl  | :keys  => "Hold an arrow key, and that side opens."
+  :climb   | _      => "Open upward to climb off the sand."
+  :sail    | _      => "Sail for the next sea fan, where the food streams past."
+  :curl    | _      => "When your tips light up, {device.to_curl} to catch the fan."
+  :feed    | _      => "Open downstream to feed, and swing up and down for more."
+  :brace   | _      => "To ease the pull, {device.to_curl} until the surge has passed."
+  :move_on | _      => "There's little food here. Point back at the fan to let go."
+  :rest    | _      => "The sun is rising. Time to curl up."
 }

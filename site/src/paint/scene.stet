@@ -7,7 +7,7 @@ import ./camera { Camera }
 import ./creature
 import ./drawing { Pen }
 import ./effects { Effects }
-import ./holding
+import ./marks
 import ./morsels
 import ./scenery
 import ./water
@@ -31,11 +31,12 @@ pub fn paint(pen: Pen, camera: Camera, night: Night, ahead: F64, aim: Aim, effec
   effects.paint_flecks(pen)
   scenery.paint_fans(pen, camera, reef, seconds, daylight)
   morsels.paint_adrift(pen, camera, reef, night.food, night.swept + night.current() * ahead)
-  if night.is_dark() { holding.paint_aim(pen, stance.position, aim) }
+  if night.is_dark() { marks.paint_aim(pen, stance.position, aim) }
   creature.paint(pen, star.arms, limbs, stance)
-  holding.paint_touches(pen, night, limbs)
-  holding.paint_grips(pen, star.clinging.grips, limbs)
+  marks.paint_touches(pen, night, limbs)
+  marks.paint_grips(pen, star.clinging.grips, limbs)
   morsels.paint_carried(pen, night.food, limbs)
   effects.paint_ripples(pen, stance.position)
   scenery.paint_seabed(pen, camera, reef, seconds, daylight)
+  if night.is_dark() { marks.paint_way_ahead(pen, camera, night) }
 }

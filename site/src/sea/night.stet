@@ -27,12 +27,14 @@ pub type Night {
   pub readonly ticks: Int = 0,
   // How far the current has run since dusk.
   pub readonly swept: F64 = 0.0,
+  // How long the star has hung with its arms wide and caught nothing.
+  pub readonly hungry_ticks: Int = 0,
 }
 
 // The star starts a little upstream of the first fan, and level with the top of it.
 pub fn Night.new(seed: Seed) -> Night {
   sea = Reef(seed)
-  position = sea.tall_fan(0).heart() + at(-900.0, -120.0)
+  position = sea.tall_fan(0).heart() + at(-1200.0, -100.0)
   Night { reef: sea, star: Star { position } }
 }
 
@@ -61,6 +63,13 @@ pub fn Night.advance(edit self, player_aim: Aim) -> List<Event> {
   @food.carry_inward()
   if @food.eaten > eaten_before { events.push(:swallowed) }
   if @is_dark() { events.append(@snare_morsels()) }
+
+  is_fed = events.any(event => event is :snared(_, _))
+  if is_fed or @star.clinging.grips.is_empty() {
+    @hungry_ticks = 0
+  } else if player_aim.width > 0.6 {
+    @hungry_ticks += 1
+  }
 
   @swept += @current() * tick_seconds
   @ticks += 1

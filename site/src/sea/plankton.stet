@@ -5,13 +5,13 @@ import math { tau }
 import ./geometry { Vector, at, heading, mix, ramp, scatter }
 import ./reef { Reef, stretch_count, stretch_length }
 
-pub const ribbon_size = 70
+pub const ribbon_size = 80
 const ring_size = 14
 pub const morsels_per_stretch = ribbon_size + ring_size
 pub const morsel_count = stretch_count * morsels_per_stretch
 
 const ribbon_length = 1200.0
-const ribbon_width = 280.0
+const ribbon_width = 360.0
 
 // A morsel fades out at the end of its ribbon, and comes back at the start.
 pub data Speck { position: Vector, brightness: F64 }

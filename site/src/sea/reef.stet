@@ -49,7 +49,10 @@ fn Reef.add_stretch(edit self, edit rng: Rng, start: F64, depth: F64) {
   @eddies.push(Eddy { center, turn: if is_above { -1.0 } else { 1.0 } })
 }
 
-pub fn Reef.tall_fan(self, stretch: Size) -> read Fan { @fans[2 * stretch] }
+// A stretch's tall fan comes just before its low one in `fans`.
+pub fn tall_fan_number(stretch: Size) -> Int { 2 * stretch }
+
+pub fn Reef.tall_fan(self, stretch: Size) -> read Fan { @fans[tall_fan_number(stretch)] }
 
 // The numbers of a fan and of its twig that's within `reach` of a point, if there is one.
 pub fn Reef.twig_near(self, point: Vector, reach: F64, seconds: F64) -> (Size, Size)? {

@@ -1,14 +1,16 @@
-// The marks that show what the star is doing: which side it's opening, and how its grips are
-// faring.
+// Marks that guide the player: the side that is opening, how the grips are faring, and the way
+// ahead.
 import browser
 import ../rules/branches { first_tip }
 import ../rules/grips { Grips, grip_strength }
+import ../sea/advice
 import ../sea/aim { Aim }
 import ../sea/clinging { catching_reach }
-import ../sea/geometry { Vector, heading, ramp }
+import ../sea/geometry { Vector, at, heading, ramp }
 import ../sea/night { Night }
 import ../sea/pose { Limb }
-import ./drawing { Pen, add_circle, fill, glow, rgb, stroke }
+import ./camera { Camera }
+import ./drawing { Pen, add_circle, add_line, fill, glow, rgb, stroke }
 
 pub const easy_color = rgb(255, 244, 200)
 pub const strained_color = rgb(255, 72, 84)
@@ -51,4 +53,20 @@ pub fn paint_grips(pen: Pen, grips: Grips, limbs: [Limb]) {
     add_circle(pen, knot, 4.5)
     stroke(pen, color.css(), 2.6)
   }
+}
+
+// While the next fan is out of sight, an arrow at the edge of the view points to it.
+pub fn paint_way_ahead(pen: Pen, camera: Camera, night: Night) {
+  gap = night.reef.tall_fan(advice.next_stop(night)).heart() - camera.center
+  room = (camera.size / 2.0 - at(26.0, 90.0)) / camera.scale
+  overshoot = max(gap.x.abs() / max(room.x, 1.0), gap.y.abs() / max(room.y, 1.0))
+  if overshoot <= 1.2 { return }
+  point = camera.center + gap / overshoot
+  forward = gap.unit() * (11.0 / camera.scale)
+  pen.begin_path()
+  for side in [-1.0, 1.0] {
+    add_line(pen, point, point - forward + forward.turned_clockwise() * side)
+  }
+
+  stroke(pen, rgb(240, 150, 235).css(opacity: ramp(1.2, 1.5, overshoot)), 3.5 / camera.scale)
 }

@@ -1,0 +1,35 @@
+// What a player would do well to do next.
+import ./night { Night }
+import ./plankton { morsels_per_stretch, ribbon_size }
+import ./reef { stretch_count }
+import ./star { ticks_per_second }
+import ./tide
+
+pub type Advice = unfurl | climb | sail | curl | feed | brace | move_on | rest
+
+pub fn for_night(now: Night) -> Advice {
+  if not now.is_dark() { return :rest }
+  position = now.star.position
+  stop = next_stop(now)
+  if now.star.clinging.grips.all.first() is some(grip) {
+    is_hungry = now.hungry_ticks > 3 * ticks_per_second
+    if is_hungry or grip.fan != reef.tall_fan_number(stop) { return :move_on }
+    return if tide.mood(now.seconds()) == :calm { :feed } else { :brace }
+  }
+
+  if position.is_within(380.0, now.reef.tall_fan(stop).heart()) { return :curl }
+  if position.y > now.reef.floor(position.x) - 70.0 { return :climb }
+  if now.seconds() < 4.0 { :unfurl } else { :sail }
+}
+
+// The first stretch whose fan the star hasn't left behind, and whose ribbon is still worth a stop.
+pub fn next_stop(now: Night) -> Size {
+  for stretch in 0..stretch_count {
+    is_passed = now.star.position.x > now.reef.tall_fan(stretch).root.x + 420.0
+    if is_passed { continue }
+    ribbon = now.food.morsels[stretch * morsels_per_stretch..][..ribbon_size]
+    if ribbon.count(morsel => morsel is :adrift) > ribbon_size / 3 { return stretch }
+  }
+
+  stretch_count - 1
+}
