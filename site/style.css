@@ -26,6 +26,10 @@ button {
   border-radius: 99px;
 }
 
+button:not(.primary, .ghost) {
+  background: rgb(40 72 116 / 0.8);
+}
+
 button.primary {
   background: var(--coral);
   color: #2a0f08;

@@ -3,6 +3,7 @@ import icons { Icon }
 import widgets/dialog
 import widgets/shortcuts
 import ./controls
+import ./dawn
 import ./game
 import ./hud
 import ./stage
@@ -35,7 +36,7 @@ view Page() {
     match game.phase {
       :title => <Title/>
       :playing | :paused => <hud.Hud/>
-      :dawn => <h1>"Dawn"</h1>
+      :dawn => <dawn.Dawn/>
     }
     if game.phase == :paused { <Paused/> }
   </main>

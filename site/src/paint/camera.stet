@@ -4,7 +4,7 @@ import ../sea/reef { deepest }
 
 // The camera can see a little of the sky, and a little way into the seabed.
 const highest = -90.0
-const lowest = deepest + 110.0
+const lowest = deepest + 40.0
 
 // `size` is the canvas's, in CSS pixels, and `scale` is how many of those make a unit of the sea.
 pub data Camera { center: Vector, size: Vector, scale: F64 }

@@ -4,6 +4,7 @@ import ../sea/aim { Aim }
 import ../sea/night { Night }
 import ../sea/pose { Stance }
 import ./camera { Camera }
+import ./chart
 import ./creature
 import ./drawing { Pen }
 import ./effects { Effects }
@@ -30,6 +31,7 @@ pub fn paint(pen: Pen, camera: Camera, night: Night, ahead: F64, aim: Aim, effec
   water.paint(pen, camera, seconds, daylight)
   effects.paint_flecks(pen)
   scenery.paint_fans(pen, camera, reef, seconds, daylight)
+  chart.paint_wake(pen, night.trail)
   morsels.paint_adrift(pen, camera, reef, night.food, night.swept + night.current() * ahead)
   if night.is_dark() { marks.paint_aim(pen, stance.position, aim) }
   creature.paint(pen, star.arms, limbs, stance)

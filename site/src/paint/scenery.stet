@@ -105,10 +105,22 @@ pub fn paint_seabed(pen: Pen, camera: Camera, reef: Reef, seconds: F64, daylight
   sand.add_color_stop(0.0, rgb(20, 42, 70).toward(rgb(92, 106, 124), daylight).css())
   sand.add_color_stop(1.0, rgb(4, 11, 26).toward(rgb(34, 56, 84), daylight).css())
   pen.begin_path()
-  add_skyline(pen, camera, 2.0 * deepest, x => reef.floor(x))
+  add_skyline(pen, camera, 3.0 * deepest, x => reef.floor(x))
   pen.fill_style = sand
   pen.fill()
   stroke(pen, rgb(48, 90, 124).toward(rgb(170, 168, 168), daylight).css(), 2.5)
+  paint_pebbles(pen, camera, reef)
+}
+
+fn paint_pebbles(pen: Pen, camera: Camera, reef: Reef) {
+  pen.begin_path()
+  each_column(camera, 11.0, 20.0, column => {
+    x = 11.0 * F64(column)
+    depth = 12.0 + 150.0 * scatter(column, 11.0) * scatter(column, 12.0)
+    add_circle(pen, at(x, reef.floor(x) + depth), mix(0.8, 3.2, scatter(column, 13.0)))
+  })
+
+  fill(pen, "rgb(150 190 220 / 0.12)")
 }
 
 fn paint_weeds(pen: Pen, camera: Camera, reef: Reef, seconds: F64, daylight: F64) {

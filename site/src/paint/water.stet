@@ -9,7 +9,7 @@ import ./drawing { Color, Pen, add_skyline, each_column, fill, fill_view, look_t
 pub fn paint(pen: Pen, camera: Camera, seconds: F64, daylight: F64) {
   look_through(pen, camera)
   paint_depths(pen, camera, daylight)
-  paint_ridge(pen, camera, 0.25, 800.0, rgb(10, 40, 72).toward(rgb(66, 122, 150), daylight))
+  paint_ridge(pen, camera, 0.25, 800.0, rgb(10, 40, 72).toward(rgb(96, 122, 156), daylight))
   paint_rays(pen, camera, seconds, daylight)
   paint_ridge(pen, camera, 0.5, 1010.0, rgb(7, 27, 54).toward(rgb(42, 92, 126), daylight))
   paint_sky(pen, camera, seconds, daylight)
@@ -18,8 +18,8 @@ pub fn paint(pen: Pen, camera: Camera, seconds: F64, daylight: F64) {
 fn paint_depths(pen: Pen, camera: Camera, daylight: F64) {
   water = pen.create_linear_gradient(0.0, 0.0, 0.0, deepest)
   water.add_color_stop(0.0, rgb(24, 84, 120).toward(rgb(244, 184, 150), daylight).css())
-  water.add_color_stop(0.35, rgb(13, 52, 90).toward(rgb(112, 156, 172), daylight).css())
-  water.add_color_stop(1.0, rgb(8, 24, 54).toward(rgb(44, 98, 136), daylight).css())
+  water.add_color_stop(0.35, rgb(13, 52, 90).toward(rgb(168, 160, 168), daylight).css())
+  water.add_color_stop(1.0, rgb(8, 24, 54).toward(rgb(62, 112, 146), daylight).css())
   pen.fill_style = water
   fill_view(pen, camera)
 }
@@ -30,7 +30,7 @@ fn paint_ridge(pen: Pen, camera: Camera, pace: F64, depth: F64, color: Color) {
   haze.add_color_stop(0.0, color.css(opacity: 0.55))
   haze.add_color_stop(1.0, color.css(opacity: 0.9))
   pen.begin_path()
-  add_skyline(pen, camera, 2.0 * deepest, x => {
+  add_skyline(pen, camera, 3.0 * deepest, x => {
     along = x - camera.center.x * (1.0 - pace) + depth
     depth
       + 110.0 * (along / 290.0).sin()
@@ -44,8 +44,8 @@ fn paint_ridge(pen: Pen, camera: Camera, pace: F64, depth: F64, color: Color) {
 
 fn paint_rays(pen: Pen, camera: Camera, seconds: F64, daylight: F64) {
   color = rgb(150, 215, 255).toward(rgb(255, 228, 180), daylight)
-  light = pen.create_linear_gradient(0.0, 0.0, 0.0, 1100.0)
-  light.add_color_stop(0.0, color.css(opacity: mix(0.06, 0.13, daylight)))
+  light = pen.create_linear_gradient(0.0, 0.0, 0.0, mix(1100.0, 1400.0, daylight))
+  light.add_color_stop(0.0, color.css(opacity: mix(0.06, 0.2, daylight)))
   light.add_color_stop(1.0, color.css(opacity: 0.0))
   pen.fill_style = light
   each_column(camera, 210.0, 700.0, column => {
@@ -54,8 +54,8 @@ fn paint_rays(pen: Pen, camera: Camera, seconds: F64, daylight: F64) {
     pen.begin_path()
     pen.move_to(x - width, 0.0)
     pen.line_to(x + width, 0.0)
-    pen.line_to(x + 2.4 * width - 380.0, 1100.0)
-    pen.line_to(x - 2.4 * width - 380.0, 1100.0)
+    pen.line_to(x + 2.4 * width - 480.0, 1400.0)
+    pen.line_to(x - 2.4 * width - 480.0, 1400.0)
     pen.fill()
   })
 }
@@ -66,7 +66,7 @@ fn paint_sky(pen: Pen, camera: Camera, seconds: F64, daylight: F64) {
   for layer in 0..3 {
     shift = F64(layer)
     pen.begin_path()
-    add_skyline(pen, camera, -2.0 * deepest, x => {
+    add_skyline(pen, camera, -3.0 * deepest, x => {
       swell = (x / (90.0 + 25.0 * shift) - seconds * (1.1 - 0.3 * shift) + 2.0 * shift).sin()
       10.0 - 18.0 * shift + 9.0 * swell
     })

@@ -61,7 +61,7 @@ pub fn Clinging.catch_fans(
   for tip in curling {
     (fan, twig) = reef.twig_near(limbs[tip].end, catching_reach, seconds) else continue
     grip = Grip { tip, fan, twig }
-    if @grips.add(grip) { return :gripped(anchor(grip, reef, seconds)) }
+    if @grips.add(grip) { return :gripped(anchor(grip, reef, seconds), fan) }
   }
 
   none

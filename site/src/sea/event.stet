@@ -3,7 +3,7 @@ import ../rules/branches { Branch }
 import ./geometry { Vector }
 
 pub type Event =
-  | gripped(at: Vector)
+  | gripped(at: Vector, fan: Size)
   | torn(at: Vector)
   | snared(at: Vector, branch: Branch)
   | swallowed

@@ -10,6 +10,7 @@ import ./pose { Limb }
 import ./reef { Reef, Seed, current_speed }
 import ./star { Star, tick_seconds, ticks_per_second }
 import ./tide
+import ./trail { Step, Trail }
 
 pub const night_seconds = 90
 const night_ticks = night_seconds * ticks_per_second
@@ -23,6 +24,7 @@ const sticking_reach = 5.0
 pub type Night {
   pub readonly reef: Reef,
   pub readonly star: Star,
+  pub readonly trail: Trail,
   pub readonly food: Food = Food(plankton.morsel_count),
   pub readonly ticks: Int = 0,
   // How far the current has run since dusk.
@@ -35,7 +37,7 @@ pub type Night {
 pub fn Night.new(seed: Seed) -> Night {
   sea = Reef(seed)
   position = sea.tall_fan(0).heart() + at(-1200.0, -100.0)
-  Night { reef: sea, star: Star { position } }
+  Night { reef: sea, star: Star { position }, trail: Trail(position) }
 }
 
 pub fn Night.seconds(self) -> F64 { F64(@ticks) * tick_seconds }
@@ -64,16 +66,28 @@ pub fn Night.advance(edit self, player_aim: Aim) -> List<Event> {
   if @food.eaten > eaten_before { events.push(:swallowed) }
   if @is_dark() { events.append(@snare_morsels()) }
 
+  @track_hunger(events, player_aim)
+  @extend_trail(events)
+  @swept += @current() * tick_seconds
+  @ticks += 1
+  events
+}
+
+fn Night.track_hunger(edit self, events: [Event], player_aim: Aim) {
   is_fed = events.any(event => event is :snared(_, _))
   if is_fed or @star.clinging.grips.is_empty() {
     @hungry_ticks = 0
   } else if player_aim.width > 0.6 {
     @hungry_ticks += 1
   }
+}
 
-  @swept += @current() * tick_seconds
-  @ticks += 1
-  events
+fn Night.extend_trail(edit self, events: [Event]) {
+  @trail.extend(Step { position: @star.position, is_holding: not @star.clinging.grips.is_empty() })
+  for event in events {
+    if event is :gripped(point, fan) { @trail.land(fan, point) }
+    if event is :torn(point) { @trail.tear(point) }
+  }
 }
 
 fn Night.snare_morsels(edit self) -> List<Event> {

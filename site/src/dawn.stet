@@ -1,0 +1,78 @@
+// The screen that sums up a night.
+import browser
+import extra/zoomable { Zoom, Zoomable }
+import ./game
+import ./paint/chart
+
+// The trail is drawn in this many milliseconds.
+const drawing_time = 2500.0
+
+pub view Dawn() {
+  live trail = game.tonight.trail
+
+  <section class="dawn" tabindex="-1" autofocus aria-label="Dawn">
+    <div class="sheet">
+      <TrailChart/>
+      <div class="summary">
+        <hgroup>
+          <p>"Dawn on reef {game.tonight.reef.seed}"</p>
+          <h1>"{game.tonight.food.eaten.with_noun("morsel", "morsels")} eaten"</h1>
+        </hgroup>
+        <dl class="figures">
+          <div><dt>"Trail"</dt><dd>"{@trail.meters().to_fixed(1)} m"</dd></div>
+          <div><dt>"Fans caught"</dt><dd>"{@trail.landings.size}"</dd></div>
+          <div><dt>"Grips torn"</dt><dd>"{@trail.tears.size}"</dd></div>
+        </dl>
+        <div class="row">
+          <button class="primary" on.click={game.begin(game.any_reef())}>"Drift a new reef"</button>
+          <button on.click={game.begin(game.tonight.reef.seed)}>"Same reef again"</button>
+        </div>
+      </div>
+    </div>
+  </section>
+}
+
+view TrailChart() {
+  // On a narrow screen, the chart opens on a part that's large enough to read.
+  var zoom = if Window.size().0 < 700 { Zoom.new(scale: 2.5, x: 0.2) } else { Zoom.new() }
+
+  <figure class="chart">
+    <div class="frame">
+      <Zoomable label="The night's trail" zoom={edit @zoom} most={5.0} fills>
+        <canvas
+          class="trail"
+          width="3600"
+          height="660"
+          role="img"
+          aria-label="The star's trail over the reef"
+          on.mount={await draw_trail(element)}
+        ></canvas>
+      </Zoomable>
+    </div>
+    <figcaption>
+      <span class="drifting">"Adrift"</span>
+      <span class="holding">"Swinging"</span>
+      <span class="landing">"Caught a fan"</span>
+      <span class="torn">"Grip torn"</span>
+    </figcaption>
+  </figure>
+}
+
+fn draw_trail(canvas: HTMLCanvasElement) {
+  pen = canvas.get_context("2d") else return
+  trail = copy game.tonight.trail
+  lens = chart.camera_for(trail)
+  chart.paint_reef(pen, lens, game.tonight)
+
+  is_instant = Window.matches_media("(prefers-reduced-motion: reduce)")
+  start = await Window.next_frame()
+  var drawn = 1
+  while drawn < trail.steps.size {
+    share = if is_instant { 1.0 } else { ((await Window.next_frame()) - start) / drawing_time }
+    due = (share * F64(trail.steps.size)).to_int_clamped(drawn, trail.steps.size)
+    chart.paint_steps(pen, lens, trail.steps[drawn - 1..due])
+    drawn = due
+  }
+
+  chart.paint_marks(pen, lens, trail)
+}

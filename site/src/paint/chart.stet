@@ -1,0 +1,77 @@
+// The star's trail: as a wake behind it at night, and as a chart of the whole reef at dawn.
+import browser
+import math { tau }
+import ../sea/geometry { Vector, at, heading }
+import ../sea/night { Night }
+import ../sea/reef { deepest }
+import ../sea/trail { Step, Trail }
+import ./camera { Camera }
+import ./drawing { Pen, add_circle, add_line, fill, fill_view, glow, line_to, rgb, stroke }
+import ./scenery
+import ./water
+
+// The chart is laid out at this size, whatever size it's shown at.
+pub const size = at(1200.0, 220.0)
+
+const drifting_color = rgb(255, 250, 226)
+const holding_color = rgb(255, 196, 64)
+const torn_color = rgb(255, 60, 76)
+
+// The newest part of the trail, which fades toward its tail.
+pub fn paint_wake(pen: Pen, trail: Trail) {
+  for length in [30, 60, 100, 150] {
+    pen.begin_path()
+    for step in trail.steps[max(trail.steps.size - length, 0)..] { line_to(pen, step.position) }
+    stroke(pen, drifting_color.css(opacity: 0.06), 2.0)
+  }
+}
+
+// Takes in the whole trail, and all of the sea's depth.
+pub fn camera_for(trail: Trail) -> Camera {
+  (left, right) = trail.span()
+  scale = min(size.x / (right - left + 700.0), size.y / (deepest + 180.0))
+  Camera { center: at((left + right) / 2.0, deepest / 2.0 - 60.0), size, scale }
+}
+
+pub fn paint_reef(pen: Pen, camera: Camera, night: Night) {
+  water.paint(pen, camera, 0.0, 1.0)
+  scenery.paint_fans(pen, camera, night.reef, 0.0, 1.0)
+  scenery.paint_seabed(pen, camera, night.reef, 0.0, 1.0)
+
+  // A veil over the reef makes the trail stand out.
+  pen.fill_style = "rgb(24 24 72 / 0.3)"
+  fill_view(pen, camera)
+}
+
+// Draws a run of steps over what's there, so that the trail can be drawn a piece at a time.
+pub fn paint_steps(pen: Pen, camera: Camera, steps: [Step]) {
+  for index in 1..steps.size {
+    pen.begin_path()
+    add_line(pen, steps[index - 1].position, steps[index].position)
+    color = if steps[index].is_holding { holding_color } else { drifting_color }
+    stroke(pen, color.css(), 1.7 / camera.scale)
+  }
+}
+
+pub fn paint_marks(pen: Pen, camera: Camera, trail: Trail) {
+  pixel = 1.0 / camera.scale
+  pen.begin_path()
+  for _, point in trail.landings { add_circle(pen, point, 3.2 * pixel) }
+  stroke(pen, holding_color.css(), 1.3 * pixel)
+
+  pen.begin_path()
+  for point in trail.tears { add_circle(pen, point, 1.7 * pixel) }
+  fill(pen, torn_color.css())
+
+  paint_resting_star(pen, trail.end(), pixel)
+}
+
+fn paint_resting_star(pen: Pen, center: Vector, pixel: F64) {
+  glow(pen, center, 20.0 * pixel, drifting_color, 0.8)
+  pen.begin_path()
+  for arm in 0..5 {
+    add_line(pen, center, center + heading(tau * (F64(arm) + 0.25) / 5.0) * (6.0 * pixel))
+  }
+
+  stroke(pen, rgb(226, 88, 44).css(), 2.6 * pixel)
+}
