@@ -13,6 +13,18 @@
   color-scheme: dark;
 }
 
+/* Stet's widgets take their surfaces from these. */
+:root, .dark {
+  --background: #06122a;
+  --card: #0a1c3a;
+  --popover: #0a1c3a;
+  --secondary: #24426c;
+  --muted: #1c365c;
+  --accent: #24426c;
+  --border: #24426c;
+  --muted-foreground: #b4cbe0;
+}
+
 body {
   background: #06122a;
   color: var(--ink);
@@ -22,12 +34,8 @@ h1, h2 {
   font-weight: 500;
 }
 
-button {
+button:not(th *) {
   border-radius: 99px;
-}
-
-button:not(.primary, .ghost) {
-  background: rgb(40 72 116 / 0.8);
 }
 
 button.primary {

@@ -62,10 +62,6 @@
   color: var(--coral);
 }
 
-.paused {
-  background: #0a1c3a;
-}
-
 @media (orientation: portrait) {
   .title {
     align-content: safe end;

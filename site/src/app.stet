@@ -77,7 +77,7 @@ view HowToPlay() {
 }
 
 view Paused() {
-  <dialog.Dialog class="paused" aria-label="Paused" on.close={game.resume()}>
+  <dialog.Dialog aria-label="Paused" on.close={game.resume()}>
     <h2>"Slack water"</h2>
     <HowToPlay/>
     <p class="muted">"The arrow keys, or W, A, S and D, also steer. Escape pauses."</p>

@@ -17,8 +17,8 @@
 
 .sheet {
   display: grid;
-  grid-template-columns: minmax(0, 1fr);
-  gap: 0.75rem 3rem;
+  grid-template-columns: repeat(2, minmax(0, 1fr));
+  gap: 0 2rem;
 }
 
 .chart {
@@ -124,6 +124,15 @@
 }
 
 @media (max-width: 699px) {
+  .sheet {
+    grid-template-columns: minmax(0, 1fr);
+    gap: 1.25rem;
+  }
+
+  .summary {
+    order: -1;
+  }
+
   .frame {
     aspect-ratio: 1200 / 550;
   }

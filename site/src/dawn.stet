@@ -2,17 +2,21 @@
 import browser
 import extra/zoomable { Zoom, Zoomable }
 import ./game
+import ./haul
 import ./paint/chart
 
 // The trail is drawn in this many milliseconds.
 const drawing_time = 2500.0
 
 pub view Dawn() {
+  var shows_table = false
   live trail = game.tonight.trail
+  live catches = game.tonight.food.catches
 
   <section class="dawn" tabindex="-1" autofocus aria-label="Dawn">
     <div class="sheet">
       <TrailChart/>
+      <haul.Portrait catches={@catches}/>
       <div class="summary">
         <hgroup>
           <p>"Dawn on reef {game.tonight.reef.seed}"</p>
@@ -23,12 +27,17 @@ pub view Dawn() {
           <div><dt>"Fans caught"</dt><dd>"{@trail.landings.size}"</dd></div>
           <div><dt>"Grips torn"</dt><dd>"{@trail.tears.size}"</dd></div>
         </dl>
+        <haul.ArmTotals catches={@catches}/>
         <div class="row">
           <button class="primary" on.click={game.begin(game.any_reef())}>"Drift a new reef"</button>
           <button on.click={game.begin(game.tonight.reef.seed)}>"Same reef again"</button>
+          <button on.click={@shows_table = true}>"Every branch"</button>
         </div>
       </div>
     </div>
+    if @shows_table {
+      <haul.BranchTable catches={@catches} on.close={@shows_table = false}/>
+    }
   </section>
 }
 

@@ -1,4 +1,6 @@
 import test_tabs { BrowserTab, css, open_tab, role, wait }
+import ./paint/portrait
+import ./rules/branches { arm_of, name_of }
 import ./sea/aim { Aim }
 import ./sea/geometry { Vector }
 import ./sea/night { Night }
@@ -72,6 +74,56 @@ fn expect_trail(tab: BrowserTab, night: Night) {
   expect chart_color(tab, night, Vector { x: 0.0, y: 1300.0 }).r < 100
 }
 
+fn arm_total(expected: Expected, arm: Int) -> Int {
+  var total = 0
+  for branch, caught in expected.catches {
+    if arm_of(branch) == arm { total += caught }
+  }
+
+  total
+}
+
+// A pearl is green, and neither a bare branch nor the water behind it is.
+fn expect_portrait(tab: BrowserTab, expected: Expected) {
+  canvas = css("#portrait")
+  scale = tab.bounding_box(canvas).width / portrait.side
+  for branch, caught in expected.catches {
+    edge = portrait.lens.to_screen(portrait.pearl_of(branch) + Vector { x: 4.2, y: 0.0 }) * scale
+    if caught >= 10 { continue }  // Two digits cover that part of a pearl.
+    color = tab.color_at(canvas, edge.x, edge.y)
+    expect (color.a == 255 and color.g > color.r + 20) == (caught > 0)
+  }
+
+  pearl = portrait.lens.to_screen(portrait.pearl_of(2)) * scale
+  tab.point_at(canvas, pearl.x, pearl.y)
+  expect tab.texts(css(".portrait figcaption"))
+    == ["Branch C caught {expected.catches[2]}, and carried {arm_total(expected, 2)} inward."]
+  expect tab.texts(css(".arms b")) == List.filled_by(5, arm => "{arm_total(expected, arm)}")
+}
+
+fn expect_table(tab: BrowserTab, expected: Expected) {
+  tab.click("Every branch")
+  expect tab.texts(css("tbody td"))[1] == "{expected.catches.max() else 0}"
+
+  // Only the rows in view are drawn, so this scrolls through them.
+  names = List.filled_by(155, branch => name_of(branch))
+  var seen = Set<Int>()
+  for _ in 0..14 {
+    for row in tab.texts(css("tbody td")).chunks(3) {
+      branch = names.find(row[0]) else panic("no such branch")
+      expect row[1] == "{expected.catches[branch]}"
+      if branch < 5 { expect row[2] == "{arm_total(expected, branch)}" }
+      seen.add(branch)
+    }
+
+    tab.scroll_by(role(:dialog), 0.0, 500.0)
+    wait(500ms)
+  }
+
+  expect seen.size == 155
+  tab.press("escape")
+}
+
 test "dawn shows the night that was played, and the next night starts afresh" {
   set_time_limit(5m)
   expected = night_with_right_held()
@@ -79,6 +131,8 @@ test "dawn shows the night that was played, and the next night starts afresh" {
   expect tab.is_visible("Dawn on reef 1")
   expect_figures(tab, expected)
   expect_trail(tab, expected.night)
+  expect_portrait(tab, expected)
+  expect_table(tab, expected)
 
   tab.click("Same reef again")
   expect tab.texts(role(:timer)) == ["1:30"] and tab.texts(css(".eaten")) == ["0 eaten"]

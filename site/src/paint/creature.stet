@@ -10,11 +10,16 @@ import ./drawing { Pen, add_circle, add_line, fill, glow, rgb, stroke }
 // The arms thin and pale from trunk to tip.
 const widths = [8.0, 5.6, 3.9, 2.7, 1.8]
 const trunk_color = rgb(240, 122, 74)
-const tip_color = rgb(255, 226, 186)
+pub const tip_color = rgb(255, 226, 186)
 
 pub fn paint(pen: Pen, arms: Arms, limbs: [Limb], stance: Stance) {
   glow(pen, stance.position, 170.0, rgb(255, 150, 100), 0.17)
   paint_tendrils(pen, arms, limbs, stance.seconds)
+  paint_limbs(pen, limbs)
+  paint_disc(pen, stance)
+}
+
+pub fn paint_limbs(pen: Pen, limbs: [Limb]) {
   for level in reverse 0..ring_count {
     pen.begin_path()
     for branch, limb in limbs {
@@ -25,8 +30,6 @@ pub fn paint(pen: Pen, arms: Arms, limbs: [Limb], stance: Stance) {
     stroke(pen, "rgb(70 22 30 / 0.55)", widths[level] + 1.6)
     stroke(pen, trunk_color.toward(tip_color, F64(level) / F64(ring_count)).css(), widths[level])
   }
-
-  paint_disc(pen, stance)
 }
 
 pub fn add_limb(pen: Pen, limb: Limb) {
@@ -48,7 +51,7 @@ fn paint_tendrils(pen: Pen, arms: Arms, limbs: [Limb], seconds: F64) {
   stroke(pen, tip_color.css(opacity: 0.9), 1.1)
 }
 
-fn add_curl(pen: Pen, start: Vector, start_angle: F64, turn: F64) {
+pub fn add_curl(pen: Pen, start: Vector, start_angle: F64, turn: F64) {
   var point = start, angle = start_angle
   pen.move_to(point.x, point.y)
   for step in 1..=7 {
@@ -59,7 +62,7 @@ fn add_curl(pen: Pen, start: Vector, start_angle: F64, turn: F64) {
 }
 
 // The disc has five lobes, each with a pair of pale ribs.
-fn paint_disc(pen: Pen, stance: Stance) {
+pub fn paint_disc(pen: Pen, stance: Stance) {
   center = stance.position
   angles = List.filled_by(arm_count, arm => stance.angle + tau * (F64(arm) + 0.5) / F64(arm_count))
   pen.begin_path()

@@ -50,3 +50,11 @@ pub fn arm_of(branch: Branch) -> Int { place_in_ring(branch) >> ring(branch) }
 
 // Whether the branch is the counterclockwise one of its fork.
 pub fn is_left(branch: Branch) -> Bool { branch >= arm_count and place_in_ring(branch) % 2 == 0 }
+
+// The arm's letter, and then the turn at each fork on the way out, as in "B-LRL".
+pub fn name_of(branch: Branch) -> Text {
+  inner = parent(branch) else return ["A", "B", "C", "D", "E"][branch]
+  name_of(inner)
+    + (if ring(branch) == 1 { "-" } else { "" })
+    + (if is_left(branch) { "L" } else { "R" })
+}

@@ -19,3 +19,6 @@ test "a fork's two branches are on their parent's arm, one to each side" {
 expect parent(4) is none
 expect parent(5) == 0
 expect parent(154) == 74
+
+expect [0, 4, 5, 8, 17, 75, 154].map(branch => name_of(branch))
+  == ["A", "E", "A-L", "B-R", "A-RL", "A-LLLL", "E-RRRR"]
