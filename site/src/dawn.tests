@@ -7,7 +7,7 @@ import ./sea/night { Night }
 
 with test_tabs
 
-const reef_number = 1
+const reef_number = 5
 
 // What a night should come to, tallied from what happens in each tick and not from its own totals.
 data Expected {
@@ -128,7 +128,7 @@ test "dawn shows the night that was played, and the next night starts afresh" {
   set_time_limit(5m)
   expected = night_with_right_held()
   tab = play_with_right_held()
-  expect tab.is_visible("Dawn on reef 1")
+  expect tab.is_visible("Dawn on reef 5")
   expect_figures(tab, expected)
   expect_trail(tab, expected.night)
   expect_portrait(tab, expected)

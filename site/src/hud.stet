@@ -56,6 +56,7 @@ table wording(hint: Advice, device: Device) -> Text {
   :unfurl  | :keys  => "Hold an arrow key, and that side opens."
   :climb   | _      => "Open upward to climb off the sand."
   :sail    | _      => "Sail for the next sea fan, where the food streams past."
+  :whirl   | _      => "An eddy! Stay open, and ride it round for the food that circles here."
   :curl    | _      => "When your tips light up, {device.to_curl} to catch the fan."
   :feed    | _      => "Open downstream to feed, and swing up and down for more."
   :brace   | _      => "To ease the pull, {device.to_curl} until the surge has passed."

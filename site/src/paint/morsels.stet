@@ -17,6 +17,7 @@ pub fn paint_adrift(pen: Pen, camera: Camera, reef: Reef, food: Food, swept: F64
   for morsel in first..end {
     if not food.is_adrift(morsel) { continue }
     speck = plankton.speck(reef, morsel, swept)
+    if speck.brightness == 0.0 { continue }
     twinkle = 1.0 + 0.18 * (swept / 45.0 + 30.0 * scatter(morsel, 0.0)).sin()
     if camera.spans(speck.position.x, 20.0) {
       lights.push((speck.position, speck.brightness * twinkle))

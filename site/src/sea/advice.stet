@@ -5,7 +5,7 @@ import ./reef { stretch_count }
 import ./star { ticks_per_second }
 import ./tide
 
-pub type Advice = unfurl | climb | sail | curl | feed | brace | move_on | rest
+pub type Advice = unfurl | climb | sail | whirl | curl | feed | brace | move_on | rest
 
 pub fn for_night(now: Night) -> Advice {
   if not now.is_dark() { return :rest }
@@ -17,6 +17,7 @@ pub fn for_night(now: Night) -> Advice {
     return if tide.mood(now.seconds()) == :calm { :feed } else { :brace }
   }
 
+  if now.reef.eddy_near(position).center.is_within(220.0, position) { return :whirl }
   if position.is_within(380.0, now.reef.tall_fan(stop).heart()) { return :curl }
   if position.y > now.reef.floor(position.x) - 70.0 { return :climb }
   if now.seconds() < 4.0 { :unfurl } else { :sail }

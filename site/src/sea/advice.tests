@@ -28,7 +28,7 @@ test "a star that's holding on is warned before the surge arrives" {
 test "a star that can't reach what's left of the ribbon isn't told to go on feeding" {
   var now = Night(1)
   while now.seconds() < 8.0 { _ = now.advance(autopilot.choose_aim(now)) }
-  while now.seconds() < 26.0 {
+  while now.seconds() < 29.0 {
     is_calm = tide.mood(now.seconds()) == :calm
     _ = now.advance(if is_calm { Aim { direction: 1.2, width: 0.65 } } else { aim.curled })
   }

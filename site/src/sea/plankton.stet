@@ -5,12 +5,16 @@ import math { tau }
 import ./geometry { Vector, at, heading, mix, ramp, scatter }
 import ./reef { Reef, stretch_count, stretch_length }
 
-pub const ribbon_size = 80
-const ring_size = 14
+pub const ribbon_size = 120
+const ring_size = 20
 pub const morsels_per_stretch = ribbon_size + ring_size
 pub const morsel_count = stretch_count * morsels_per_stretch
 
-const ribbon_length = 1200.0
+// A ribbon is a loop. Only part of it shows, from a little upstream of the fan, so that a star has
+// to wait there to meet it all.
+const ribbon_length = 1500.0
+const showing_length = 840.0
+const upstream_length = 360.0
 const ribbon_width = 360.0
 
 // A morsel fades out at the end of its ribbon, and comes back at the start.
@@ -34,17 +38,17 @@ pub fn speck(reef: Reef, morsel: Size, swept: F64) -> Speck {
 
   along = (phase * ribbon_length + swept).floor_mod(ribbon_length)
   wave = 34.0 * (along / 170.0 + F64(stretch)).sin() + 7.0 * (swept / 50.0 + 40.0 * phase).sin()
-  offset = at(along - ribbon_length / 2.0, (lane - 0.42) * ribbon_width + wave)
+  offset = at(min(along, showing_length) - upstream_length, (lane - 0.42) * ribbon_width + wave)
   Speck {
     position: reef.tall_fan(stretch).heart() + offset,
-    brightness: ramp(0.0, 90.0, min(along, ribbon_length - along)),
+    brightness: ramp(0.0, 90.0, min(along, showing_length - along)),
   }
 }
 
 // The range of numbers that has every morsel between these two distances downstream.
 pub fn numbers_between(left: F64, right: F64) -> (Size, Size) {
   first = ((left - stretch_length) / stretch_length).ceil().to_int_clamped(0, stretch_count)
-  end = ((right + ribbon_length / 2.0) / stretch_length + 1.0).to_int_clamped(first, stretch_count)
+  end = ((right + upstream_length) / stretch_length + 1.0).to_int_clamped(first, stretch_count)
   (first * morsels_per_stretch, end * morsels_per_stretch)
 }
 

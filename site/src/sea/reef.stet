@@ -45,7 +45,7 @@ fn Reef.add_stretch(edit self, edit rng: Rng, start: F64, depth: F64) {
   @fans.push(fan.grow(edit rng, at(low_x, @floor(low_x) + 8.0), mix(170.0, 230.0, rng.float())))
 
   is_above = depth > 780.0
-  center = at(start + 720.0, tall_root.y - 180.0 + (if is_above { -300.0 } else { 300.0 }))
+  center = at(start + 720.0, tall_root.y - 180.0 + (if is_above { -190.0 } else { 190.0 }))
   @eddies.push(Eddy { center, turn: if is_above { -1.0 } else { 1.0 } })
 }
 
@@ -73,13 +73,18 @@ pub fn Reef.floor(self, x: F64) -> F64 {
 pub fn Reef.flow(self, point: Vector, seconds: F64) -> Vector {
   speed = current_speed * mix(1.2, 0.8, (point.y / deepest).clamp(0.0, 1.0))
   stream = at(speed, 22.0 * (point.x / 260.0 + 0.4 * seconds).sin())
-  stretch = (point.x / stretch_length).floor().to_int_clamped(0, stretch_count - 1)
-  @eddies[stretch].stir(stream, point) * tide.strength(seconds)
+  @eddy_near(point).stir(stream, point, seconds) * tide.strength(seconds)
 }
 
-// The water spirals gently inward, which is enough to carry an open star round in a loop.
-fn Eddy.stir(self, stream: Vector, point: Vector) -> Vector {
+pub fn Reef.eddy_near(self, point: Vector) -> Eddy {
+  @eddies[(point.x / stretch_length).floor().to_int_clamped(0, stretch_count - 1)]
+}
+
+// The water spirals inward, which carries an open star round in loops. Every few seconds the eddy
+// goes slack, so that it never keeps a star for good.
+fn Eddy.stir(self, stream: Vector, point: Vector, seconds: F64) -> Vector {
+  vigor = ramp(-0.85, -0.35, (0.8 * seconds + @center.y).sin())
   offset = (point - @center) / eddy_radius
-  swirl = offset.turned_clockwise() * (520.0 * @turn) - offset * 220.0
-  stream.toward(swirl, ramp(1.0, 0.5, offset.length()))
+  swirl = offset.turned_clockwise() * (880.0 * @turn) - offset * 860.0
+  stream.toward(swirl, vigor * ramp(1.0, 0.6, offset.length()))
 }

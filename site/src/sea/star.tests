@@ -39,3 +39,18 @@ test "a ball rolls along the seabed, and the surface stops a climb" {
   expect ball.velocity.x > 20.0 and ball.spin > 0.5
   expect after(12, open_toward(-pi / 2.0)).position.y == 30.0
 }
+
+test "an eddy carries an open star right round, and then lets it go" {
+  sea = Reef(each(1, 2, 3))
+  eddy = sea.eddies[0]
+  var star = Star { position: eddy.center - at(150.0, 0.0) }, turned = 0.0
+  for tick in 0..12 * 60 {
+    was_at = star.position - eddy.center
+    aim = if tick < 6 * 60 { open_toward((-was_at).angle()) } else { open_toward(0.0) }
+    _ = star.advance(aim, sea, F64(tick) / 60.0)
+    now_at = star.position - eddy.center
+    turned += was_at.cross(now_at).atan2(was_at.dot(now_at))
+  }
+
+  expect turned * eddy.turn > 2.0 * pi and star.position.x > eddy.center.x + 200.0
+}
