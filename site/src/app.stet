@@ -2,17 +2,20 @@
 import icons { Icon }
 import widgets/dialog
 import widgets/shortcuts
+import widgets/toasts
 import ./controls
 import ./dawn
 import ./game
 import ./hud
+import ./saved
 import ./stage
 
-type Command = pause
+type Command = pause | mute
 
 const commands = [
   shortcuts.Command { id: Command.pause, label: "Pause", keys: "escape" },
   shortcuts.Command { id: Command.pause, label: "Pause", keys: "p" },
+  shortcuts.Command { id: Command.mute, label: "Sound on or off", keys: "m" },
 ]
 
 var listener = shortcuts.Listener()
@@ -21,6 +24,7 @@ fn press_key(event: KeyEvent) {
   if game.phase != :playing { return }
   match @listener.press(event, commands) {
     some(:pause) => game.pause()
+    some(:mute) => saved.set_muted(not saved.is_muted)
     none => controls.key_down(event)
   }
 }
@@ -39,6 +43,7 @@ view Page() {
       :dawn => <dawn.Dawn/>
     }
     if game.phase == :paused { <Paused/> }
+    <toasts.ToastList/>
   </main>
 }
 
@@ -50,6 +55,9 @@ view Title() {
     <button class="primary" autofocus on.click={game.begin(game.first_reef())}>
       "Begin the night"
     </button>
+    if saved.best > 0 {
+      <p class="muted">"Your best night: {saved.best.with_noun("morsel", "morsels")}"</p>
+    }
   </section>
 }
 
@@ -80,7 +88,7 @@ view Paused() {
   <dialog.Dialog aria-label="Paused" on.close={game.resume()}>
     <h2>"Slack water"</h2>
     <HowToPlay/>
-    <p class="muted">"The arrow keys, or W, A, S and D, also steer. Escape pauses."</p>
+    <p class="muted">"The arrow keys, or W, A, S and D, also steer. Escape pauses, and M mutes."</p>
     <footer class="row">
       <button class="primary" autofocus on.click={game.resume()}>"Drift on"</button>
       <button on.click={game.begin(game.tonight.reef.seed)}>"Start over"</button>

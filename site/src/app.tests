@@ -113,3 +113,14 @@ test "a key that's let go during a pause doesn't stay held" {
   tab.press("enter")
   wait_for_hint(tab, "Open upward to climb")
 }
+
+test "the sound stays off after a reload, until M turns it on" {
+  set_time_limit(120s)
+  tab = begin_night()
+  tab.click("Turn sound off")
+  tab.reload()
+  tab.click("Begin the night")
+  expect tab.is_visible("Turn sound on")
+  tab.press("m")
+  expect tab.is_visible("Turn sound off")
+}

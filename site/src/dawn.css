@@ -85,7 +85,7 @@
 .summary {
   display: grid;
   align-content: center;
-  gap: 1.3rem;
+  gap: 1.1rem;
 }
 
 .summary > * {
@@ -103,10 +103,14 @@
   color: var(--faint-ink);
 }
 
-.summary button {
+.summary button:not(.link) {
   height: 2.8rem;
   padding-inline: 1.3rem;
   font-size: 1rem;
+}
+
+.extras {
+  --gap: 1.5rem;
 }
 
 .figures {

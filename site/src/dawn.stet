@@ -1,9 +1,11 @@
 // The screen that sums up a night.
 import browser
 import extra/zoomable { Zoom, Zoomable }
+import widgets/toasts
 import ./game
 import ./haul
 import ./paint/chart
+import ./saved
 
 // The trail is drawn in this many milliseconds.
 const drawing_time = 2500.0
@@ -21,6 +23,7 @@ pub view Dawn() {
         <hgroup>
           <p>"Dawn on reef {game.tonight.reef.seed}"</p>
           <h1>"{game.tonight.food.eaten.with_noun("morsel", "morsels")} eaten"</h1>
+          <p class="verdict">{verdict(game.tonight.food.eaten)}</p>
         </hgroup>
         <dl class="figures">
           <div><dt>"Trail"</dt><dd>"{@trail.meters().to_fixed(1)} m"</dd></div>
@@ -31,7 +34,10 @@ pub view Dawn() {
         <div class="row">
           <button class="primary" on.click={game.begin(game.any_reef())}>"Drift a new reef"</button>
           <button on.click={game.begin(game.tonight.reef.seed)}>"Same reef again"</button>
-          <button on.click={@shows_table = true}>"Every branch"</button>
+        </div>
+        <div class="row extras">
+          <button class="link" on.click={@shows_table = true}>"Every branch"</button>
+          <button class="link" on.click={copy_link()}>"Copy a link to this reef"</button>
         </div>
       </div>
     </div>
@@ -39,6 +45,30 @@ pub view Dawn() {
       <haul.BranchTable catches={@catches} on.close={@shows_table = false}/>
     }
   </section>
+}
+
+fn verdict(eaten: Int) -> Text {
+  if game.is_best_night { return "{appetite(eaten)} It's your best yet." }
+  if saved.best == 0 { appetite(eaten) } else { "{appetite(eaten)} Your best is {saved.best}." }
+}
+
+table appetite(eaten: Int) -> Str {
+  0..=99    => "A hungry night."
+  100..=299 => "A light supper."
+  300..=499 => "A good night's feeding."
+  500..=699 => "A feast."
+  else      => "A night that the reef will remember."
+}
+
+action copy_link() {
+  skip if running
+
+  link = "{window.location.origin}{window.location.pathname}?reef={game.tonight.reef.seed}"
+  if await Clipboard.write(link) {
+    toasts.show("Link copied.", kind: :success)
+  } else {
+    toasts.show("This browser wouldn't copy it. The link is {link}", kind: :warning, duration: 0s)
+  }
 }
 
 view TrailChart() {

@@ -34,10 +34,16 @@ fn night_with_right_held() -> Expected {
   expected
 }
 
-fn play_with_right_held() -> BrowserTab {
-  tab = open_tab("/?reef={reef_number}")
+// A whole night passes far sooner in a small window with few frames.
+fn open_small_tab(address: Str) -> BrowserTab {
+  tab = open_tab(address)
   tab.resize(320, 200)
   tab.set_frame_rate(4)
+  tab
+}
+
+fn play_with_right_held() -> BrowserTab {
+  tab = open_small_tab("/?reef={reef_number}")
   tab.press("enter")
   tab.key_down("right")
   wait(95s)
@@ -134,6 +140,27 @@ test "dawn shows the night that was played, and the next night starts afresh" {
   expect_portrait(tab, expected)
   expect_table(tab, expected)
 
+  expect tab.texts(css(".verdict")) == ["A good night's feeding. It's your best yet."]
+  tab.click("Copy a link to this reef")
+  expect tab.is_visible("Link copied.") and (tab.copied() else "").ends_with("/?reef=5")
+
   tab.click("Same reef again")
   expect tab.texts(role(:timer)) == ["1:30"] and tab.texts(css(".eaten")) == ["0 eaten"]
+  tab.reload()
+  expect tab.is_visible("Your best night: {expected.catches.sum()} morsels")
+}
+
+test "a night with nothing caught still has its dawn, which leaves the best score alone" {
+  set_time_limit(5m)
+  tab = open_small_tab("/?reef=nonsense")
+  tab.store(:local, "basket-star", `{"best": 12}`)
+  tab.press("enter")
+  wait(97s)
+  expect tab.texts(css("h1")) == ["0 morsels eaten"]
+  expect tab.texts(css(".verdict")) == ["A hungry night. Your best is 12."]
+  expect tab.texts(css(".arms b")) == ["0", "0", "0", "0", "0"]
+  expect not tab.overflows_horizontally(css(".dawn"))
+
+  tab.click("Drift a new reef")
+  expect tab.texts(role(:timer)) == ["1:30"]
 }

@@ -1,12 +1,14 @@
 // Which night is being played, and how far the player has got with it.
 import router
 import ./controls
+import ./saved
 import ./sea/aim { Aim }
 import ./sea/autopilot
 import ./sea/event { Event }
 import ./sea/night { Night }
 import ./sea/reef { Seed }
 import ./sea/star { tick_seconds, ticks_per_second }
+import ./sound
 
 pub type Phase = title | playing | paused | dawn
 
@@ -14,6 +16,9 @@ pub var phase = Phase.title
 
 // Behind the title, this is a night that plays itself.
 pub var tonight = demonstration()
+
+// Whether the night that has just ended beat every one before it.
+pub var is_best_night = false
 
 // Time that has passed but doesn't yet make up a tick.
 pub var spare_seconds = 0.0
@@ -34,6 +39,7 @@ pub fn first_reef() -> Seed {
 pub fn any_reef() -> Seed { 1 + Random.below(9999) }
 
 pub fn begin(seed: Seed) {
+  sound.wake()
   @tonight = Night(seed)
   @spare_seconds = 0.0
   @phase = :playing
@@ -66,6 +72,15 @@ pub fn advance(seconds: F64, aim: Aim) -> List<Event> {
   }
 
   if @phase == :title and @tonight.seconds_left() < 15 { @tonight = demonstration() }
-  if @phase == :playing and @tonight.is_over() { @phase = :dawn }
+  if @phase == :playing {
+    for event in events { sound.play(event) }
+    if @tonight.is_over() { finish() }
+  }
+
   events
+}
+
+fn finish() {
+  @is_best_night = saved.record_night(@tonight.food.eaten)
+  @phase = :dawn
 }

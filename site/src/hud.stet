@@ -2,6 +2,7 @@
 import icons { Icon }
 import ./controls { Device }
 import ./game
+import ./saved
 import ./sea/advice { Advice }
 import ./sea/night { night_seconds }
 import ./sea/tide
@@ -25,6 +26,13 @@ pub view Hud() {
       <p role="timer">"{@seconds_left / 60}:{(@seconds_left % 60).zero_pad(2)}"</p>
     </div>
     <div class="tools">
+      <button
+        class="icon ghost"
+        aria-label={if saved.is_muted { "Turn sound on" } else { "Turn sound off" }}
+        on.click={saved.set_muted(not saved.is_muted)}
+      >
+        <Icon name={if saved.is_muted { icons.volume_x } else { icons.volume_2 }}/>
+      </button>
       <button class="icon ghost" aria-label="Pause" on.click={game.pause()}>
         <Icon name={icons.pause}/>
       </button>
