@@ -9,12 +9,12 @@
   --faint-ink: #b4cbe0;
   --coral: #ffab80;
   --morsel: #96ffd6;
-  --glass: rgb(5 16 38 / 0.72);
+  --glass: rgb(5 16 38 / 0.88);
   color-scheme: dark;
 }
 
 /* Stet's widgets take their surfaces from these. */
-:root, .dark {
+.dark {
   --background: #06122a;
   --card: #0a1c3a;
   --popover: #0a1c3a;

@@ -10,7 +10,7 @@
   background: linear-gradient(90deg, rgb(4 13 32 / 0.92) 18rem, rgb(4 13 32 / 0) 46rem);
 }
 
-.title > * {
+.title > :not(.how) {
   margin: 0;
 }
 
@@ -39,7 +39,7 @@
 .how {
   display: grid;
   gap: clamp(0.4rem, 1.8vh, 1rem);
-  margin: 0;
+  margin: 0 0 0.6rem;
   padding: 0;
 }
 
@@ -83,6 +83,15 @@
 @media (max-height: 480px) {
   .title em {
     display: inline;
+  }
+
+  .title {
+    grid-template-columns: minmax(0, 22rem);
+    padding-inline: 1.5rem;
+  }
+
+  .how li {
+    font-size: 0.9rem;
   }
 
   .lead {

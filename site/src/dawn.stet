@@ -53,10 +53,10 @@ fn verdict(eaten: Int) -> Text {
 }
 
 table appetite(eaten: Int) -> Str {
-  0..=99    => "A hungry night."
-  100..=299 => "A light supper."
-  300..=499 => "A good night's feeding."
-  500..=699 => "A feast."
+  0..=149   => "A hungry night."
+  150..=399 => "A light supper."
+  400..=649 => "A good night's feeding."
+  650..=849 => "A feast."
   else      => "A night that the reef will remember."
 }
 
@@ -73,7 +73,7 @@ action copy_link() {
 
 view TrailChart() {
   // On a narrow screen, the chart opens on a part that's large enough to read.
-  var zoom = if Window.size().0 < 700 { Zoom.new(scale: 2.5, x: 0.2) } else { Zoom.new() }
+  var zoom = if Window.size().0 < 700 { Zoom.new(scale: 2.5, x: 0.2, y: 0.75) } else { Zoom.new() }
 
   <figure class="chart">
     <div class="frame">

@@ -140,7 +140,8 @@ test "dawn shows the night that was played, and the next night starts afresh" {
   expect_portrait(tab, expected)
   expect_table(tab, expected)
 
-  expect tab.texts(css(".verdict")) == ["A good night's feeding. It's your best yet."]
+  expect 150 <= expected.catches.sum() < 400
+  expect tab.texts(css(".verdict")) == ["A light supper. It's your best yet."]
   tab.click("Copy a link to this reef")
   expect tab.is_visible("Link copied.") and (tab.copied() else "").ends_with("/?reef=5")
 

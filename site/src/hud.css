@@ -87,3 +87,9 @@
   color: #2a1505;
   font-weight: 600;
 }
+
+@media (max-width: 480px) {
+  .clock > :global(svg):first-child {
+    display: none;
+  }
+}

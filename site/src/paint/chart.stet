@@ -26,11 +26,11 @@ pub fn paint_wake(pen: Pen, trail: Trail) {
   }
 }
 
-// Takes in the whole trail, and all of the sea's depth.
+// Takes in the whole trail and all of the sea's depth. Any room that's left over is sky.
 pub fn camera_for(trail: Trail) -> Camera {
   (left, right) = trail.span()
-  scale = min(size.x / (right - left + 700.0), size.y / (deepest + 180.0))
-  Camera { center: at((left + right) / 2.0, deepest / 2.0 - 60.0), size, scale }
+  scale = min(size.x / (right - left + 700.0), size.y / (deepest + 260.0))
+  Camera { center: at((left + right) / 2.0, deepest + 40.0 - size.y / scale / 2.0), size, scale }
 }
 
 pub fn paint_reef(pen: Pen, camera: Camera, night: Night) {
@@ -41,6 +41,29 @@ pub fn paint_reef(pen: Pen, camera: Camera, night: Night) {
   // A veil over the reef makes the trail stand out.
   pen.fill_style = "rgb(24 24 72 / 0.3)"
   fill_view(pen, camera)
+  paint_sunrise(pen, camera)
+}
+
+fn paint_sunrise(pen: Pen, camera: Camera) {
+  corner = camera.top_left()
+  pixel = 1.0 / camera.scale
+  pen.save()
+  pen.begin_path()
+  pen.rect(corner.x, corner.y, size.x * pixel, -corner.y)
+  pen.clip()
+  sky = pen.create_linear_gradient(0.0, -130.0 * pixel, 0.0, 0.0)
+  sky.add_color_stop(0.0, rgb(92, 84, 150).css())
+  sky.add_color_stop(0.6, rgb(226, 134, 146).css())
+  sky.add_color_stop(1.0, rgb(255, 196, 146).css())
+  pen.fill_style = sky
+  fill_view(pen, camera)
+
+  sun = at(corner.x + 0.8 * size.x * pixel, 4.0 * pixel)
+  glow(pen, sun, 220.0 * pixel, rgb(255, 232, 170), 0.85)
+  pen.begin_path()
+  add_circle(pen, sun, 22.0 * pixel)
+  fill(pen, rgb(255, 248, 222).css())
+  pen.restore()
 }
 
 // Draws a run of steps over what's there, so that the trail can be drawn a piece at a time.

@@ -63,7 +63,7 @@ pub fn Effects.paint_flecks(self, pen: Pen) {
   pen.begin_path()
   for fleck in @flecks {
     life = fleck.age / fleck_seconds
-    length = 4.0 * life * (1.0 - life) * fleck.velocity.length() / 2200.0
+    length = 4.0 * life * (1.0 - life) * min(fleck.velocity.length(), 450.0) / 2200.0
     if fleck.position.y > 20.0 {
       add_line(pen, fleck.position, fleck.position - fleck.velocity * length)
     }

@@ -3,6 +3,7 @@ import browser
 import ../sea/aim { Aim }
 import ../sea/night { Night }
 import ../sea/pose { Stance }
+import ../sea/reef { eddy_radius }
 import ./camera { Camera }
 import ./chart
 import ./creature
@@ -29,6 +30,10 @@ pub fn paint(pen: Pen, camera: Camera, night: Night, ahead: F64, aim: Aim, effec
   limbs = star.limbs(reef, stance)
 
   water.paint(pen, camera, seconds, daylight)
+  for eddy in reef.eddies {
+    if camera.spans(eddy.center.x, eddy_radius) { water.paint_eddy(pen, eddy, seconds) }
+  }
+
   effects.paint_flecks(pen)
   scenery.paint_fans(pen, camera, reef, seconds, daylight)
   chart.paint_wake(pen, night.trail)

@@ -80,11 +80,14 @@ pub fn Reef.eddy_near(self, point: Vector) -> Eddy {
   @eddies[(point.x / stretch_length).floor().to_int_clamped(0, stretch_count - 1)]
 }
 
-// The water spirals inward, which carries an open star round in loops. Every few seconds the eddy
-// goes slack, so that it never keeps a star for good.
+// From 0 to 1. Every few seconds an eddy goes slack, so that it never keeps a star for good.
+pub fn Eddy.vigor(self, seconds: F64) -> F64 {
+  ramp(-0.85, -0.35, (0.8 * seconds + @center.y).sin())
+}
+
+// The water spirals inward, which carries an open star round in loops.
 fn Eddy.stir(self, stream: Vector, point: Vector, seconds: F64) -> Vector {
-  vigor = ramp(-0.85, -0.35, (0.8 * seconds + @center.y).sin())
   offset = (point - @center) / eddy_radius
   swirl = offset.turned_clockwise() * (880.0 * @turn) - offset * 860.0
-  stream.toward(swirl, vigor * ramp(1.0, 0.6, offset.length()))
+  stream.toward(swirl, @vigor(seconds) * ramp(1.0, 0.6, offset.length()))
 }
