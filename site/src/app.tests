@@ -60,6 +60,10 @@ fn hint(tab: BrowserTab) -> Text { tab.texts(css(".hint")).join("") }
 fn point_downstream(tab: BrowserTab) { tab.point_at(css(".sea"), 620.0, 170.0) }
 fn point_upstream(tab: BrowserTab) { tab.point_at(css(".sea"), 10.0, 150.0) }
 
+fn pull_percent(tab: BrowserTab) -> Int {
+  tab.value(css("meter")).to_int() else panic("the meter has no value")
+}
+
 fn wait_for_hint(tab: BrowserTab, start: Str) {
   expect becomes_true(12s, () => hint(tab).starts_with(start))
 }
@@ -76,6 +80,13 @@ test "with a mouse, a player who follows the hints catches a fan, feeds and lets
   wait(3s)
   expect tab.texts(css(".pull")) == ["Pull on 6 grips"] and hint(tab).starts_with("Open downstream")
   expect tab.texts(css(".eaten")) != ["0 eaten"]
+
+  // The meter rises with the arms open, and falls with them curled.
+  expect 50 < pull_percent(tab) < 100
+  tab.pointer_down()
+  wait(1500ms)
+  expect 0 < pull_percent(tab) < 40
+  tab.pointer_up()
 
   point_upstream(tab)
   wait(2s)
@@ -123,4 +134,21 @@ test "the sound stays off after a reload, until M turns it on" {
   expect tab.is_visible("Turn sound on")
   tab.press("m")
   expect tab.is_visible("Turn sound off")
+}
+
+test "the page survives whatever is clicked and pressed" {
+  set_time_limit(120s)
+  begin_night().run_random_steps(25)
+}
+
+test "a surge is announced, and then passes" {
+  set_time_limit(120s)
+  tab = begin_night()
+  tab.set_frame_rate(4)
+  wait(11s)
+  expect not tab.is_visible("Surge")
+  wait(1500ms)
+  expect tab.is_visible("Surge")
+  wait(6500ms)
+  expect not tab.is_visible("Surge")
 }

@@ -38,20 +38,20 @@ pub fn aim_from(star: Vector, scale: F64) -> Aim {
 
 pub fn move_pointer(event: PointerEvent) {
   // Only the newest finger aims, and a mouse that's nudged doesn't take over from held keys.
-  if event.touch and @finger != event.id { return }
+  if is_finger(event) and @finger != event.id { return }
   if not @held_keys.is_empty() { return }
   @pointer = at(event.client_x, event.client_y)
-  @device = if event.touch { :touch } else { :mouse }
+  @device = if is_finger(event) { :touch } else { :mouse }
 }
 
 pub fn press(event: PointerEvent) {
-  if event.touch { @finger = event.id } else if event.button == 0 { @is_pressed = true }
+  if is_finger(event) { @finger = event.id } else if event.button == 0 { @is_pressed = true }
   move_pointer(event)
 }
 
 pub fn lift(event: PointerEvent) {
   @is_pressed = false
-  if event.touch and @finger == event.id {
+  if is_finger(event) and @finger == event.id {
     @finger = none
     @pointer = none
   }
@@ -74,3 +74,6 @@ pub fn release_all() {
   @finger = none
   if @device == :touch { @pointer = none }
 }
+
+// A stylus may not be able to hover, so it steers as a finger does.
+fn is_finger(event: PointerEvent) -> Bool { event.touch or event.pen }

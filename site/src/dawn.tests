@@ -42,11 +42,13 @@ fn open_small_tab(address: Str) -> BrowserTab {
   tab
 }
 
-fn play_with_right_held() -> BrowserTab {
+fn play_with_right_held(expected: Expected) -> BrowserTab {
   tab = open_small_tab("/?reef={reef_number}")
   tab.press("enter")
   tab.key_down("right")
-  wait(95s)
+  wait(93s)
+  expect tab.texts(css(".eaten")) == ["{expected.catches.sum()} eaten"]
+  wait(2s)
   tab.resize(1280, 800)
   wait(3s)
   tab
@@ -133,7 +135,7 @@ fn expect_table(tab: BrowserTab, expected: Expected) {
 test "dawn shows the night that was played, and the next night starts afresh" {
   set_time_limit(5m)
   expected = night_with_right_held()
-  tab = play_with_right_held()
+  tab = play_with_right_held(expected)
   expect tab.is_visible("Dawn on reef 5")
   expect_figures(tab, expected)
   expect_trail(tab, expected.night)

@@ -52,7 +52,9 @@ pub fn pause() {
 }
 
 pub fn resume() {
-  if @phase == :paused { @phase = :playing }
+  if @phase != :paused { return }
+  sound.wake()
+  @phase = :playing
 }
 
 task pause_when_left {

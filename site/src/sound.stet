@@ -14,13 +14,21 @@ var audio: AudioContext? = none
 var last_note_at = 0.0
 
 // A browser only allows sound after a click or a key press, so call this from one.
-pub fn wake() {
+// A phone also suspends it while the page is hidden.
+pub action wake() {
+  overlap if running
+
   if @audio is none and window.supports("AudioContext") { @audio = AudioContext() }
+  context = @audio else return
+
+  // If the browser refuses, the night is played in silence.
+  await context.resume() catch _ { return }
 }
 
 pub fn play(event: Event) {
   if saved.is_muted { return }
   context = @audio else return
+  if context.state != :running { return }
   match event {
     :snared(_, branch) => chime(context, branch)
     :gripped(_, _) => tone(context, 150.0, 210.0, volume: 0.07, seconds: 0.12)

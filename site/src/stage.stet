@@ -28,6 +28,7 @@ pub view Sea() {
     on.pointerdown={controls.press(event)}
     on.pointermove={controls.move_pointer(event)}
     on.pointerup={controls.lift(event)}
+    on.contextmenu={event.prevent_default()}
     on.pointercancel={controls.lift(event)}
   ></canvas>
 }

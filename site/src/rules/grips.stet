@@ -44,6 +44,8 @@ pub fn Grips.add(edit self, grip: Grip) -> Bool {
 
 pub fn Grips.set_strain(edit self, at: Size, strain: Strain) {
   require at < @all.size
+  claim @all.size == old @all.size and @all[at] == Grip { ..old @all[at], strain }
+  claim every other in 0..@all.size { other == at or @all[other] == old @all[other] }
 
   @all[at].strain = strain
 }
@@ -51,6 +53,7 @@ pub fn Grips.set_strain(edit self, at: Size, strain: Strain) {
 // Lets go with one tip, because the player has opened it.
 pub fn Grips.release(edit self, tip: Tip) {
   claim not @has(tip)
+  claim every grip in old @all { grip.tip == tip or @all.has(grip) }
 
   at = @all.find_where(grip => grip.tip == tip) else return
   _ = @all.remove(at)
