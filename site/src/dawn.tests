@@ -15,6 +15,9 @@ data Expected {
   catches: List<Int> = List.filled(155, 0),
   fans: Set<Int> = Set(),
   tears: Int = 0,
+  // Places where the star was holding on, and where it was adrift.
+  held: List<Vector> = [],
+  adrift: List<Vector> = [],
   distance: F64 = 0.0,
 }
 
@@ -26,6 +29,11 @@ fn night_with_right_held() -> Expected {
       if event is :snared(_, branch) { expected.catches[branch] += 1 }
       if event is :gripped(_, fan) { expected.fans.add(fan) }
       if event is :torn(_) { expected.tears += 1 }
+    }
+
+    if expected.night.ticks % 20 == 0 {
+      is_adrift = expected.night.star.clinging.grips.is_empty()
+      if is_adrift { expected.adrift.push(was_at) } else { expected.held.push(was_at) }
     }
 
     expected.distance += (expected.night.star.position - was_at).length()
@@ -74,12 +82,19 @@ fn expect_figures(tab: BrowserTab, expected: Expected) {
   expect 0.98 < meters * 500.0 / expected.distance < 1.005
 }
 
-fn expect_trail(tab: BrowserTab, night: Night) {
+fn expect_trail(tab: BrowserTab, expected: Expected) {
+  night = expected.night
   for steps in night.trail.steps.chunks(night.trail.steps.size / 12) {
     expect chart_color(tab, night, steps[0].position).r > 220
   }
 
   expect chart_color(tab, night, Vector { x: 0.0, y: 1300.0 }).r < 100
+
+  // The trail is gold for a swing and white for a drift, except where one is drawn over the other.
+  expect 2 * expected.held.count(point => chart_color(tab, night, point).b < 120)
+    > expected.held.size
+  expect 2 * expected.adrift.count(point => chart_color(tab, night, point).b > 200)
+    > expected.adrift.size
 }
 
 fn arm_total(expected: Expected, arm: Int) -> Int {
@@ -101,6 +116,11 @@ fn expect_portrait(tab: BrowserTab, expected: Expected) {
     color = tab.color_at(canvas, edge.x, edge.y)
     expect (color.a == 255 and color.g > color.r + 20) == (caught > 0)
   }
+
+  // The best catch has a pearl that's nearly twice as wide as a single morsel's.
+  best = expected.catches.find(expected.catches.max() else 0) else panic("there are no branches")
+  rim = portrait.lens.to_screen(portrait.pearl_of(best) + Vector { x: 0.0, y: 8.0 }) * scale
+  expect tab.color_at(canvas, rim.x, rim.y).g > 230
 
   pearl = portrait.lens.to_screen(portrait.pearl_of(2)) * scale
   tab.point_at(canvas, pearl.x, pearl.y)
@@ -138,7 +158,7 @@ test "dawn shows the night that was played, and the next night starts afresh" {
   tab = play_with_right_held(expected)
   expect tab.is_visible("Dawn on reef 5")
   expect_figures(tab, expected)
-  expect_trail(tab, expected.night)
+  expect_trail(tab, expected)
   expect_portrait(tab, expected)
   expect_table(tab, expected)
 

@@ -28,10 +28,14 @@ pub fn paint_adrift(pen: Pen, camera: Camera, reef: Reef, food: Food, swept: F64
 }
 
 pub fn paint_carried(pen: Pen, food: Food, limbs: [Limb]) {
-  paint_lights(pen, food.morsels.filter_map(morsel => {
+  paint_lights(pen, carried_points(food, limbs).map(point => (point, 1.0)))
+}
+
+fn carried_points(food: Food, limbs: [Limb]) -> List<Vector> {
+  food.morsels.filter_map(morsel => {
     :carried(branch, progress) = morsel else return none
-    (limbs[branch].point(1.0 - F64(progress) / F64(ticks_per_branch)), 1.0)
-  }))
+    limbs[branch].point(1.0 - F64(progress) / F64(ticks_per_branch))
+  })
 }
 
 // Each light has a place and a size. Stacked discs make a halo far more cheaply than a blur does.
