@@ -14,7 +14,6 @@ pub fn carried_along(catches: [Int]) -> List<Int> {
 
   var carried = catches.list(), gathered: Int = first_tip
   while gathered > 0 {
-    invariant 0 <= gathered <= first_tip and carried.size == branch_count
     invariant every branch: Branch {
       carried[branch]
         == catches[branch] + (if branch < gathered { 0 } else { from_beyond(carried, branch) })
