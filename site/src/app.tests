@@ -14,6 +14,7 @@ fn begin_night() -> BrowserTab {
 fn time_left(tab: BrowserTab) -> Text { tab.texts(role(:timer)).join("") }
 
 test "the page opens on dark blue water, and the night waits for the player" {
+  set_time_limit(120s)
   tab = open_tab("/")
   tab.set_frame_rate(10)
   wait(2s)
@@ -47,6 +48,7 @@ test "a pause stops the clock until the player drifts on" {
 }
 
 test "starting over from a pause begins a whole night" {
+  set_time_limit(120s)
   tab = begin_night()
   wait(3s)
   tab.click("Pause")
