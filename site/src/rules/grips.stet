@@ -24,7 +24,12 @@ pub type Grips { pub readonly all: List<Grip> = [] }
 pub fn Grips.new() -> Grips { Grips {} }
 
 pub fn Grips.is_empty(self) -> Bool { @all.is_empty() }
-pub fn Grips.has(self, tip: Tip) -> Bool { @all.any(grip => grip.tip == tip) }
+
+pub fn Grips.has(self, tip: Tip) -> Bool {
+  claim result == (any at in 0..@all.size { @all[at].tip == tip })
+
+  @all.any(grip => grip.tip == tip)
+}
 
 // The pull on all of the grips together.
 pub fn Grips.pull(self) -> Int { @all.sum(grip => Int(grip.strain)) }
