@@ -42,8 +42,24 @@ pub fn Arms.flex(edit self, wishes: [Wish]) {
     }
   }
 
+  // A branch that wishes to curl does, once the branches that it forks into are wound up tight.
   claim every branch: Branch {
-    if @openness[branch] < old @openness[branch] { wishes[branch] == :curl }
+    if wishes[branch] == :curl and is_outermost(old @openness, branch) {
+      @openness[branch] == max(old @openness[branch] - 1, 0)
+    }
+  }
+
+  // Nothing curls out of turn, or moves against its wish.
+  claim every branch: Branch {
+    if @openness[branch] < old @openness[branch] {
+      wishes[branch] == :curl and is_outermost(old @openness, branch)
+    }
+  }
+
+  claim every branch: Branch {
+    if @openness[branch] > old @openness[branch] {
+      wishes[branch] == :open and @openness[branch] == old @openness[branch] + 1
+    }
   }
 
   @openness = List.filled_by(branch_count, branch => flexed(@openness, wishes, branch))
@@ -68,6 +84,11 @@ fn is_parent_ready(openness: [Openness], wishes: [Wish], branch: Branch) -> Bool
 spec fn is_parent_open(openness: [Openness], branch: Branch) -> Bool {
   inner = parent(branch) else return true
   openness[inner] == fully_open
+}
+
+// Whether nothing that forks from this branch is open at all.
+pub spec fn is_outermost(openness: [Openness], branch: Branch) -> Bool {
+  every outer: Branch { parent(outer) != branch or openness[outer] == 0 }
 }
 
 fn are_children_curled(openness: [Openness], branch: Branch) -> Bool {

@@ -60,6 +60,9 @@ pub fn Grips.release(edit self, tip: Tip) {
   claim not @has(tip)
   claim every grip in old @all { grip.tip == tip or @all.has(grip) }
 
+  // No grip is added or changed, and the rest stay in order of age.
+  claim @all == (old @all).filter(grip => grip.tip != tip)
+
   at = @all.find_where(grip => grip.tip == tip) else return
   _ = @all.remove(at)
 }
@@ -74,9 +77,13 @@ pub fn Grips.give_way(edit self) -> Grip? {
     every grip in old @all { grip.strain <= torn.strain }
   }
 
-  // That grip is the only one that's lost.
+  // That grip is the only one that's lost, and every older grip was less strained.
   claim if result is some(torn) {
-    any at in 0..old @all.size { old @all[at] == torn and @all == (old @all).without(at) }
+    any at in 0..old @all.size {
+      old @all[at] == torn
+        and @all == (old @all).without(at)
+        and (every older in 0..at { old @all[older].strain < torn.strain })
+    }
   }
 
   // A player never loses a grip that was within its own strength.
