@@ -1,6 +1,6 @@
 // How the star catches hold of sea fans, hangs from them and lets go.
 import ../rules/branches { Tip }
-import ../rules/grips { Grip, Grips }
+import ../rules/grips { Grip, Grips, Strain }
 import ./aim { Aim }
 import ./event { Event }
 import ./geometry { Vector, mix }
@@ -77,29 +77,49 @@ pub fn Clinging.take_strain(
   reef: Reef,
   seconds: F64,
 ) -> Tug {
-  if @grips.is_empty() { return Tug {} }
-  count = F64(@grips.all.size)
-  average = F64(@grips.pull()) / count
-  var tug = Tug { stiffness: 9.0 }
-  for index, grip in copy @grips.all {
+  // Each grip takes the strain of its own line, from its own tip to its own twig.
+  claim @grips.all.size == old @grips.all.size
+  claim every at, grip in old @grips.all {
     arm = limbs[grip.tip].end - center
     line = anchor(grip, reef, seconds) - center
-    tension = tension_in(line, arm.length() + give * (F64(grip.strain) - average), velocity)
-    strain = mix(F64(grip.strain), tension / force_per_strain, strain_rate)
-    @grips.set_strain(index, strain.round().to_int_clamped(0, 1_000_000))
+    tension = tension_in(line, slack_length(arm, grip, old @grips), velocity)
+    @grips.all[at] == Grip { ..grip, strain: eased(grip.strain, tension) }
+  }
+
+  claim @numb_for == old @numb_for
+
+  if @grips.is_empty() { return Tug {} }
+  held = copy @grips
+  var tug = Tug { stiffness: 9.0 }
+  for index, grip in held.all {
+    arm = limbs[grip.tip].end - center
+    line = anchor(grip, reef, seconds) - center
+    tension = tension_in(line, slack_length(arm, grip, held), velocity)
+    @grips.set_strain(index, eased(grip.strain, tension))
 
     // A grip also turns the star until the arm that holds it points at the twig.
     tug.force += line.unit() * tension
-    tug.torque += 70.0 * arm.unit().cross(line.unit()) / count
+    tug.torque += 70.0 * arm.unit().cross(line.unit()) / F64(held.all.size)
   }
 
   tug
 }
 
-fn tension_in(line: Vector, slack_length: F64, velocity: Vector) -> F64 {
-  stretch = line.length() - slack_length
+// How long a grip's line can get before it pulls.
+fn slack_length(arm: Vector, grip: Grip, held: Grips) -> F64 {
+  average = F64(held.pull()) / F64(held.all.size)
+  arm.length() + give * (F64(grip.strain) - average)
+}
+
+fn tension_in(line: Vector, slack: F64, velocity: Vector) -> F64 {
+  stretch = line.length() - slack
   if stretch <= 0.0 { return 0.0 }
   max(springiness * stretch - damping * velocity.dot(line.unit()), 0.0)
+}
+
+// A grip's strain after one more tick under this tension.
+fn eased(strain: Strain, tension: F64) -> Strain {
+  mix(F64(strain), tension / force_per_strain, strain_rate).round().to_int_clamped(0, 1_000_000)
 }
 
 // Tears one grip loose, if the pull is too great.

@@ -1,5 +1,7 @@
 import math { pi }
+import ../rules/arms { Arms }
 import ./geometry { at }
+import ./pose { Stance }
 import ./star { Star }
 
 const calm = 0.0
@@ -74,4 +76,55 @@ test "the grips share the pull, so that none of them is slack" {
   var trial = hanging()
   trial.play(400, open_toward(0.0), calm)
   expect trial.star.clinging.grips.all.all(grip => 10 < grip.strain < 150)
+}
+
+// A star that's kept still beside the first fan. Each of its grips has a tip and a twig of its own,
+// and a line that's longer than its arm by one of `stretches`.
+data Rig { reef: Reef, center: Vector, limbs: List<Limb>, clinging: Clinging }
+
+fn rigged(stretches: [F64]) -> Rig {
+  reef = Reef(1)
+  center = reef.tall_fan(0).heart() + at(500.0, 0.0)
+  limbs = pose.limbs(Arms(), Stance { position: center, angle: 0.0 })
+  var rig = Rig { reef, center, limbs, clinging: Clinging() }
+  for index, stretch in stretches {
+    grip = Grip { tip: 80 + 10 * index, fan: 0, twig: 30 + 60 * index }
+    twig = anchor(grip, rig.reef, calm)
+    rig.limbs[grip.tip].end = twig + (center - twig).unit() * stretch
+    expect rig.clinging.grips.add(grip)
+  }
+
+  rig
+}
+
+fn Rig.strain(edit self, ticks: Int) {
+  for _ in 0..ticks {
+    _ = @clinging.take_strain(@center, Vector {}, @limbs, @reef, calm)
+  }
+}
+
+fn Rig.strains(self) -> List<Int> { @clinging.grips.all.map(grip => Int(grip.strain)) }
+
+// A stretch of 19 makes a force of 228 and a strain of 120, and a tick brings a twentieth of that.
+test "each grip is strained by the stretch in its own line, and a slack one not at all" {
+  var rig = rigged([19.0, 95.0, -10.0, 38.0])
+  rig.strain(1)
+  expect rig.strains() == [6, 30, 0, 12]
+}
+
+test "the grip that's pulled hardest is the one that tears, whatever its age" {
+  hardest = each(0..4)
+  var rig = rigged(List.filled_by(4, index => if index == hardest { 90.0 } else { 30.0 }))
+  doomed = copy rig.clinging.grips.all[hardest]
+  rig.strain(30)
+  expect rig.clinging.give_way(rig.reef, calm) == :torn(anchor(doomed, rig.reef, calm))
+  expect rig.clinging.grips.all.size == 3 and not rig.clinging.grips.has(doomed.tip)
+}
+
+test "half as much again as a grip can bear is ridden out for a third of a second" {
+  var rig = rigged([23.75])
+  rig.strain(20)
+  expect rig.clinging.give_way(rig.reef, calm) is none
+  rig.strain(3)
+  expect rig.clinging.give_way(rig.reef, calm) is some(:torn(_))
 }
