@@ -26,12 +26,13 @@ const strain_rate = 0.05
 
 // For this many ticks after it loses a grip, the star catches nothing. Otherwise the next tip would
 // take hold at once, and it could never get clear of a fan.
-const numb_ticks = 36
+pub const numb_ticks = 36
 
 // What the grips do to the star. `stiffness` damps its spin.
 pub data Tug { force: Vector = Vector {}, torque: F64 = 0.0, stiffness: F64 = 0.0 }
 
-pub type Clinging { pub readonly grips: Grips = Grips(), numb_for: Int = 0 }
+pub type Clinging { pub readonly grips: Grips = Grips(), pub readonly numb_for: Int = 0 }
+  claim 0 <= @numb_for <= numb_ticks
 
 pub fn Clinging.new() -> Clinging { Clinging {} }
 
@@ -41,12 +42,30 @@ pub fn anchor(grip: Grip, reef: Reef, seconds: F64) -> Vector {
 
 // Opens the grips that the player is pointing at.
 pub fn Clinging.let_go(edit self, aim: Aim, center: Vector, reef: Reef, seconds: F64) {
+  claim @grips.all
+    == (old @grips.all).filter(grip => not is_pointed_at(grip, aim, center, reef, seconds))
+
+  // Opening a grip numbs the star, and otherwise the numbness wears off by a tick.
+  claim if @grips.all.size < old @grips.all.size {
+    @numb_for == numb_ticks
+  } else {
+    @numb_for == max(old @numb_for - 1, 0)
+  }
+
   @numb_for = max(@numb_for - 1, 0)
-  for grip in copy @grips.all {
-    if not aim.releases((anchor(grip, reef, seconds) - center).angle()) { continue }
+  held = copy @grips.all
+  for done, grip in held {
+    invariant @grips.all
+      == held[..done].filter(it => not is_pointed_at(it, aim, center, reef, seconds)) + held[done..]
+
+    if not is_pointed_at(grip, aim, center, reef, seconds) { continue }
     @grips.release(grip.tip)
     @numb_for = numb_ticks
   }
+}
+
+fn is_pointed_at(grip: Grip, aim: Aim, center: Vector, reef: Reef, seconds: F64) -> Bool {
+  aim.releases((anchor(grip, reef, seconds) - center).angle())
 }
 
 // Wraps the first of these tips that's touching a fan round its twig.
@@ -57,6 +76,17 @@ pub fn Clinging.catch_fans(
   reef: Reef,
   seconds: F64,
 ) -> Event? {
+  claim if old @numb_for > 0 { result is none }
+  claim if result is none { identical(self, old self) }
+  claim if result is some(event) {
+    event is :gripped(_, _)
+      and @grips.all.last() is some(newest)
+      and @grips.all == old @grips.all + [newest]
+      and curling.has(newest.tip)
+  }
+
+  claim @numb_for == old @numb_for
+
   if @numb_for > 0 { return none }
   for tip in curling {
     (fan, twig) = reef.twig_near(limbs[tip].end, catching_reach, seconds) else continue
@@ -124,6 +154,18 @@ fn eased(strain: Strain, tension: F64) -> Strain {
 
 // Tears one grip loose, if the pull is too great.
 pub fn Clinging.give_way(edit self, reef: Reef, seconds: F64) -> Event? {
+  claim (result is none) == (old @grips.pull() <= old @grips.limit())
+  claim if result is none { identical(self, old self) } else { @numb_for == numb_ticks }
+
+  // The tear is shown where the most strained grip was, and no other grip is lost.
+  claim if result is some(event) {
+    any at, torn in old @grips.all {
+      identical(event, :torn(anchor(torn, reef, seconds)))
+        and @grips.all == (old @grips.all).without(at)
+        and (every kept in @grips.all { kept.strain <= torn.strain })
+    }
+  }
+
   grip = try @grips.give_way()
   @numb_for = numb_ticks
   :torn(anchor(grip, reef, seconds))

@@ -128,3 +128,34 @@ test "half as much again as a grip can bear is ridden out for a third of a secon
   rig.strain(3)
   expect rig.clinging.give_way(rig.reef, calm) is some(:torn(_))
 }
+
+// Offers the star a curling tip that's touching a twig on each tick, until it takes hold.
+fn Rig.ticks_until_catch(edit self) -> Int {
+  @limbs[154].end = @reef.tall_fan(0).twig_end(100, calm)
+  for tick in 0..100 {
+    if @clinging.catch_fans([154], @limbs, @reef, calm) is not none { return tick }
+    @clinging.let_go(Aim {}, @center, @reef, calm)
+  }
+
+  100
+}
+
+test "after a grip is opened or torn, no fan is caught for 0.6 seconds" {
+  var kept = rigged([90.0]), opened = rigged([90.0]), torn = rigged([90.0])
+  kept.clinging.let_go(open_toward(0.0), kept.center, kept.reef, calm)
+  expect kept.clinging.grips.all.size == 1 and kept.ticks_until_catch() == 0
+
+  opened.clinging.let_go(open_toward(pi), opened.center, opened.reef, calm)
+  expect opened.clinging.grips.is_empty() and opened.ticks_until_catch() == 36
+
+  torn.strain(30)
+  expect torn.clinging.give_way(torn.reef, calm) is not none and torn.ticks_until_catch() == 36
+}
+
+test "only the grip that's pointed at opens" {
+  var rig = rigged([10.0, 10.0, 10.0])
+  [first, second, third] = copy rig.clinging.grips.all else panic("there are three grips")
+  direction = (anchor(second, rig.reef, calm) - rig.center).angle()
+  rig.clinging.let_go(Aim { direction, width: 0.01 }, rig.center, rig.reef, calm)
+  expect rig.clinging.grips.all == [first, third]
+}
