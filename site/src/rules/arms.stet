@@ -81,7 +81,7 @@ fn is_parent_ready(openness: [Openness], wishes: [Wish], branch: Branch) -> Bool
 }
 
 // The disc counts as an open parent.
-spec fn is_parent_open(openness: [Openness], branch: Branch) -> Bool {
+pub spec fn is_parent_open(openness: [Openness], branch: Branch) -> Bool {
   inner = parent(branch) else return true
   openness[inner] == fully_open
 }

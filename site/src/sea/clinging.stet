@@ -26,7 +26,7 @@ const strain_rate = 0.05
 
 // For this many ticks after it loses a grip, the star catches nothing. Otherwise the next tip would
 // take hold at once, and it could never get clear of a fan.
-pub const numb_ticks = 36
+const numb_ticks = 36
 
 // What the grips do to the star. `stiffness` damps its spin.
 pub data Tug { force: Vector = Vector {}, torque: F64 = 0.0, stiffness: F64 = 0.0 }

@@ -159,3 +159,30 @@ test "only the grip that's pointed at opens" {
   rig.clinging.let_go(Aim { direction, width: 0.01 }, rig.center, rig.reef, calm)
   expect rig.clinging.grips.all == [first, third]
 }
+
+test "a grip tears on the very tick that the pull becomes too great" {
+  var trial = hanging()
+  trial.play(200, open_toward(0.0), calm)
+  while trial.tears() == 0 {
+    expect trial.pull() <= 100 * trial.grip_count()
+    trial.play(1, open_toward(0.0), surge)
+  }
+
+  expect trial.grip_count() == 5
+}
+
+test "a star that's left in a fan catches it again 0.6 seconds after it lets go" {
+  var trial = hanging()
+  place = trial.reef.tall_fan(0).heart()
+  while trial.grip_count() > 0 { trial.play(1, open_toward(pi), calm) }
+
+  // It's put back in the fan, and its tips begin to curl a few ticks too soon.
+  var ticks = 0
+  while trial.grip_count() == 0 and ticks < 100 {
+    trial.star.position = place
+    trial.play(1, if ticks < 32 { open_toward(pi) } else { Aim {} }, calm)
+    ticks += 1
+  }
+
+  expect ticks == 36
+}

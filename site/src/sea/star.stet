@@ -1,5 +1,5 @@
 // The basket star's body, and how the water moves it.
-import ../rules/arms { Arms, Wish }
+import ../rules/arms { Arms, Wish, is_parent_open }
 import ../rules/branches { Branch, Tip, branch_count, first_tip, tip_count }
 import ./aim { Aim, bearing }
 import ./clinging { Clinging }
@@ -38,6 +38,36 @@ data Sail { area: F64, side: Vector }
 
 // Plays one tick, and returns what happened to the star's grips.
 pub fn Star.advance(edit self, aim: Aim, reef: Reef, seconds: F64) -> List<Event> {
+  // The arms move one step in a tick, so a branch can't open in the same tick as its parent.
+  claim every branch: Branch {
+    if @arms.openness[branch] > old @arms.openness[branch] {
+      @arms.openness[branch] == old @arms.openness[branch] + 1
+        and is_parent_open(old @arms.openness, branch)
+    }
+  }
+
+  // The grips are strained once and then judged once, on just those strains, and that's final.
+  claim Clinging.take_strain.calls.size == 1 and Clinging.give_way.calls.size == 1
+  claim before Clinging.give_way(judged) {
+    any Clinging.take_strain(strained) returned _ { identical(judged, strained) }
+  }
+
+  claim every Clinging.give_way(left) returned _ { identical(left, @clinging) }
+
+  // The star never ends a tick bearing too great a pull with nothing torn.
+  claim @clinging.grips.pull() <= @clinging.grips.limit()
+    or result.any(event => event is :torn(_))
+
+  // Losing a grip in any way starts 0.6 seconds of numbness, which takes all of that to wear off.
+  claim every grip in old @clinging.grips.all {
+    @clinging.grips.has(grip.tip) or 10 * @clinging.numb_for == 6 * ticks_per_second
+  }
+
+  claim @clinging.numb_for >= old @clinging.numb_for - 1
+  claim if old @clinging.numb_for > 1 {
+    every grip in @clinging.grips.all { (old @clinging.grips).has(grip.tip) }
+  }
+
   @clinging.let_go(aim, @position, reef, seconds)
   wishes = aim.wishes(@angle, @clinging.grips)
   @arms.flex(wishes)
