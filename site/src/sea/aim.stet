@@ -2,7 +2,7 @@
 import math { tau }
 import ../rules/arms { Wish }
 import ../rules/branches {
-  Branch, arm_count, branch_count, children, first_tip, place_in_ring, ring,
+  Branch, Tip, arm_count, branch_count, children, first_tip, place_in_ring, ring,
 }
 import ../rules/grips { Grips }
 import ./geometry { Vector, angle_between, ramp }
@@ -33,6 +33,9 @@ pub fn toward(offset: Vector) -> Aim {
 // How far round the star the open side reaches in each direction, in radians.
 pub fn Aim.half_angle(self) -> F64 { @width * widest }
 
+// Whether a direction is on the open side.
+fn Aim.faces(self, direction: F64) -> Bool { angle_between(direction, @direction) < @half_angle() }
+
 // Whether the player is pointing squarely enough at a grip to let go of it.
 pub fn Aim.releases(self, grip_direction: F64) -> Bool {
   angle_between(grip_direction, @direction) < min(@half_angle(), releasing_angle)
@@ -46,19 +49,40 @@ pub fn bearing(branch: Branch) -> F64 {
 // Tips that are gripping hold still, and others that face the aim wish to open. So does every
 // branch that leads to either kind. The rest curl.
 pub fn Aim.wishes(self, star_angle: F64, grips: Grips) -> List<Wish> {
+  claim result.size == branch_count
+  claim every tip: Tip { (result[tip] == :hold) == grips.has(tip) }
+  claim every tip: Tip {
+    (result[tip] == :open) == (not grips.has(tip) and @faces(star_angle + bearing(tip)))
+  }
+
+  claim if @width == 0.0 {
+    every tip: Tip { result[tip] != :open }
+  }
+
+  claim every branch in 0..first_tip { result[branch] == wish_at_fork(result, branch) }
+
   var wishes = List.filled(branch_count, Wish.curl)
   for tip in first_tip..branch_count {
     if grips.has(tip) {
       wishes[tip] = :hold
-    } else if angle_between(star_angle + bearing(tip), @direction) < @half_angle() {
+    } else if @faces(star_angle + bearing(tip)) {
       wishes[tip] = :open
     }
   }
 
   for branch in reverse 0..first_tip {
+    invariant every done in branch..first_tip { wishes[done] == wish_at_fork(wishes, done) }
+    invariant every waiting in 0..branch { wishes[waiting] == :curl }
+
     (left, right) = children(branch) else panic("only tips have no children")
     if wishes[left] != :curl or wishes[right] != :curl { wishes[branch] = :open }
   }
 
   wishes
+}
+
+// A branch that forks wishes to curl only if both of the branches beyond it do.
+pub spec fn wish_at_fork(wishes: [Wish], branch: Branch) -> Wish {
+  (left, right) = children(branch) else return wishes[branch]
+  if wishes[left] == :curl and wishes[right] == :curl { :curl } else { :open }
 }

@@ -22,7 +22,7 @@ fn open_toward(direction: F64) -> Aim { Aim { direction, width: 1.0 } }
 
 fn over_first_fan() -> Trial {
   reef = Reef(1)
-  Trial { reef, star: Star { position: reef.tall_fan(0).heart() + at(-90.0, -170.0) } }
+  Trial { reef, star: Star(reef.tall_fan(0).heart() + at(-90.0, -170.0)) }
 }
 
 // The star reaches down into the fan, curls, and is left to settle.

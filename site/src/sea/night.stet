@@ -37,7 +37,7 @@ pub type Night {
 pub fn Night.new(seed: Seed) -> Night {
   sea = Reef(seed)
   position = sea.tall_fan(0).heart() + at(-1200.0, -100.0)
-  Night { reef: sea, star: Star { position }, trail: Trail(position) }
+  Night { reef: sea, star: Star(position), trail: Trail(position) }
 }
 
 pub fn Night.seconds(self) -> F64 { F64(@ticks) * tick_seconds }
@@ -58,6 +58,18 @@ pub fn Night.daylight(self) -> F64 {
 
 // Plays one tick, and returns what happened in it.
 pub fn Night.advance(edit self, player_aim: Aim) -> List<Event> {
+  // Whatever the player does after sunrise, the star curls up.
+  claim if night_ticks <= old @ticks < night_ticks + sunrise_ticks {
+    star.is_curling_up(old @star, @star)
+  }
+
+  // Until then it goes by the player's aim. It moves once in a tick.
+  claim before Star.advance(_, chosen) {
+    old @ticks >= night_ticks or identical(chosen, player_aim)
+  }
+
+  claim Star.advance.calls.size == if old @is_over() { 0 } else { 1 }
+
   if @is_over() { return [] }
   var events = @star.advance(if @is_dark() { player_aim } else { aim.curled }, @reef, @seconds())
 

@@ -69,3 +69,15 @@ test "a night that's over stays as it ended" {
   expect night.advance(aim.curled).is_empty() and night.star.position == position
   expect night.seconds_left() == 0 and night.daylight() == 1.0
 }
+
+test "at sunrise the star curls up in half a second, though the player holds it open" {
+  wide = Aim { direction: 0.0, width: 1.0 }
+  var night = Night { ..Night(1), ticks: 89 * 60 }
+  for _ in 0..60 { _ = night.advance(wide) }
+  expect night.star.arms.openness[75..].count(openness => openness == 6) > 30
+  for _ in 0..30 { _ = night.advance(wide) }
+  while not night.is_over() {
+    expect night.star.arms.openness.all(openness => openness == 0)
+    _ = night.advance(wide)
+  }
+}

@@ -1,8 +1,8 @@
 // The basket star's body, and how the water moves it.
-import ../rules/arms { Arms, Wish, is_parent_open }
+import ../rules/arms { Arms, Wish, fully_open, is_outermost, is_parent_open }
 import ../rules/branches { Branch, Tip, branch_count, first_tip, tip_count }
-import ./aim { Aim, bearing }
-import ./clinging { Clinging }
+import ./aim { Aim, bearing, wish_at_fork }
+import ./clinging { Clinging, Tug }
 import ./event { Event }
 import ./geometry { Vector, at, heading, mix }
 import ./pose { Limb, Stance }
@@ -24,14 +24,19 @@ const lift = 850.0
 const ball_pace = 0.5
 const sail_pace = 0.88
 
-pub data Star {
-  position: Vector,
-  velocity: Vector = Vector {},
-  angle: F64 = 0.0,
-  spin: F64 = 0.0,
-  arms: Arms = Arms(),
-  clinging: Clinging = Clinging(),
+pub type Star {
+  pub position: Vector,
+  pub velocity: Vector = Vector {},
+  pub angle: F64 = 0.0,
+  pub spin: F64 = 0.0,
+  pub readonly arms: Arms = Arms(),
+  pub readonly clinging: Clinging = Clinging(),
 }
+  // The star never hangs from a tip that's wound up tight, so a grip's whole line is open.
+  claim every grip in @clinging.grips.all { @arms.openness[grip.tip] > 0 }
+
+// A star begins at rest, curled into a ball.
+pub fn Star.new(position: Vector) -> Star { Star { position } }
 
 // `area` is about 1 when half of the tips are open, and `side` points the way that they face.
 data Sail { area: F64, side: Vector }
@@ -46,6 +51,8 @@ pub fn Star.advance(edit self, aim: Aim, reef: Reef, seconds: F64) -> List<Event
     }
   }
 
+  claim if aim.width == 0.0 { is_curling_up(old self, self) }
+
   // The grips are strained once and then judged once, on just those strains, and that's final.
   claim Clinging.take_strain.calls.size == 1 and Clinging.give_way.calls.size == 1
   claim before Clinging.give_way(judged) {
@@ -55,8 +62,7 @@ pub fn Star.advance(edit self, aim: Aim, reef: Reef, seconds: F64) -> List<Event
   claim every Clinging.give_way(left) returned _ { identical(left, @clinging) }
 
   // The star never ends a tick bearing too great a pull with nothing torn.
-  claim @clinging.grips.pull() <= @clinging.grips.limit()
-    or result.any(event => event is :torn(_))
+  claim @clinging.grips.pull() <= @clinging.grips.limit() or result.any(event => event is :torn(_))
 
   // Losing a grip in any way starts 0.6 seconds of numbness, which takes all of that to wear off.
   claim every grip in old @clinging.grips.all {
@@ -69,13 +75,31 @@ pub fn Star.advance(edit self, aim: Aim, reef: Reef, seconds: F64) -> List<Event
   }
 
   @clinging.let_go(aim, @position, reef, seconds)
-  wishes = aim.wishes(@angle, @clinging.grips)
-  @arms.flex(wishes)
+  curling = @move_arms(aim)
 
   limbs = pose.limbs(@arms, @stance(reef, seconds))
-  caught = @clinging.catch_fans(@curling_tips(wishes), limbs, reef, seconds)
+  caught = @clinging.catch_fans(curling, limbs, reef, seconds)
   tug = @clinging.take_strain(@position, @velocity, limbs, reef, seconds)
   torn = @clinging.give_way(reef, seconds)
+
+  @move_body(tug, reef, seconds)
+  [caught, torn].filter_map(event => event)
+}
+
+// Returns the tips that are curling.
+fn Star.move_arms(edit self, aim: Aim) -> List<Tip> {
+  claim identical(self, Star { ..old self, arms: @arms })
+  claim every tip in result { @arms.openness[tip] > 0 }
+  claim if aim.width == 0.0 { is_curling_up(old self, self) }
+
+  wishes = aim.wishes(@angle, @clinging.grips)
+  proof if aim.width == 0.0 { only_open_lines_resist(@arms, wishes, 0) }
+  @arms.flex(wishes)
+  @curling_tips(wishes)
+}
+
+fn Star.move_body(edit self, tug: Tug, reef: Reef, seconds: F64) {
+  claim identical(@arms, old @arms) and identical(@clinging, old @clinging)
 
   @velocity += tug.force * tick_seconds
   @spin += (tug.torque - tug.stiffness * @spin) * tick_seconds
@@ -83,7 +107,37 @@ pub fn Star.advance(edit self, aim: Aim, reef: Reef, seconds: F64) -> List<Event
   @position += @velocity * tick_seconds
   @angle += @spin * tick_seconds
   @stay_in_water(reef)
-  [caught, torn].filter_map(event => event)
+}
+
+// Nothing opens, and each outermost branch curls a step unless it's a tip that's gripping.
+pub spec fn is_curling_up(was: Star, now: Star) -> Bool {
+  every branch: Branch {
+    openness = was.arms.openness[branch]
+    is_gripping = branch >= first_tip and was.clinging.grips.has(branch)
+    if is_outermost(was.arms.openness, branch) and not is_gripping {
+      now.arms.openness[branch] == max(openness - 1, 0)
+    } else {
+      now.arms.openness[branch] <= openness
+    }
+  }
+}
+
+// If the only tips that don't wish to curl are open already, then so is each branch that leads to
+// one. This goes inward from the tips, as far as the branch `first`.
+proof fn only_open_lines_resist(arms: Arms, wishes: [Wish], first: Int) {
+  require wishes.size == branch_count and 0 <= first <= first_tip
+  require every tip: Tip {
+    wishes[tip] == :curl or wishes[tip] == :hold and arms.openness[tip] > 0
+  }
+
+  require every branch in 0..first_tip { wishes[branch] == wish_at_fork(wishes, branch) }
+  decreases first_tip - first
+  claim every branch in first..first_tip {
+    wishes[branch] == :curl
+      or arms.openness[branch] == fully_open and not is_outermost(arms.openness, branch)
+  }
+
+  if first < first_tip { only_open_lines_resist(arms, wishes, first + 1) }
 }
 
 pub fn Star.stance(self, reef: Reef, seconds: F64) -> Stance {
@@ -106,6 +160,11 @@ pub fn Star.limbs(self, reef: Reef, stance: Stance) -> List<Limb> {
 
 // A tip is curling from when it starts to close until it's wound up tight.
 fn Star.curling_tips(self, wishes: [Wish]) -> List<Tip> {
+  require wishes.size == branch_count
+  claim every tip: Tip {
+    result.has(tip) == (wishes[tip] == :curl and @arms.openness[tip] > 0)
+  }
+
   var tips = List<Tip>()
   for tip in first_tip..branch_count {
     if wishes[tip] == :curl and @arms.openness[tip] > 0 { tips.push(tip) }

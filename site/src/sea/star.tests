@@ -3,7 +3,7 @@ import math { pi }
 // Lets go of a star in clear water, well upstream of the first eddy.
 fn after(seconds: Int, aim: Aim) -> Star {
   reef = Reef(1)
-  var star = Star { position: at(-3000.0, 600.0) }
+  var star = Star(at(-3000.0, 600.0))
   for _ in 0..seconds * 60 { _ = star.advance(aim, reef, 0.0) }
   star
 }
@@ -43,7 +43,7 @@ test "a ball rolls along the seabed, and the surface stops a climb" {
 test "an eddy carries an open star right round, and then lets it go" {
   sea = Reef(each(1, 2, 3))
   eddy = sea.eddies[0]
-  var star = Star { position: eddy.center - at(150.0, 0.0) }, turned = 0.0
+  var star = Star(eddy.center - at(150.0, 0.0)), turned = 0.0
   for tick in 0..12 * 60 {
     was_at = star.position - eddy.center
     aim = if tick < 6 * 60 { open_toward((-was_at).angle()) } else { open_toward(0.0) }
