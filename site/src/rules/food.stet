@@ -73,7 +73,7 @@ pub fn Food.carry_inward(edit self) {
 }
 
 // A morsel on an arm never stalls, turns back or skips a fork, and is only eaten from a trunk.
-spec fn is_one_step(was: Morsel, now: Morsel) -> Bool {
+pub spec fn is_one_step(was: Morsel, now: Morsel) -> Bool {
   :carried(branch, progress) = was else return now == was
   is_at_fork = progress == ticks_per_branch - 1
   match now {

@@ -1,7 +1,7 @@
 // One night's drift, from dusk until the star has swallowed its last morsel at dawn.
 import ../rules/arms { Arms, fully_open }
 import ../rules/branches { Branch }
-import ../rules/food { Food, Progress, ticks_per_branch }
+import ../rules/food { Food, Morsel, Progress, is_one_step, ticks_per_branch }
 import ./aim { Aim }
 import ./event { Event }
 import ./geometry { Vector, at, ramp }
@@ -70,6 +70,22 @@ pub fn Night.advance(edit self, player_aim: Aim) -> List<Event> {
 
   claim Star.advance.calls.size == if old @is_over() { 0 } else { 1 }
 
+  // Each tick moves each morsel on the arms just one step. One that's adrift can only be caught,
+  // in the dark, by a branch that's fully open.
+  claim if old @is_over() { identical(self, old self) } else { @ticks == old @ticks + 1 }
+  claim @food.morsels.size == old @food.morsels.size
+  claim every morsel, was in old @food.morsels {
+    now = @food.morsels[morsel]
+    old @is_over()
+      or is_one_step(was, now)
+      or old @ticks < night_ticks and is_snared(was, now, @star.arms)
+  }
+
+  // What the player sees and hears being caught is what each branch is credited with.
+  claim every branch: Branch {
+    @food.catches[branch] == old @food.catches[branch] + snared_by(result, branch)
+  }
+
   if @is_over() { return [] }
   var events = @star.advance(if @is_dark() { player_aim } else { aim.curled }, @reef, @seconds())
 
@@ -83,6 +99,14 @@ pub fn Night.advance(edit self, player_aim: Aim) -> List<Event> {
   @swept += @current() * tick_seconds
   @ticks += 1
   events
+}
+
+spec fn is_snared(was: Morsel, now: Morsel, arms: Arms) -> Bool {
+  was is :adrift and now is :carried(branch, _) and arms.openness[branch] == fully_open
+}
+
+spec fn snared_by(events: [Event], branch: Branch) -> Int {
+  events.count(event => event is :snared(_, catcher) and catcher == branch)
 }
 
 fn Night.track_hunger(edit self, events: [Event], player_aim: Aim) {
@@ -103,6 +127,16 @@ fn Night.extend_trail(edit self, events: [Event]) {
 }
 
 fn Night.snare_morsels(edit self) -> List<Event> {
+  claim identical(self, Night { ..old self, food: @food })
+  claim @food.morsels.size == old @food.morsels.size
+  claim every morsel, was in old @food.morsels {
+    @food.morsels[morsel] == was or is_snared(was, @food.morsels[morsel], @star.arms)
+  }
+
+  claim every branch: Branch {
+    @food.catches[branch] == old @food.catches[branch] + snared_by(result, branch)
+  }
+
   var events = List<Event>()
   center = @star.position
   limbs = @star.limbs(@reef, @star.stance(@reef, @seconds()))
@@ -121,6 +155,8 @@ fn Night.snare_morsels(edit self) -> List<Event> {
 
 // The open branch that touches a point, and how far in from that branch's outer end it touches.
 fn open_branch_at(point: Vector, spread: Arms, limbs: [Limb]) -> (Branch, Progress)? {
+  claim if result is some((branch, _)) { spread.openness[branch] == fully_open }
+
   for branch, limb in limbs {
     if spread.openness[branch] < fully_open { continue }
     inward = limb.start - limb.end

@@ -81,3 +81,15 @@ test "at sunrise the star curls up in half a second, though the player holds it 
     _ = night.advance(wide)
   }
 }
+
+test "in a night, a morsel takes 24 ticks to pass along each branch" {
+  var night = Night(1)
+  night.food.catch_on(0, 154, 0)
+  for branch in [74, 34, 14, 4] {
+    for _ in 0..24 { _ = night.advance(aim.curled) }
+    expect night.food.morsels[0] == :carried(branch, 0)
+  }
+
+  for _ in 0..23 { expect night.advance(aim.curled).is_empty() }
+  expect night.advance(aim.curled) == [:swallowed] and night.food.eaten == 1
+}

@@ -43,6 +43,8 @@ data Sail { area: F64, side: Vector }
 
 // Plays one tick, and returns what happened to the star's grips.
 pub fn Star.advance(edit self, aim: Aim, reef: Reef, seconds: F64) -> List<Event> {
+  claim every event in result { event is :gripped(_, _) | :torn(_) }
+
   // The arms move one step in a tick, so a branch can't open in the same tick as its parent.
   claim every branch: Branch {
     if @arms.openness[branch] > old @arms.openness[branch] {
