@@ -1,6 +1,6 @@
 // Where each of the night's morsels is. This keeps the third rule: food moves inward one fork at a
 // time, and each morsel is counted exactly once.
-import ./branches { Branch, branch_count, parent }
+import ./branches { Branch, branch_count, parent, ring }
 
 // A morsel takes this many ticks to travel the length of a branch.
 pub const ticks_per_branch = 24
@@ -57,6 +57,10 @@ pub fn Food.catch_on(edit self, morsel: Size, branch: Branch, progress: Progress
 pub fn Food.carry_inward(edit self) {
   claim @morsels.size == old @morsels.size
   claim every at in 0..@morsels.size { is_one_step(old @morsels[at], @morsels[at]) }
+  claim every at in 0..@morsels.size {
+    steps_left(@morsels[at]) == max(steps_left(old @morsels[at]) - 1, 0)
+  }
+
   claim @catches == old @catches
 
   for at in 0..@morsels.size {
@@ -82,4 +86,10 @@ pub spec fn is_one_step(was: Morsel, now: Morsel) -> Bool {
     :carried(next, along) => next == branch and along == progress + 1
     :eaten => is_at_fork and parent(branch) is none
   }
+}
+
+// How many more steps a morsel has to be carried before it's eaten.
+pub spec fn steps_left(morsel: Morsel) -> Int {
+  :carried(branch, progress) = morsel else return 0
+  (ring(branch) + 1) * ticks_per_branch - progress
 }

@@ -1,5 +1,3 @@
-import ./branches { ring }
-
 fn carry(edit food: Food, ticks: Int) {
   for _ in 0..ticks { food.carry_inward() }
 }

@@ -1,7 +1,7 @@
 // One night's drift, from dusk until the star has swallowed its last morsel at dawn.
 import ../rules/arms { Arms, fully_open }
 import ../rules/branches { Branch }
-import ../rules/food { Food, Morsel, Progress, is_one_step, ticks_per_branch }
+import ../rules/food { Food, Morsel, Progress, is_one_step, steps_left, ticks_per_branch }
 import ./aim { Aim }
 import ./event { Event }
 import ./geometry { Vector, at, ramp }
@@ -32,6 +32,8 @@ pub type Night {
   // How long the star has hung with its arms wide and caught nothing.
   pub readonly hungry_ticks: Int = 0,
 }
+  // Whatever is on the arms has time to reach the mouth before the night is over.
+  claim every morsel in @food.morsels { @ticks + steps_left(morsel) <= night_ticks + sunrise_ticks }
 
 // The star starts a little upstream of the first fan, and level with the top of it.
 pub fn Night.new(seed: Seed) -> Night {
@@ -43,6 +45,13 @@ pub fn Night.new(seed: Seed) -> Night {
 pub fn Night.seconds(self) -> F64 { F64(@ticks) * tick_seconds }
 pub fn Night.is_dark(self) -> Bool { @ticks < night_ticks }
 pub fn Night.is_over(self) -> Bool { @ticks >= night_ticks + sunrise_ticks }
+
+// However a night was played, it ends with the arms empty, and the catches add up to the score.
+pub proof fn all_is_counted_by_dawn(night: Night) {
+  require night.is_over()
+  claim night.food.morsels.all(morsel => morsel is :adrift | :eaten)
+  claim night.food.catches.sum() == night.food.eaten
+}
 
 // The speed of the open current.
 pub fn Night.current(self) -> F64 { current_speed * tide.strength(@seconds()) }
@@ -127,6 +136,7 @@ fn Night.extend_trail(edit self, events: [Event]) {
 }
 
 fn Night.snare_morsels(edit self) -> List<Event> {
+  proved require @ticks < night_ticks
   claim identical(self, Night { ..old self, food: @food })
   claim @food.morsels.size == old @food.morsels.size
   claim every morsel, was in old @food.morsels {

@@ -93,3 +93,17 @@ test "in a night, a morsel takes 24 ticks to pass along each branch" {
   for _ in 0..23 { expect night.advance(aim.curled).is_empty() }
   expect night.advance(aim.curled) == [:swallowed] and night.food.eaten == 1
 }
+
+// A star that's held wide open in the first ribbon, so that it's still catching food at sunrise.
+test "food that's caught in the last of the dark is eaten, and none is caught after it" {
+  var night = Night { ..Night(1), ticks: 89 * 60 }, last_catch = 0
+  while not night.is_over() {
+    night.star.position = night.reef.tall_fan(0).heart()
+    if night.ticks == 90 * 60 - 1 { night.food.catch_on(plankton.morsel_count - 1, 154, 0) }
+    events = night.advance(Aim { direction: 0.0, width: 1.0 })
+    if events.any(event => event is :snared(_, _)) { last_catch = night.ticks }
+  }
+
+  expect 90 * 60 - 10 < last_catch <= 90 * 60
+  expect night.food.carried() == 0 and night.food.eaten == night.food.catches.sum()
+}
