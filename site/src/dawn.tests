@@ -1,4 +1,5 @@
 import test_tabs { BrowserTab, css, open_tab, role, wait }
+import ./numerals
 import ./paint/portrait
 import ./rules/branches { arm_of, name_of }
 import ./sea/aim { Aim }
@@ -129,6 +130,25 @@ fn expect_portrait(tab: BrowserTab, expected: Expected) {
   expect tab.texts(css(".arms b")) == List.filled_by(5, arm => "{arm_total(expected, arm)}")
 }
 
+// Reads one pearl for each number that's on show, a pixel of the canvas at a time.
+fn expect_digits(tab: BrowserTab, expected: Expected) {
+  canvas = css("#portrait")
+  scale = tab.bounding_box(canvas).width / portrait.side
+  pixel = portrait.side / 1300.0
+  for caught in 1..=12 {
+    branch = expected.catches.find(caught) else panic("this night has each catch from 1 to 12")
+    (width, height) = (24 * "{caught}".size, 32)
+    corner = portrait.lens.to_screen(portrait.pearl_of(branch))
+      - Vector { x: F64(width), y: F64(height) } * (pixel / 2.0)
+    loops = numerals.loops_in_marks(width, height, (x, y) => {
+      point = (corner + Vector { x: F64(x), y: F64(y) } * pixel) * scale
+      tab.color_at(canvas, point.x, point.y).g < 120
+    })
+
+    expect (caught, loops) == (caught, numerals.loops_in_number(caught))
+  }
+}
+
 fn expect_table(tab: BrowserTab, expected: Expected) {
   tab.click("Every branch")
   expect tab.texts(css("tbody td"))[1] == "{expected.catches.max() else 0}"
@@ -159,6 +179,7 @@ test "dawn shows the night that was played, and the next night starts afresh" {
   expect tab.is_visible("Dawn on reef 5")
   expect_figures(tab, expected)
   expect_trail(tab, expected)
+  expect_digits(tab, expected)
   expect_portrait(tab, expected)
   expect_table(tab, expected)
 

@@ -20,6 +20,9 @@ pub const lens = Camera { center: Vector {}, size: at(side, side), scale: 1.0 }
 const ring_ends = [52.0, 98.0, 142.0, 184.0, 220.0]
 const stagger = 16.0
 
+// The radius of the pearl for a catch of twelve or more.
+const largest_pearl = 10.5
+
 // This turn puts the first arm at the top.
 const turn = -2.199
 
@@ -51,6 +54,15 @@ pub fn branch_near(point: Vector) -> Branch? {
 }
 
 pub fn paint(pen: Pen, catches: [Int], chosen: Branch?) {
+  require catches.size == branch_count
+
+  // Each branch that caught anything has its own catch written on its own pearl.
+  claim every branch: Branch {
+    catches[branch] == 0 or write_catch(_, branch, catches[branch]) called
+  }
+
+  claim before write_catch(_, branch, caught) { caught == catches[branch] }
+
   look_through(pen, lens)
   pen.clear_rect(-side, -side, 2.0 * side, 2.0 * side)
   glow(pen, Vector {}, side / 2.0, rgb(255, 170, 120), 0.24)
@@ -63,7 +75,14 @@ pub fn paint(pen: Pen, catches: [Int], chosen: Branch?) {
 
   pen.text_align = :center
   pen.text_baseline = :middle
-  for branch, caught in catches { paint_pearl(pen, branch, caught, chosen == branch) }
+  for branch, caught in catches {
+    invariant every done in 0..branch {
+      catches[done] == 0 or write_catch(_, done, catches[done]) called
+    }
+
+    paint_pearl(pen, branch, caught, chosen == branch)
+  }
+
   paint_letters(pen)
 }
 
@@ -90,17 +109,29 @@ fn paint_way_in(pen: Pen, limbs: [Limb], chosen: Branch?) {
 }
 
 fn paint_pearl(pen: Pen, branch: Branch, caught: Int, is_chosen: Bool) {
+  claim caught == 0 or write_catch(_, branch, caught) called
+
   if caught == 0 { return }
   center = pearl_of(branch)
   richness = min(F64(caught) / 12.0, 1.0).sqrt()
   pen.begin_path()
-  add_circle(pen, center, mix(4.6, 10.5, richness))
+  add_circle(pen, center, mix(4.6, largest_pearl, richness))
   stroke(pen, if is_chosen { "white" } else { "#10294a" }, 3.0)
   fill(pen, rgb(70, 176, 168).toward(morsel_color, richness).css())
   pen.fill_style = "#04202a"
   pen.font = "700 {mix(8.5, 12.0, richness).round()}px system-ui, sans-serif"
-  pen.fill_text("{caught}", center.x, center.y + 0.6)
+  write_catch(pen, branch, caught)
 }
+
+fn write_catch(pen: Pen, branch: Branch, caught: Int) {
+  claim write.calls.size == 1
+  claim before write(_, text, point) { text == "{caught}" and identical(point, pearl_of(branch)) }
+
+  write(pen, "{caught}", pearl_of(branch))
+}
+
+// Digits look centered when they're a little low.
+fn write(pen: Pen, text: Str, point: Vector) { pen.fill_text(text, point.x, point.y + 0.6) }
 
 // Each arm's letter goes in the crook of its first fork.
 fn paint_letters(pen: Pen) {
@@ -115,4 +146,12 @@ fn paint_letters(pen: Pen) {
 test "every branch can be picked by its pearl, and open water picks none" {
   for branch in 0..branch_count { expect branch_near(pearl_of(branch)) == branch }
   expect branch_near(at(255.0, 255.0)) is none
+}
+
+test "however large the catches, no pearl covers another" {
+  for branch in 0..branch_count {
+    for other in 0..branch {
+      expect not pearl_of(other).is_within(2.0 * largest_pearl, pearl_of(branch))
+    }
+  }
 }
