@@ -150,11 +150,17 @@ fn Night.snare_morsels(edit self) -> List<Event> {
   var events = List<Event>()
   center = @star.position
   limbs = @star.limbs(@reef, @star.stance(@reef, @seconds()))
-  (first, end) = plankton.numbers_between(center.x - pose.reach, center.x + pose.reach)
+
+  // A grip can stretch an arm well beyond its usual length, so this measures the arms as they lie.
+  var furthest = 0.0
+  for limb in limbs { furthest = max(furthest, (limb.end - center).length()) }
+  reach = furthest + sticking_reach
+
+  (first, end) = plankton.numbers_between(center.x - reach, center.x + reach)
   for morsel in first..end {
     if not @food.is_adrift(morsel) { continue }
     speck = plankton.speck(@reef, morsel, @swept)
-    if speck.brightness < 0.3 or not speck.position.is_within(pose.reach, center) { continue }
+    if speck.brightness < 0.3 or not speck.position.is_within(reach, center) { continue }
     (branch, progress) = open_branch_at(speck.position, @star.arms, limbs) else continue
     @food.catch_on(morsel, branch, progress)
     events.push(:snared(speck.position, branch))

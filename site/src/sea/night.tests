@@ -107,3 +107,40 @@ test "food that's caught in the last of the dark is eaten, and none is caught af
   expect 90 * 60 - 10 < last_catch <= 90 * 60
   expect night.food.carried() == 0 and night.food.eaten == night.food.catches.sum()
 }
+
+// How far a point is from the straight line between a limb's ends.
+fn gap_to(limb: Limb, point: Vector) -> F64 {
+  along = limb.end - limb.start
+  if (point - limb.start).dot(along) < 0.0 { return (point - limb.start).length() }
+  if (point - limb.end).dot(along) > 0.0 { return (point - limb.end).length() }
+  (point - limb.start).cross(along).abs() / along.length()
+}
+
+// Plays a tick, and compares each morsel near the first two fans with a plain search.
+fn advance_and_check_catches(edit night: Night) {
+  (seconds, swept, before) = (night.seconds(), night.swept, night.food.morsels)
+  _ = night.advance(autopilot.choose_aim(night))
+  limbs = night.star.limbs(night.reef, night.star.stance(night.reef, seconds))
+  open = List.filled_by(155, branch => branch).filter(it => night.star.arms.openness[it] == 6)
+  for morsel in 0..2 * plankton.morsels_per_stretch {
+    if before[morsel] is not :adrift { continue }
+    speck = plankton.speck(night.reef, morsel, swept)
+    is_touched = speck.brightness >= 0.3
+      and speck.position.is_within(500.0, night.star.position)
+      and open.any(branch => gap_to(limbs[branch], speck.position) <= 5.0)
+    expect is_touched == (night.food.morsels[morsel] is :carried(_, _))
+
+    // It sets off inward from where it touched, give or take a step.
+    :carried(branch, progress) = night.food.morsels[morsel] else continue
+    place = limbs[branch].end.toward(limbs[branch].start, F64(progress) / 24.0)
+    expect place.is_within(7.0, speck.position)
+  }
+}
+
+// On reef 2, a grip stretches an arm through the ribbon, further than a free arm can reach.
+test "a morsel is caught just when it shows and touches an open branch, and just where" {
+  set_time_limit(120s)
+  var night = Night(each(1, 2))
+  while night.seconds() < 20.0 { advance_and_check_catches(edit night) }
+  expect night.food.catches.sum() > 80
+}

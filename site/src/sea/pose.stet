@@ -6,7 +6,7 @@ import ./geometry { Vector, heading, mix, scatter }
 
 pub const disc_radius = 15.0
 
-// No part of the star is further than this from its middle.
+// No part of the star is further than this from its middle, unless a grip is stretching it.
 pub const reach = 185.0
 
 // A branch turns aside by `fork` as it leaves its parent. Along its length it bends back by
