@@ -1,6 +1,6 @@
 // How the star catches hold of sea fans, hangs from them and lets go.
 import ../rules/branches { Tip }
-import ../rules/grips { Grip, Grips, Strain }
+import ../rules/grips { Grip, Grips, Strain, most_grips }
 import ./aim { Aim }
 import ./event { Event }
 import ./geometry { Vector, mix }
@@ -45,6 +45,8 @@ pub fn Clinging.let_go(edit self, aim: Aim, center: Vector, reef: Reef, seconds:
   claim @grips.all
     == (old @grips.all).filter(grip => not is_pointed_at(grip, aim, center, reef, seconds))
 
+  claim every grip in @grips.all { (old @grips).has(grip.tip) }
+
   // Opening a grip numbs the star, and otherwise the numbness wears off by a tick.
   claim if @grips.all.size < old @grips.all.size {
     @numb_for == numb_ticks
@@ -77,24 +79,39 @@ pub fn Clinging.catch_fans(
   seconds: F64,
 ) -> Event? {
   claim if old @numb_for > 0 { result is none }
+
+  // Otherwise, while there's room for a grip, any free tip that's curling on a twig will do.
+  claim if result is none and old @numb_for == 0 and @grips.all.size < most_grips {
+    every tip in curling {
+      @grips.has(tip) or twig_at(limbs[tip], reef, seconds) is none
+    }
+  }
+
   claim if result is none { identical(self, old self) }
   claim if result is some(event) {
     event is :gripped(_, _)
       and @grips.all.last() is some(newest)
       and @grips.all == old @grips.all + [newest]
       and curling.has(newest.tip)
+      and twig_at(limbs[newest.tip], reef, seconds) == (newest.fan, newest.twig)
+      and newest.strain == 0
   }
 
   claim @numb_for == old @numb_for
 
   if @numb_for > 0 { return none }
   for tip in curling {
-    (fan, twig) = reef.twig_near(limbs[tip].end, catching_reach, seconds) else continue
+    (fan, twig) = twig_at(limbs[tip], reef, seconds) else continue
     grip = Grip { tip, fan, twig }
     if @grips.add(grip) { return :gripped(anchor(grip, reef, seconds), fan) }
   }
 
   none
+}
+
+// The numbers of the fan and the twig that a tip is touching.
+fn twig_at(tip: Limb, reef: Reef, seconds: F64) -> (Size, Size)? {
+  reef.twig_near(tip.end, catching_reach, seconds)
 }
 
 // Works out how hard each grip is pulled, and how they pull back. `limbs` are the branches as
@@ -116,6 +133,7 @@ pub fn Clinging.take_strain(
     @grips.all[at] == Grip { ..grip, strain: eased(grip.strain, tension) }
   }
 
+  claim every tip: Tip { @grips.has(tip) == (old @grips).has(tip) }
   claim @numb_for == old @numb_for
 
   if @grips.is_empty() { return Tug {} }

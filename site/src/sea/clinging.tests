@@ -186,3 +186,19 @@ test "a star that's left in a fan catches it again 0.6 seconds after it lets go"
 
   expect ticks == 36
 }
+
+test "any tip catches a twig from 19 away, and none does from 21" {
+  rig = rigged([])
+  fan = rig.reef.tall_fan(0)
+  top = List.filled_by(fan.twigs.size, twig => fan.twig_end(twig, calm)).min_by(end => end.y)
+    else panic("a fan has twigs")
+  tips = List.filled_by(80, index => Tip(75 + index))
+  for tip in tips {
+    var clinging = Clinging(), limbs = copy rig.limbs
+    limbs[tip].end = top - at(0.0, 21.0)
+    expect clinging.catch_fans(tips, limbs, rig.reef, calm) is none
+    limbs[tip].end = top - at(0.0, 19.0)
+    expect clinging.catch_fans(tips, limbs, rig.reef, calm) is some(:gripped(_, 0))
+    expect clinging.grips.has(tip)
+  }
+}

@@ -144,3 +144,16 @@ test "a morsel is caught just when it shows and touches an open branch, and just
   while night.seconds() < 20.0 { advance_and_check_catches(edit night) }
   expect night.food.catches.sum() > 80
 }
+
+test "the trail marks where each fan was first caught, and where each grip tore" {
+  var night = Night(5), landings = Map<Size, Vector>(), tears = List<Vector>()
+  while night.seconds() < 40.0 {
+    for event in night.advance(Aim { direction: 0.0, width: 1.0 }) {
+      if event is :gripped(point, fan) and not landings.has(fan) { landings[fan] = point }
+      if event is :torn(point) { tears.push(point) }
+    }
+  }
+
+  expect landings.size > 1 and night.trail.landings == landings
+  expect tears.size > 1 and night.trail.tears == tears
+}

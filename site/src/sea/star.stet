@@ -62,6 +62,9 @@ pub fn Star.advance(edit self, aim: Aim, reef: Reef, seconds: F64) -> List<Event
   }
 
   claim every Clinging.give_way(left) returned _ { identical(left, @clinging) }
+  claim before Clinging.take_strain(_, center, velocity) {
+    identical(center, old @position) and identical(velocity, old @velocity)
+  }
 
   // The star never ends a tick bearing too great a pull with nothing torn.
   claim @clinging.grips.pull() <= @clinging.grips.limit() or result.any(event => event is :torn(_))
