@@ -25,45 +25,61 @@ Escape or P pauses, and so does leaving the window. M mutes. `?reef=123` picks o
 
 ## The rules, and what's proved
 
-The brief's rules are in site/src/rules, and `stet prove` proves these for every input.
+The brief's rules are in site/src/rules, and site/src/sea applies them on each tick. `stet prove` proves the following for every reef and every way of playing. No rule is left to a check at run time. A proof says nothing about a tick that panics.
 
-**A branch opens only after its parent has opened** (arms.stet).
-- A branch opens further only if its parent was already fully open. Nothing is ever open, even a little, beyond a branch that isn't fully open.
-- A branch that's asked to open does, unless its parent isn't open or is asked to curl.
+**A branch opens only after its parent has opened** (arms.stet, aim.stet, star.stet, night.stet).
+- A branch opens one step in a tick at most, and only if its parent was already fully open. Nothing is ever open, even a little, beyond a branch that isn't fully open.
+- A branch that's asked to open does, unless its parent isn't open or is asked to curl. One that's asked to curl does, once all beyond it is curled. Nothing moves unasked.
+- A tip that's gripping is never wound up tight, so its whole line of branches stays open.
+- Until sunrise the star is given the player's aim. After it, whatever the player does, nothing opens, and on each tick every outermost branch curls a step, unless it's a tip that's gripping.
 
-**When the pull is too great, the most strained grip lets go first** (grips.stet).
-- Asked to give way, the star loses a grip exactly when the strains add up to more than 100 for each grip held.
-- It loses just one, no other was more strained, and that one was itself strained past 100.
-- No tip holds two things, and the star has at most six grips.
+Which tips face the pointer, and that a tick in the dark asks just those to open, is only tested.
 
-**Food moves inward one fork at a time, and each morsel is counted exactly once** (food.stet, tally.stet).
-- Each time that food is carried, every morsel on an arm moves one step along its branch, or from the inner end of that to its parent. It's only eaten from a trunk, and then stays eaten.
-- A morsel can only be caught while it's adrift, and adds one to the branch that caught it.
+**When the pull is too great, the most strained grip lets go first** (grips.stet, clinging.stet, star.stet).
+- On each tick, every grip takes the strain of its own line, and then the grips are judged once, on those strains.
+- The star loses a grip that way exactly when the strains add up to more than 100 for each grip held. No tick ends with too great a pull and nothing torn.
+- It loses just one, no other was more strained, no older one was as strained, and that one was itself strained past 100.
+- Letting go opens just the grips that are pointed at, and adds none. No tip holds two things, and the star has at most six grips.
+- After a grip is opened or torn, no tip takes hold for 0.6 seconds. Otherwise, if there's room for a grip and a free tip is curling on a twig, such a tip takes hold of its twig.
+
+The claims use the code's own formulas for a line's strain, for whether a grip is pointed at, and for which twig a tip touches. Those are only tested. So is the tick's part in letting go and taking hold: that it passes on the right aim and the right tips, and that the numbness does wear off.
+
+**Food moves inward one fork at a time, and each morsel is counted exactly once** (food.stet, tally.stet, night.stet).
+- On each tick of a night, every morsel on an arm moves one step along its branch, or from the inner end of that to its parent. It's only eaten from a trunk, and then stays eaten.
+- A morsel can only be caught while it's adrift, before sunrise, by a branch that's fully open. That adds one to that branch's catch.
 - The score is the number of eaten morsels. The branches' catches add up to that, plus what's still on the arms.
+- When a night is over nothing is left on the arms, so the branches' catches equal the score.
 - The five arms' totals add up to the branches' catches.
+
+A star that never caught anything would keep those rules too. That it catches what it touches is only tested, by comparing each tick's catches with a plain search.
+
+**Dawn shows the catch on every branch** (portrait.stet).
+- Given the catches, the portrait writes each one that isn't zero, at the place of that branch's pearl.
+
+That proof stops at the call to the canvas, and rests on Stet's experimental model of pages. A page test reads a pearl for each number from 1 to 12 back from the pixels. It counts the digits and their loops, so as to work in any plain typeface, and can't tell a 2 from a 3.
 
 ## What's only tested
 
-- The physics, and all else that feeds those rules: which branches face the pointer, what a tip or a morsel touches, how strained each grip is, and that the rules are applied on every tick.
-- That nothing is left on the arms at dawn, so that the branches' catches equal the score.
+- The physics: how the water moves the star, where its branches lie, and the reef and its surges.
+- That the page plays sixty ticks a second, and shows and saves the night's own figures.
 - The mouse, a finger and the keys, pausing, most of the hints, and what's saved.
-- Dawn. A test plays a whole night in the page, and compares the figures, the table, the trail and the pearls with its own tally of that night's events.
+- The trail, and the rest of dawn. A test plays a whole night in the page, and compares the figures, the table, the trail and the pearls with its own tally of that night's events.
 
-Nothing checks the sound, a stylus, the scenery, or the digits that are painted on the pearls. The table under "Every branch" has the same numbers, and is checked.
+Nothing checks the sound, a stylus or the scenery.
 
 ## Where the brief is silent
 
 - Each arm forks four times, which makes 155 branches and 80 tips. They curl from the tips inward, so a tip that's gripping keeps its own line of branches open.
 - "Too great" is about the grips' total, so a strained grip holds for as long as the others have strength to spare. Strain builds over about a third of a second, so a brief jolt can be ridden out. If two grips are strained alike, the older goes.
-- After losing or opening a grip, the star catches nothing for 0.6 seconds, so that it can get clear.
-- At sunrise the star curls up, and has four seconds to swallow what's on its arms. That food counts.
+- After losing or opening a grip, the star catches no fan for 0.6 seconds, so that it can get clear. It still feeds.
+- At sunrise the star curls up, apart from any lines that are gripping, and has four seconds to swallow what's on its arms. That food counts.
 - A branch's catch is what it took from the water. What passed along it is shown separately.
 
 ## The code
 
 | In site/src | |
 |-|-|
-| rules/ | The proved rules |
+| rules/ | The brief's rules, on plain values |
 | sea/ | The reef, the physics and the night, in ticks of a sixtieth of a second. It knows nothing of the page. |
 | paint/ | What's drawn on the canvases |
 | The rest | The page's state, controls, screens and sound |
