@@ -129,6 +129,13 @@ test "half as much again as a grip can bear is ridden out for a third of a secon
   expect rig.clinging.give_way(rig.reef, calm) is some(:torn(_))
 }
 
+// A stretch of 17.1 makes a strain of 108.
+test "a steady pull that's only a little too great tears the grip" {
+  var rig = rigged([17.1])
+  rig.strain(120)
+  expect rig.clinging.give_way(rig.reef, calm) is some(:torn(_))
+}
+
 // Offers the star a curling tip that's touching a twig on each tick, until it takes hold.
 fn Rig.ticks_until_catch(edit self) -> Int {
   @limbs[154].end = @reef.tall_fan(0).twig_end(100, calm)
