@@ -165,8 +165,18 @@ fn tension_in(line: Vector, slack: F64, velocity: Vector) -> F64 {
   max(springiness * stretch - damping * velocity.dot(line.unit()), 0.0)
 }
 
+// The strain that a grip settles at under a steady tension.
+spec fn load_of(tension: F64) -> Strain {
+  (tension / force_per_strain).round().to_int_clamped(0, 1_000_000)
+}
+
 // A grip's strain after one more tick under this tension.
 fn eased(strain: Strain, tension: F64) -> Strain {
+  // It never stalls short of its load or goes past it, so a steady pull is felt in full.
+  spec load = load_of(tension)
+  claim min(strain, load) <= result <= max(strain, load)
+  claim result != strain or strain == load
+
   mix(F64(strain), tension / force_per_strain, strain_rate).round().to_int_clamped(0, 1_000_000)
 }
 
