@@ -21,8 +21,8 @@ const give = 0.25
 // This much force makes one unit of strain.
 const force_per_strain = 1.9
 
-// Strain builds and fades by this share each tick, so that a brief jolt can be ridden out.
-const strain_rate = 0.05
+// Strain builds and fades over about this many ticks, so that a brief jolt can be ridden out.
+const easing_ticks = 20
 
 // For this many ticks after it loses a grip, the star catches nothing. Otherwise the next tip would
 // take hold at once, and it could never get clear of a fan.
@@ -130,7 +130,7 @@ pub fn Clinging.take_strain(
     arm = limbs[grip.tip].end - center
     line = anchor(grip, reef, seconds) - center
     tension = tension_in(line, slack_length(arm, grip, old @grips), velocity)
-    @grips.all[at] == Grip { ..grip, strain: eased(grip.strain, tension) }
+    @grips.all[at] == Grip { ..grip, strain: eased(grip.strain, load_of(tension)) }
   }
 
   claim every tip: Tip { @grips.has(tip) == (old @grips).has(tip) }
@@ -143,7 +143,7 @@ pub fn Clinging.take_strain(
     arm = limbs[grip.tip].end - center
     line = anchor(grip, reef, seconds) - center
     tension = tension_in(line, slack_length(arm, grip, held), velocity)
-    @grips.set_strain(index, eased(grip.strain, tension))
+    @grips.set_strain(index, eased(grip.strain, load_of(tension)))
 
     // A grip also turns the star until the arm that holds it points at the twig.
     tug.force += line.unit() * tension
@@ -166,18 +166,19 @@ fn tension_in(line: Vector, slack: F64, velocity: Vector) -> F64 {
 }
 
 // The strain that a grip settles at under a steady tension.
-spec fn load_of(tension: F64) -> Strain {
+fn load_of(tension: F64) -> Strain {
   (tension / force_per_strain).round().to_int_clamped(0, 1_000_000)
 }
 
-// A grip's strain after one more tick under this tension.
-fn eased(strain: Strain, tension: F64) -> Strain {
+// A grip's strain after one more tick under this load.
+fn eased(strain: Strain, load: Strain) -> Strain {
   // It never stalls short of its load or goes past it, so a steady pull is felt in full.
-  spec load = load_of(tension)
   claim min(strain, load) <= result <= max(strain, load)
   claim result != strain or strain == load
 
-  mix(F64(strain), tension / force_per_strain, strain_rate).round().to_int_clamped(0, 1_000_000)
+  if strain == load { return strain }
+  step = max(((load - strain).abs() + easing_ticks / 2) / easing_ticks, 1)
+  if load > strain { strain + step } else { strain - step }
 }
 
 // Tears one grip loose, if the pull is too great.
