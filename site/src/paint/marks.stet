@@ -5,7 +5,6 @@ import ../rules/branches { first_tip }
 import ../rules/grips { Grips, grip_strength }
 import ../sea/advice
 import ../sea/aim { Aim }
-import ../sea/clinging { catching_reach }
 import ../sea/geometry { Vector, at, heading, ramp }
 import ../sea/night { Night }
 import ../sea/pose { Limb }
@@ -30,11 +29,13 @@ pub fn paint_aim(pen: Pen, center: Vector, aim: Aim) {
 
 // Open tips light up where they'd catch if they curled now.
 pub fn paint_touches(pen: Pen, night: Night, limbs: [Limb]) {
-  if not night.star.clinging.grips.is_empty() { return }
   pen.begin_path()
   for tip in first_tip..limbs.size {
     if night.star.arms.openness[tip] == 0 { continue }
-    if night.reef.twig_near(limbs[tip].end, catching_reach, night.seconds()) is none { continue }
+    if not night.star.clinging.is_ready_to_catch(limbs[tip], night.reef, night.seconds()) {
+      continue
+    }
+
     add_circle(pen, limbs[tip].end, 3.0)
   }
 

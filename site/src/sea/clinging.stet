@@ -8,7 +8,7 @@ import ./pose { Limb }
 import ./reef { Reef }
 
 // A curling tip catches a twig that's this close.
-pub const catching_reach = 20.0
+const catching_reach = 20.0
 
 // Each grip is an elastic line from the disc to its twig, which pulls but never pushes.
 const springiness = 12.0
@@ -68,6 +68,11 @@ pub fn Clinging.let_go(edit self, aim: Aim, center: Vector, reef: Reef, seconds:
 
 fn is_pointed_at(grip: Grip, aim: Aim, center: Vector, reef: Reef, seconds: F64) -> Bool {
   aim.releases((anchor(grip, reef, seconds) - center).angle())
+}
+
+// Whether to show the player that curling this tip now would bring a drifting star to a stop.
+pub fn Clinging.is_ready_to_catch(self, tip: Limb, reef: Reef, seconds: F64) -> Bool {
+  @grips.is_empty() and twig_at(tip, reef, seconds) is not none
 }
 
 // Wraps the first of these tips that's touching a fan round its twig.

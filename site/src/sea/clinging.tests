@@ -159,6 +159,19 @@ test "after a grip is opened or torn, no fan is caught for 0.6 seconds" {
   expect torn.clinging.give_way(torn.reef, calm) is not none and torn.ticks_until_catch() == 36
 }
 
+test "a tip on a twig doesn't light up until the numbness after a tear has worn off" {
+  var rig = rigged([90.0])
+  rig.strain(30)
+  expect rig.clinging.give_way(rig.reef, calm) is not none
+  rig.limbs[154].end = rig.reef.tall_fan(0).twig_end(100, calm)
+  for _ in 0..36 {
+    expect not rig.clinging.is_ready_to_catch(rig.limbs[154], rig.reef, calm)
+    rig.clinging.let_go(Aim {}, rig.center, rig.reef, calm)
+  }
+
+  expect rig.clinging.is_ready_to_catch(rig.limbs[154], rig.reef, calm)
+}
+
 test "only the grip that's pointed at opens" {
   var rig = rigged([10.0, 10.0, 10.0])
   [first, second, third] = copy rig.clinging.grips.all else panic("there are three grips")
