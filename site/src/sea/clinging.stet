@@ -1,5 +1,5 @@
 // How the star catches hold of sea fans, hangs from them and lets go.
-import ../rules/branches { Tip }
+import ../rules/branches { Tip, branch_count }
 import ../rules/grips { Grip, Grips, Strain, most_grips }
 import ./aim { Aim }
 import ./event { Event }
@@ -83,6 +83,7 @@ pub fn Clinging.catch_fans(
   reef: Reef,
   seconds: F64,
 ) -> Event? {
+  require limbs.size == branch_count
   claim if old @numb_for > 0 { result is none }
 
   // Otherwise, while there's room for a grip, any free tip that's curling on a twig will do.
@@ -90,6 +91,11 @@ pub fn Clinging.catch_fans(
     every tip in curling {
       @grips.has(tip) or twig_at(limbs[tip], reef, seconds) is none
     }
+  }
+
+  // A player who curls a tip that's shown as ready is never let down.
+  claim every tip in curling {
+    if (old self).is_ready_to_catch(limbs[tip], reef, seconds) { result is not none }
   }
 
   claim if result is none { identical(self, old self) }
