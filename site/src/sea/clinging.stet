@@ -72,7 +72,7 @@ fn is_pointed_at(grip: Grip, aim: Aim, center: Vector, reef: Reef, seconds: F64)
 
 // Whether to show the player that curling this tip now would bring a drifting star to a stop.
 pub fn Clinging.is_ready_to_catch(self, tip: Limb, reef: Reef, seconds: F64) -> Bool {
-  @grips.is_empty() and twig_at(tip, reef, seconds) is not none
+  @numb_for == 0 and @grips.is_empty() and twig_at(tip, reef, seconds) is not none
 }
 
 // Wraps the first of these tips that's touching a fan round its twig.
