@@ -95,6 +95,26 @@ test "with a mouse, a player who follows the hints catches a fan, feeds and lets
   expect tab.count(css(".pull")) == 0
 }
 
+test "on a phone, dawn shows the trail of a star that never left its first fan" {
+  set_time_limit(5m)
+  tab = begin_night()
+  point_downstream(tab)
+  wait_for_hint(tab, "When your tips light up")
+  wait(1500ms)
+  tab.pointer_down()
+  wait(1s)
+  tab.resize(320, 200)
+  tab.set_frame_rate(4)
+  wait(92s)
+  tab.pointer_up()
+
+  // So short a trail is drawn in the middle of the chart, and may be at any depth.
+  (frame, chart) = (tab.bounding_box(css(".frame")), tab.bounding_box(css(".trail")))
+  expect frame.x < chart.x + 0.4 * chart.width
+    and chart.x + 0.6 * chart.width < frame.x + frame.width
+  expect chart.y.is_near(frame.y, 1.0) and chart.height.is_near(frame.height, 1.0)
+}
+
 test "with a finger, lifting it catches the fan, and so does an interrupted touch" {
   set_time_limit(120s)
   tab = begin_night()
