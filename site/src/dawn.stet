@@ -72,8 +72,7 @@ action copy_link() {
 }
 
 view TrailChart() {
-  // On a narrow screen, the chart opens on a part that's large enough to read.
-  var zoom = if Window.size().0 < 700 { Zoom.new(scale: 2.5, x: 0.2, y: 0.75) } else { Zoom.new() }
+  var zoom = if Window.size().0 < 700 { chart.close_up(game.tonight.trail) } else { Zoom.new() }
 
   <figure class="chart">
     <div class="frame">

@@ -1,6 +1,7 @@
 // The star's trail: as a wake behind it at night, and as a chart of the whole reef at dawn.
 import browser
 import math { tau }
+import extra/zoomable { Zoom }
 import ../sea/geometry { Vector, at, heading }
 import ../sea/night { Night }
 import ../sea/reef { deepest }
@@ -31,6 +32,12 @@ pub fn camera_for(trail: Trail) -> Camera {
   (left, right) = trail.span()
   scale = min(size.x / (right - left + 700.0), size.y / (deepest + 260.0))
   Camera { center: at((left + right) / 2.0, deepest + 40.0 - size.y / scale / 2.0), size, scale }
+}
+
+// On a narrow screen, the chart opens on a part that's large enough to read.
+pub fn close_up(trail: Trail) -> Zoom {
+  _ = trail
+  Zoom.new(scale: 2.5, x: 0.2, y: 0.75)
 }
 
 pub fn paint_reef(pen: Pen, camera: Camera, night: Night) {
