@@ -113,6 +113,11 @@ test "on a phone, dawn shows the trail of a star that never left its first fan" 
   expect frame.x < chart.x + 0.4 * chart.width
     and chart.x + 0.6 * chart.width < frame.x + frame.width
   expect chart.y.is_near(frame.y, 1.0) and chart.height.is_near(frame.height, 1.0)
+
+  // Turned on its side, the phone has room for the whole chart.
+  tab.resize(800, 360)
+  wait(1s)
+  expect tab.bounding_box(css(".trail")).width.is_near(tab.bounding_box(css(".frame")).width, 1.0)
 }
 
 test "with a finger, lifting it catches the fan, and so does an interrupted touch" {

@@ -71,8 +71,22 @@ action copy_link() {
   }
 }
 
+// This is the width at which dawn.css gives the chart a taller frame.
+fn is_narrow() -> Bool { Window.matches_media("(max-width: 699px)") }
+
+fn opening_zoom() -> Zoom { if is_narrow() { chart.close_up(game.tonight.trail) } else { Zoom.new() } }
+
 view TrailChart() {
-  var zoom = if Window.size().0 < 700 { chart.close_up(game.tonight.trail) } else { Zoom.new() }
+  var zoom = opening_zoom()
+
+  // Turning a phone changes the shape of the frame, which could leave the trail outside it.
+  task refit {
+    loop {
+      was_narrow = is_narrow()
+      await Window.wait_for(["resize"])
+      if is_narrow() != was_narrow { @zoom = opening_zoom() }
+    }
+  }
 
   <figure class="chart">
     <div class="frame">

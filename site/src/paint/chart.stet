@@ -14,6 +14,9 @@ import ./water
 // The chart is laid out at this size, whatever size it's shown at.
 pub const size = at(1200.0, 220.0)
 
+// It shows this much of the sea beyond each end of the trail.
+const margin = 350.0
+
 const drifting_color = rgb(255, 250, 226)
 const holding_color = rgb(255, 196, 64)
 const torn_color = rgb(255, 60, 76)
@@ -30,14 +33,16 @@ pub fn paint_wake(pen: Pen, trail: Trail) {
 // Takes in the whole trail and all of the sea's depth. Any room that's left over is sky.
 pub fn camera_for(trail: Trail) -> Camera {
   (left, right) = trail.span()
-  scale = min(size.x / (right - left + 700.0), size.y / (deepest + 260.0))
+  scale = min(size.x / (right - left + 2.0 * margin), size.y / (deepest + 260.0))
   Camera { center: at((left + right) / 2.0, deepest + 40.0 - size.y / scale / 2.0), size, scale }
 }
 
-// On a narrow screen, the chart opens on a part that's large enough to read.
+// A part of the chart that's large enough to read on a narrow screen. It has all of the sea's
+// depth, and begins where the trail does, unless there's room for the whole trail in its middle.
 pub fn close_up(trail: Trail) -> Zoom {
-  _ = trail
-  Zoom.new(scale: 2.5, x: 0.2, y: 0.75)
+  scale = 2.5
+  start = camera_for(trail).to_screen(at(trail.span().0 - margin, 0.0)).x / size.x
+  Zoom.new(scale: scale, x: min(start + 0.5 / scale, 0.5), y: 0.5)
 }
 
 pub fn paint_reef(pen: Pen, camera: Camera, night: Night) {
