@@ -131,6 +131,16 @@ test "with a finger, lifting it catches the fan, and so does an interrupted touc
   expect tab.texts(css(".pull")) == ["Pull on 6 grips"]
 }
 
+test "a finger goes on steering after a second one has brushed the screen" {
+  set_time_limit(120s)
+  tab = begin_night()
+  tab.finger_down(css(".sea"), 300.0, 70.0)
+  tab.finger_down(css(".sea"), 500.0, 200.0, finger: 2)
+  tab.finger_up(finger: 2)
+  wait(7s)
+  expect hint(tab).starts_with("Sail for the next")
+}
+
 test "with keys, a star sinks while none is held, and climbs while Up is" {
   set_time_limit(120s)
   tab = begin_night()
