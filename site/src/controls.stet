@@ -1,79 +1,25 @@
-// The pointer, a finger and the keys, which all come down to an aim for the star.
+// Follows the page's pointer and key events.
+import ./hands { Device, Hands }
 import ./sea/aim { Aim }
-import ./sea/geometry { Vector, at }
+import ./sea/geometry { Vector }
 
-// What the player last steered with, so that advice can name the right gesture.
-pub table Device | to_curl: Str {
-  mouse          | "press and hold"
-  touch          | "lift your finger"
-  keys           | "release the keys"
-}
+var player =
+  Hands(if Window.matches_media("(pointer: coarse)") { Device.touch } else { Device.mouse })
 
-pub var device = if Window.matches_media("(pointer: coarse)") { Device.touch } else { Device.mouse }
+pub live device = @player.device
 
-// A mouse aims wherever it rests, and a finger only while it's down.
-var pointer: Vector? = none
-var finger: Int? = none
-var is_pressed = false
+pub fn aim_from(star: Vector, scale: F64) -> Aim { @player.aim_from(star, scale) }
 
-// Keys go by their place on the keyboard, so that W, A, S and D make a cross on any layout.
-var held_keys = Set<Text>()
-
-table push_of(code: Str) -> Vector? {
-  "ArrowLeft" or "KeyA"  => at(-1.0, 0.0)
-  "ArrowRight" or "KeyD" => at(1.0, 0.0)
-  "ArrowUp" or "KeyW"    => at(0.0, -1.0)
-  "ArrowDown" or "KeyS"  => at(0.0, 1.0)
-  else                   => none
-}
-
-// `star` is where the star is on the screen, and `scale` is the camera's.
-pub fn aim_from(star: Vector, scale: F64) -> Aim {
-  if @is_pressed { return aim.curled }
-  if @pointer is some(pixel) { return aim.toward((pixel - star) / scale) }
-  var push = Vector {}
-  for code in @held_keys { push += push_of(code) else Vector {} }
-  if push == Vector {} { aim.curled } else { Aim { direction: push.angle(), width: 1.0 } }
-}
-
-pub fn move_pointer(event: PointerEvent) {
-  // Only the newest finger aims, and a mouse that's nudged doesn't take over from held keys.
-  if is_finger(event) and @finger != event.id { return }
-  if not @held_keys.is_empty() { return }
-  @pointer = at(event.client_x, event.client_y)
-  @device = if is_finger(event) { :touch } else { :mouse }
-}
-
-pub fn press(event: PointerEvent) {
-  if is_finger(event) { @finger = event.id } else if event.button == 0 { @is_pressed = true }
-  move_pointer(event)
-}
-
-pub fn lift(event: PointerEvent) {
-  @is_pressed = false
-  if is_finger(event) and @finger == event.id {
-    @finger = none
-    @pointer = none
-  }
-}
+pub fn move_pointer(event: PointerEvent) { @player.move_pointer(event) }
+pub fn press(event: PointerEvent) { @player.press(event) }
+pub fn lift(event: PointerEvent) { @player.lift(event) }
 
 pub fn key_down(event: KeyEvent) {
-  if push_of(event.code) is none or event.ctrl or event.meta or event.alt { return }
-  event.prevent_default()
-  @held_keys.add(event.code)
-  @device = :keys
-  @pointer = none
+  if event.ctrl or event.meta or event.alt { return }
+  if @player.key_down(event.code) { event.prevent_default() }
 }
 
-pub fn key_up(event: KeyEvent) { @held_keys.swap_remove(event.code) }
+pub fn key_up(event: KeyEvent) { @player.key_up(event.code) }
 
 // A key or a button that's let go in another window is never reported, so a pause lets go of all.
-pub fn release_all() {
-  @held_keys = Set<Text>()
-  @is_pressed = false
-  @finger = none
-  if @device == :touch { @pointer = none }
-}
-
-// A stylus may not be able to hover, so it steers as a finger does.
-fn is_finger(event: PointerEvent) -> Bool { event.touch or event.pen }
+pub fn release_all() { @player.release_all() }

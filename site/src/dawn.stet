@@ -74,7 +74,9 @@ action copy_link() {
 // This is the width at which dawn.css gives the chart a taller frame.
 fn is_narrow() -> Bool { Window.matches_media("(max-width: 699px)") }
 
-fn opening_zoom() -> Zoom { if is_narrow() { chart.close_up(game.tonight.trail) } else { Zoom.new() } }
+fn opening_zoom() -> Zoom {
+  if is_narrow() { chart.close_up(game.tonight.trail) } else { Zoom.new() }
+}
 
 view TrailChart() {
   var zoom = opening_zoom()

@@ -1,7 +1,8 @@
 // The figures that float over the sea while a night is played.
 import icons { Icon }
-import ./controls { Device }
+import ./controls
 import ./game
+import ./hands { Device }
 import ./saved
 import ./sea/advice { Advice }
 import ./sea/night { night_seconds }

@@ -1,0 +1,82 @@
+// What the player is doing with the mouse, their fingers and the keys, which all comes down to an
+// aim for the star.
+import ./sea/aim { Aim }
+import ./sea/geometry { Vector, at }
+
+// What the player last steered with, so that advice can name the right gesture.
+pub table Device | to_curl: Str {
+  mouse          | "press and hold"
+  touch          | "lift your finger"
+  keys           | "release the keys"
+}
+
+pub type Hands {
+  pub readonly device: Device,
+  // A mouse aims wherever it rests, and a finger only while it's down.
+  pointer: Vector? = none,
+  finger: Int? = none,
+  is_pressed: Bool = false,
+  // Keys go by their place on the keyboard, so that W, A, S and D make a cross on any layout.
+  held_keys: Set<Text> = Set(),
+}
+
+pub fn Hands.new(device: Device) -> Hands { Hands { device } }
+
+table push_of(code: Str) -> Vector? {
+  "ArrowLeft" or "KeyA"  => at(-1.0, 0.0)
+  "ArrowRight" or "KeyD" => at(1.0, 0.0)
+  "ArrowUp" or "KeyW"    => at(0.0, -1.0)
+  "ArrowDown" or "KeyS"  => at(0.0, 1.0)
+  else                   => none
+}
+
+// `star` is where the star is on the screen, and `scale` is the camera's.
+pub fn Hands.aim_from(self, star: Vector, scale: F64) -> Aim {
+  if @is_pressed { return aim.curled }
+  if @pointer is some(pixel) { return aim.toward((pixel - star) / scale) }
+  var push = Vector {}
+  for code in @held_keys { push += push_of(code) else Vector {} }
+  if push == Vector {} { aim.curled } else { Aim { direction: push.angle(), width: 1.0 } }
+}
+
+pub fn Hands.move_pointer(edit self, event: PointerEvent) {
+  // Only the newest finger aims, and a mouse that's nudged doesn't take over from held keys.
+  if is_finger(event) and @finger != event.id { return }
+  if not @held_keys.is_empty() { return }
+  @pointer = at(event.client_x, event.client_y)
+  @device = if is_finger(event) { :touch } else { :mouse }
+}
+
+pub fn Hands.press(edit self, event: PointerEvent) {
+  if is_finger(event) { @finger = event.id } else if event.button == 0 { @is_pressed = true }
+  @move_pointer(event)
+}
+
+pub fn Hands.lift(edit self, event: PointerEvent) {
+  @is_pressed = false
+  if is_finger(event) and @finger == event.id {
+    @finger = none
+    @pointer = none
+  }
+}
+
+// Returns false if the key isn't one that steers.
+pub fn Hands.key_down(edit self, code: Str) -> Bool {
+  if push_of(code) is none { return false }
+  @held_keys.add(code)
+  @device = :keys
+  @pointer = none
+  true
+}
+
+pub fn Hands.key_up(edit self, code: Str) { @held_keys.swap_remove(code) }
+
+pub fn Hands.release_all(edit self) {
+  @held_keys = Set<Text>()
+  @is_pressed = false
+  @finger = none
+  if @device == :touch { @pointer = none }
+}
+
+// A stylus may not be able to hover, so it steers as a finger does.
+fn is_finger(event: PointerEvent) -> Bool { event.touch or event.pen }

@@ -1,0 +1,87 @@
+import math { pi }
+
+type Toucher = thumb | forefinger | stylus
+
+type Gesture =
+  | touch(Toucher, x: i8)
+  | slide(Toucher, x: i8)
+  | lift(Toucher)
+  | move_mouse(x: i8)
+  | press_button
+  | release_button
+  | press_up
+  | release_up
+
+// The star is at the origin, and every place here is well below it.
+fn place(x: i8) -> Vector { at(F64(x), 300.0) }
+
+fn mouse_at(x: i8) -> PointerEvent { PointerEvent { client_x: F64(x), client_y: 300.0, id: 1 } }
+
+fn touch_at(toucher: Toucher, x: i8) -> PointerEvent {
+  is_stylus = toucher == :stylus
+  PointerEvent { ..mouse_at(x), id: 2 + Int(toucher), touch: not is_stylus, pen: is_stylus }
+}
+
+test "whatever else comes and goes, the star obeys what the player is still holding" (
+  gestures: List<Gesture>,
+) {
+  var hands = Hands(:mouse), down = List<(Toucher, i8)>()
+  var mouse_x: i8 = 0, is_button_held = false, is_up_held = false, is_mouse_aiming = false
+  for gesture in gestures {
+    is_mouse_free = down.is_empty() and not is_up_held
+    match gesture {
+      :touch(toucher, x) => {
+        if down.any(it => it.0 == toucher) { continue }
+        hands.press(touch_at(toucher, x))
+        down.push((toucher, x))
+        is_mouse_aiming = false
+      }
+      // A stylus also slides while it's hovering.
+      :slide(toucher, x) => {
+        hands.move_pointer(touch_at(toucher, x))
+        down = down.map(it => if it.0 == toucher { (toucher, x) } else { it })
+      }
+      :lift(toucher) => {
+        hands.lift(touch_at(toucher, 0))
+        down.retain(it => it.0 != toucher)
+      }
+      :move_mouse(x) => {
+        hands.move_pointer(mouse_at(x))
+        mouse_x = x
+        is_mouse_aiming = is_mouse_free
+      }
+      :press_button => {
+        hands.press(mouse_at(mouse_x))
+        is_button_held = true
+        is_mouse_aiming = is_mouse_free
+      }
+      :release_button => {
+        hands.lift(mouse_at(mouse_x))
+        is_button_held = false
+      }
+      :press_up => {
+        expect hands.key_down("ArrowUp")
+        is_up_held = true
+        is_mouse_aiming = false
+      }
+      :release_up => {
+        hands.key_up("ArrowUp")
+        is_up_held = false
+      }
+    }
+
+    expected = if is_button_held {
+      aim.curled
+    } else if is_up_held {
+      Aim { direction: -pi / 2.0, width: 1.0 }
+    } else if down.last() is some((_, x)) {
+      aim.toward(place(x))
+    } else if is_mouse_aiming {
+      aim.toward(place(mouse_x))
+    } else {
+      aim.curled
+    }
+
+    expect hands.aim_from(Vector {}, 1.0) == expected
+  }
+}
