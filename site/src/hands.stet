@@ -10,12 +10,15 @@ pub table Device | to_curl: Str {
   keys           | "release the keys"
 }
 
+data Finger { id: Int, pixel: Vector }
+
 pub type Hands {
   pub readonly device: Device,
-  // A mouse aims wherever it rests, and a finger only while it's down.
-  pointer: Vector? = none,
-  finger: Int? = none,
+  // A mouse aims wherever it rests, until a finger or a key takes over.
+  mouse: Vector? = none,
   is_pressed: Bool = false,
+  // Those that are down, from oldest to newest. The newest one aims.
+  fingers: List<Finger> = [],
   // Keys go by their place on the keyboard, so that W, A, S and D make a cross on any layout.
   held_keys: Set<Text> = Set(),
 }
@@ -33,30 +36,46 @@ table push_of(code: Str) -> Vector? {
 // `star` is where the star is on the screen, and `scale` is the camera's.
 pub fn Hands.aim_from(self, star: Vector, scale: F64) -> Aim {
   if @is_pressed { return aim.curled }
-  if @pointer is some(pixel) { return aim.toward((pixel - star) / scale) }
+  if not @held_keys.is_empty() { return @aim_of_keys() }
+  pointer = if @fingers.last() is some(finger) { some(finger.pixel) } else { @mouse }
+  pixel = pointer else return aim.curled
+  aim.toward((pixel - star) / scale)
+}
+
+fn Hands.aim_of_keys(self) -> Aim {
   var push = Vector {}
   for code in @held_keys { push += push_of(code) else Vector {} }
   if push == Vector {} { aim.curled } else { Aim { direction: push.angle(), width: 1.0 } }
 }
 
+// A mouse that's nudged doesn't take over from keys or fingers that are down.
 pub fn Hands.move_pointer(edit self, event: PointerEvent) {
-  // Only the newest finger aims, and a mouse that's nudged doesn't take over from held keys.
-  if is_finger(event) and @finger != event.id { return }
-  if not @held_keys.is_empty() { return }
-  @pointer = at(event.client_x, event.client_y)
-  @device = if is_finger(event) { :touch } else { :mouse }
+  if is_finger(event) {
+    for edit finger in @fingers {
+      if finger.id == event.id { finger.pixel = pixel_of(event) }
+    }
+  } else if @held_keys.is_empty() and @fingers.is_empty() {
+    @mouse = pixel_of(event)
+    @device = :mouse
+  }
 }
 
 pub fn Hands.press(edit self, event: PointerEvent) {
-  if is_finger(event) { @finger = event.id } else if event.button == 0 { @is_pressed = true }
-  @move_pointer(event)
+  if is_finger(event) {
+    @fingers.push(Finger { id: event.id, pixel: pixel_of(event) })
+    @device = :touch
+    @mouse = none
+  } else {
+    if event.button == 0 { @is_pressed = true }
+    @move_pointer(event)
+  }
 }
 
 pub fn Hands.lift(edit self, event: PointerEvent) {
-  @is_pressed = false
-  if is_finger(event) and @finger == event.id {
-    @finger = none
-    @pointer = none
+  if is_finger(event) {
+    @fingers.retain(finger => finger.id != event.id)
+  } else {
+    @is_pressed = false
   }
 }
 
@@ -65,7 +84,7 @@ pub fn Hands.key_down(edit self, code: Str) -> Bool {
   if push_of(code) is none { return false }
   @held_keys.add(code)
   @device = :keys
-  @pointer = none
+  @mouse = none
   true
 }
 
@@ -74,9 +93,10 @@ pub fn Hands.key_up(edit self, code: Str) { @held_keys.swap_remove(code) }
 pub fn Hands.release_all(edit self) {
   @held_keys = Set<Text>()
   @is_pressed = false
-  @finger = none
-  if @device == :touch { @pointer = none }
+  @fingers.clear()
 }
 
 // A stylus may not be able to hover, so it steers as a finger does.
 fn is_finger(event: PointerEvent) -> Bool { event.touch or event.pen }
+
+fn pixel_of(event: PointerEvent) -> Vector { at(event.client_x, event.client_y) }
