@@ -70,6 +70,13 @@ fn wait_for_hint(tab: BrowserTab, start: Str) {
   expect becomes_true(12s, () => hint(tab).starts_with(start))
 }
 
+// This leaves the window as narrow as a phone's, which makes the night pass sooner.
+fn wait_for_dawn(tab: BrowserTab) {
+  tab.resize(320, 200)
+  tab.set_frame_rate(4)
+  wait(96s)
+}
+
 test "with a mouse, a player who follows the hints catches a fan, feeds and lets go" {
   set_time_limit(120s)
   tab = begin_night()
@@ -103,9 +110,7 @@ test "on a phone, dawn shows the trail of a star that never left its first fan" 
   wait(1500ms)
   tab.pointer_down()
   wait(1s)
-  tab.resize(320, 200)
-  tab.set_frame_rate(4)
-  wait(92s)
+  wait_for_dawn(tab)
   tab.pointer_up()
 
   // So short a trail is drawn in the middle of the chart, and may be at any depth.
@@ -160,6 +165,19 @@ test "a key that's let go during a pause doesn't stay held" {
   tab.show()
   tab.press("enter")
   wait_for_hint(tab, "Open upward to climb")
+}
+
+test "a key that's let go in another window at dawn doesn't steer the next night" {
+  set_time_limit(5m)
+  tab = begin_night()
+  tab.key_down("down")
+  wait_for_dawn(tab)
+  tab.hide()
+  tab.show()
+  tab.resize(640, 400)
+  tab.press_in("Same reef again", "enter")
+  point_downstream(tab)
+  expect hint(tab) == "Point where you want to go, and that side opens."
 }
 
 test "the sound stays off after a reload, until M turns it on" {
