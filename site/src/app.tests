@@ -180,6 +180,33 @@ test "a key that's let go in another window at dawn doesn't steer the next night
   expect hint(tab) == "Point where you want to go, and that side opens."
 }
 
+test "whatever is held when the window is left is let go, on any screen" {
+  set_time_limit(5m)
+  tab = open_tab("/?reef=1")
+  tab.resize(640, 400)
+  tab.set_frame_rate(4)
+  screen = each("title", "night", "pause", "dawn")
+  if screen != "title" {
+    tab.press("enter")
+    tab.finger_down(css(".sea"), 300.0, 300.0)
+  }
+
+  tab.point_at(css(if screen == "title" { ".title" } else { ".sea" }), 600.0, 200.0)
+  tab.pointer_down()
+  tab.key_down("down")
+  if screen == "pause" { tab.press("p") }
+  if screen == "dawn" { wait_for_dawn(tab) }
+  tab.hide()
+  tab.show()
+  tab.resize(640, 400)
+  tab.press_in(css("button.primary"), "enter")
+
+  // Any one of the three would sink the star, if it were still held.
+  tab.point_at(css(".sea"), 300.0, 10.0)
+  wait(7s)
+  expect not hint(tab).starts_with("Open upward") and time_left(tab) == "1:23"
+}
+
 test "the sound stays off after a reload, until M turns it on" {
   set_time_limit(120s)
   tab = begin_night()
