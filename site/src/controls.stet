@@ -21,5 +21,12 @@ pub fn key_down(event: KeyEvent) {
 
 pub fn key_up(event: KeyEvent) { @player.key_up(event.code) }
 
-// A key or a button that's let go in another window is never reported, so a pause lets go of all.
 pub fn release_all() { @player.release_all() }
+
+// A key or a button that's let go in another window is never reported.
+task release_when_left {
+  loop {
+    await Window.wait_for(["blur", "visibilitychange"])
+    release_all()
+  }
+}
