@@ -47,6 +47,14 @@ test "a pause stops the clock until the player drifts on" {
   expect not tab.is_visible("Slack water") and time_left(tab) == "1:28"
 }
 
+test "holding Escape pauses the night, and leaves it paused" {
+  set_time_limit(120s)
+  tab = begin_night()
+  tab.key_down("escape")
+  tab.key_repeat("escape")
+  expect tab.is_visible("Slack water")
+}
+
 test "starting over from a pause begins a whole night" {
   set_time_limit(120s)
   tab = begin_night()
