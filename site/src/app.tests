@@ -55,6 +55,32 @@ test "holding Escape pauses the night, and leaves it paused" {
   expect tab.is_visible("Slack water")
 }
 
+// Whether the night is paused, and whether the sound is off.
+fn switches(tab: BrowserTab) -> (Bool, Bool) {
+  (tab.is_visible("Slack water"), tab.count(css(`[aria-label="Turn sound on"]`)) == 1)
+}
+
+test "each shortcut does its job once, however long it's held, in a night and in a pause" {
+  set_time_limit(120s)
+  tab = begin_night()
+  for (key, expected) in [
+    ("m", (false, true)),
+    ("p", (true, true)),
+    ("m", (true, false)),
+    ("p", (true, false)),
+    ("escape", (false, false)),
+    ("escape", (true, false)),
+  ] {
+    tab.key_down(key)
+    for _ in 0..3 {
+      expect (key, switches(tab)) == (key, expected)
+      tab.key_repeat(key)
+    }
+
+    tab.key_up(key)
+  }
+}
+
 test "starting over from a pause begins a whole night" {
   set_time_limit(120s)
   tab = begin_night()
