@@ -10,23 +10,36 @@ import ./hud
 import ./saved
 import ./stage
 
-type Command = pause | mute
+type Command = pause | resume | mute
 
-const commands = [
+const night_commands = [
   shortcuts.Command { id: Command.pause, label: "Pause", keys: "escape" },
   shortcuts.Command { id: Command.pause, label: "Pause", keys: "p" },
   shortcuts.Command { id: Command.mute, label: "Sound on or off", keys: "m" },
 ]
 
+const pause_commands = [
+  shortcuts.Command { id: Command.resume, label: "Drift on", keys: "escape" },
+  shortcuts.Command { id: Command.mute, label: "Sound on or off", keys: "m" },
+]
+
 var listener = shortcuts.Listener()
+
+// A shortcut acts once, however long its key is held.
+fn run_shortcut(event: KeyEvent, commands: [shortcuts.Command<Command>]) {
+  command = @listener.press(event, commands) else return
+  if event.repeat { return }
+  match command {
+    :pause => game.pause()
+    :resume => game.resume()
+    :mute => saved.set_muted(not saved.is_muted)
+  }
+}
 
 fn press_key(event: KeyEvent) {
   if game.phase != :playing { return }
-  match @listener.press(event, commands) {
-    some(:pause) => game.pause()
-    some(:mute) => saved.set_muted(not saved.is_muted)
-    none => controls.key_down(event)
-  }
+  controls.key_down(event)
+  run_shortcut(event, night_commands)
 }
 
 view Page() {
@@ -85,7 +98,11 @@ view HowToPlay() {
 }
 
 view Paused() {
-  <dialog.Dialog aria-label="Paused" on.close={game.resume()}>
+  <dialog.Dialog
+    aria-label="Paused"
+    on.close={game.resume()}
+    on.keydown={run_shortcut(event, pause_commands)}
+  >
     <h2>"Slack water"</h2>
     <HowToPlay/>
     <p class="muted">"The arrow keys, or W, A, S and D, also steer. Escape pauses, and M mutes."</p>
