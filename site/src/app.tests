@@ -81,6 +81,16 @@ test "each shortcut does its job once, however long it's held, in a night and in
   }
 }
 
+test "a paused sea is still there after the window moves to a sharper screen" {
+  set_time_limit(120s)
+  tab = begin_night()
+  wait(1s)
+  tab.press("p")
+  tab.resize(640, 400, pixel_ratio: 2.0)
+  wait(1s)
+  expect tab.color_at(css(".sea"), 20.0, 20.0).a == 255
+}
+
 test "starting over from a pause begins a whole night" {
   set_time_limit(120s)
   tab = begin_night()
