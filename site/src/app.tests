@@ -91,6 +91,25 @@ test "a paused sea is still there after the window moves to a sharper screen" {
   expect tab.color_at(css(".sea"), 20.0, 20.0).a == 255
 }
 
+test "a sea that's standing still fills the window, however its size or sharpness changes" {
+  set_time_limit(120s)
+  tab = open_tab("/")
+  tab.set_frame_rate(10)
+  if each("title", "pause") == "title" {
+    tab.set_reduced_motion(true)
+  } else {
+    tab.press("enter")
+    tab.press("p")
+  }
+
+  for (width, ratio) in [(640, 1.0), (640, 2.0), (640, 1.0), (800, 1.0), (400, 2.0)] {
+    tab.resize(width, width / 2, pixel_ratio: ratio)
+    wait(300ms)
+    corner = tab.color_at(css(".sea"), F64(width - 5), F64(width / 2 - 5))
+    expect (width, ratio, corner.a) == (width, ratio, 255)
+  }
+}
+
 test "starting over from a pause begins a whole night" {
   set_time_limit(120s)
   tab = begin_night()
