@@ -41,10 +41,12 @@ fn animate(canvas: HTMLCanvasElement) {
     seconds = min((now - last_frame) / 1000.0, longest_frame)
     last_frame = now
 
+    // A change in the number of its pixels wipes the canvas, even if its size stays the same.
+    pixels = (canvas.width, canvas.height)
     size = drawing.fit(canvas)
     if is_moving() {
       stage.play(pen, size, seconds)
-    } else if size != painted_size {
+    } else if size != painted_size or pixels != (canvas.width, canvas.height) {
       stage.play(pen, size, 0.0)
     }
 
