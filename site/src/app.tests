@@ -27,6 +27,24 @@ test "the page opens on dark blue water, and the night waits for the player" {
   expect time_left(tab) == "1:28"
 }
 
+// Looks for the star's orange along an upright line, where the camera puts it in a 640 by 400
+// window.
+fn is_star_at(tab: BrowserTab, x: F64) -> Bool {
+  List.filled_by(25, step => 150.0 + 4.0 * F64(step)).any(y => {
+    color = tab.color_at(css(".sea"), x, y)
+    color.r > 200 and color.r > color.b + 100
+  })
+}
+
+test "when the night behind the title starts again, the camera cuts to it" {
+  set_time_limit(5m)
+  tab = open_tab("/")
+  tab.resize(640, 400)
+  tab.set_frame_rate(4)
+  wait(68250ms)
+  expect is_star_at(tab, 461.0)
+}
+
 test "a pause stops the clock until the player drifts on" {
   set_time_limit(120s)
   tab = begin_night()
