@@ -36,13 +36,24 @@ fn is_star_at(tab: BrowserTab, x: F64) -> Bool {
   })
 }
 
-test "when the night behind the title starts again, the camera cuts to it" {
+test "however a night begins, the star is in sight from its first frames" {
   set_time_limit(5m)
   tab = open_tab("/")
   tab.resize(640, 400)
   tab.set_frame_rate(4)
-  wait(68250ms)
-  expect is_star_at(tab, 461.0)
+  way = each("begun", "started over", "replayed behind the title")
+  if way == "replayed behind the title" { wait(67750ms) } else { tab.press("enter") }
+  if way == "started over" {
+    tab.key_down("right")
+    wait(20s)
+    tab.press("p")
+    tab.click("Start over")
+  }
+
+  for _ in 0..2 {
+    wait(250ms)
+    expect is_star_at(tab, if way == "replayed behind the title" { 461.0 } else { 245.0 })
+  }
 }
 
 test "a pause stops the clock until the player drifts on" {
