@@ -30,6 +30,13 @@ fn demonstration() -> Night {
   shown
 }
 
+// Like any night, it's replaced between frames, where the stage can see that its clock went back.
+task replay_demonstration {
+  run while @phase == :title and @tonight.seconds_left() < 15
+
+  @tonight = demonstration()
+}
+
 // The reef that the address names, or else any reef.
 pub fn first_reef() -> Seed {
   named = router.query("reef")?.to_int() else return any_reef()
@@ -73,7 +80,6 @@ pub fn advance(seconds: F64, aim: Aim) -> List<Event> {
     events.append(@tonight.advance(aim))
   }
 
-  if @phase == :title and @tonight.seconds_left() < 15 { @tonight = demonstration() }
   if @phase == :playing {
     for event in events { sound.play(event) }
     if @tonight.is_over() { finish() }
