@@ -34,7 +34,9 @@ pub fn toward(offset: Vector) -> Aim {
 pub fn Aim.half_angle(self) -> F64 { @width * widest }
 
 // Whether a direction is on the open side.
-fn Aim.faces(self, direction: F64) -> Bool { angle_between(direction, @direction) < @half_angle() }
+pub fn Aim.faces(self, direction: F64) -> Bool {
+  angle_between(direction, @direction) < @half_angle()
+}
 
 // Whether the player is pointing squarely enough at a grip to let go of it.
 pub fn Aim.releases(self, grip_direction: F64) -> Bool {

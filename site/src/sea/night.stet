@@ -79,6 +79,10 @@ pub fn Night.advance(edit self, player_aim: Aim) -> List<Event> {
 
   claim Star.advance.calls.size == if old @is_over() { 0 } else { 1 }
 
+  // Nothing else in a night moves the star, so all that's claimed of its tick holds here too.
+  claim before Star.advance(unmoved) { identical(unmoved, old @star) }
+  claim every Star.advance(moved) returned _ { identical(moved, @star) }
+
   // Each tick moves each morsel on the arms just one step. One that's adrift can only be caught,
   // in the dark, by a branch that's fully open.
   claim if old @is_over() { identical(self, old self) } else { @ticks == old @ticks + 1 }

@@ -1,6 +1,7 @@
 // The basket star's body, and how the water moves it.
 import ../rules/arms { Arms, Wish, fully_open, is_outermost, is_parent_open }
 import ../rules/branches { Branch, Tip, branch_count, first_tip, tip_count }
+import ../rules/grips { Grips }
 import ./aim { Aim, bearing, wish_at_fork }
 import ./clinging { Clinging, Tug }
 import ./event { Event }
@@ -55,6 +56,31 @@ pub fn Star.advance(edit self, aim: Aim, reef: Reef, seconds: F64) -> List<Event
 
   claim if aim.width == 0.0 { is_curling_up(old self, self) }
 
+  // The arms move once, as the aim asks of a star that's turned this way and has these grips.
+  claim Arms.flex.calls.size == 1
+  claim before Arms.flex(unmoved, wishes) {
+    identical(unmoved, old @arms)
+      and (any Clinging.let_go(kept) returned _ {
+        is_asked_for(wishes, aim, old @angle, kept.grips)
+      })
+  }
+
+  claim every Arms.flex(moved) returned _ { identical(moved, @arms) }
+
+  // The player's own aim decides which grips open, and every tip that's curling may take hold.
+  claim Clinging.let_go.calls.size == 1 and Clinging.catch_fans.calls.size == 1
+  claim before Clinging.let_go(held, given, center) {
+    identical(held, old @clinging) and identical(given, aim) and identical(center, old @position)
+  }
+
+  claim before Clinging.catch_fans(_, offered) {
+    any Arms.flex(moved, wishes) returned _ {
+      every tip: Tip {
+        offered.has(tip) == (wishes[tip] == :curl and moved.openness[tip] > 0)
+      }
+    }
+  }
+
   // The grips are strained once and then judged once, on just those strains, and that's final.
   claim Clinging.take_strain.calls.size == 1 and Clinging.give_way.calls.size == 1
   claim before Clinging.give_way(judged) {
@@ -75,6 +101,10 @@ pub fn Star.advance(edit self, aim: Aim, reef: Reef, seconds: F64) -> List<Event
   }
 
   claim @clinging.numb_for >= old @clinging.numb_for - 1
+  claim if (old @clinging.grips).is_empty() and not result.any(event => event is :torn(_)) {
+    @clinging.numb_for == max(old @clinging.numb_for - 1, 0)
+  }
+
   claim if old @clinging.numb_for > 1 {
     every grip in @clinging.grips.all { (old @clinging.grips).has(grip.tip) }
   }
@@ -112,6 +142,17 @@ fn Star.move_body(edit self, tug: Tug, reef: Reef, seconds: F64) {
   @position += @velocity * tick_seconds
   @angle += @spin * tick_seconds
   @stay_in_water(reef)
+}
+
+// A tip that's gripping holds still, one that faces the aim opens, and the rest curl. Each branch
+// further in opens for as long as it leads to a tip that isn't curling.
+spec fn is_asked_for(wishes: [Wish], aim: Aim, angle: F64, grips: Grips) -> Bool {
+  wishes.size == branch_count
+    and (every tip: Tip { (wishes[tip] == :hold) == grips.has(tip) })
+    and (every tip: Tip {
+      grips.has(tip) or (wishes[tip] == :open) == aim.faces(angle + bearing(tip))
+    })
+    and (every branch in 0..first_tip { wishes[branch] == wish_at_fork(wishes, branch) })
 }
 
 // Nothing opens, and each outermost branch curls a step unless it's a tip that's gripping.
