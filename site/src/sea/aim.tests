@@ -1,5 +1,8 @@
 import math { pi }
+import ../rules/arms { Arms }
+import ../rules/branches { is_left }
 import ./geometry { at }
+import ./pose { Stance }
 
 fn numbers(from: Int, to: Int) -> List<Int> { List.filled_by(to - from, i => from + i) }
 
@@ -16,4 +19,28 @@ test "a nearer pointer opens less, and one on the star opens nothing" {
   expect open_tips(toward(at(0.0, 95.0)).wishes(0.0, Grips())) == numbers(85, 105)
   expect toward(at(0.0, 10.0)).wishes(0.0, Grips()).all(wish => wish == :curl)
   expect toward(at(0.0, 0.0)).wishes(0.0, Grips()).all(wish => wish == :curl)
+}
+
+// The turn is in 256ths of a circle.
+test "the tips that open really lie toward the pointer, and in their order round the star" (
+  x: i8,
+  y: i8,
+  turn: u8,
+) {
+  pointer = at(F64(x), F64(y) + 0.5).unit() * 400.0
+  stance = Stance { position: at(0.0, 0.0), angle: F64(turn) * pi / 128.0 }
+  wishes = toward(pointer).wishes(stance.angle, Grips())
+  var arms = Arms()
+  for _ in 0..30 { arms.flex(wishes) }
+  limbs = pose.limbs(arms, stance)
+
+  opened = numbers(75, 155).filter(tip => arms.openness[tip] == 6)
+  expect 39 <= opened.size <= 40
+  for tip in opened {
+    // An arm sways, so a tip at the edge of the open half can lie a little beyond it.
+    expect limbs[tip].end.unit().dot(pointer.unit()) > -0.25
+    if is_left(tip) and opened.has(tip + 1) {
+      expect limbs[tip].end.cross(limbs[tip + 1].end) > 0.0
+    }
+  }
 }
