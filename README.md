@@ -21,28 +21,33 @@ It's a web page with no server, written in Stet and drawn on a 2D canvas. Stet's
 - **Feed.** Fully open branches catch morsels. Most food streams past the tall fans, so stop there. Some circles in the eddies, which carry you round in loops.
 - **Brace.** Open arms pull hard. A surge comes every 18 seconds, after two seconds' warning, and tears an open star loose.
 
-Escape or P pauses, and so does leaving the window. M mutes. `?reef=123` picks one of 9,999 reefs. The browser keeps your best score, which is one figure for all reefs, and whether the sound is off.
+Held keys come before fingers, and fingers before the mouse. Of several fingers, the newest aims.
+
+Escape or P pauses, and so does leaving the window. M mutes, in a night or a pause. `?reef=123` picks one of 9,999 reefs. The browser keeps your best score, which is one figure for all reefs, and whether the sound is off.
 
 ## The rules, and what's proved
 
-The brief's rules are in site/src/rules, and site/src/sea applies them on each tick. `stet prove` proves the following for every reef and every way of playing. No rule is left to a check at run time. A proof says nothing about a tick that panics.
+The brief's rules are in site/src/rules, and site/src/sea applies them on each tick. `stet prove` proves the following for every reef and every way of playing. No rule is left to a check at run time. A proof says nothing about a tick that panics. The claims take the figures 100 and six from the code, so only tests would notice a change in those.
 
 **A branch opens only after its parent has opened** (arms.stet, aim.stet, star.stet, night.stet).
 - A branch opens one step in a tick at most, and only if its parent was already fully open. Nothing is ever open, even a little, beyond a branch that isn't fully open.
 - A branch that's asked to open does, unless its parent isn't open or is asked to curl. One that's asked to curl does, once all beyond it is curled. Nothing moves unasked.
 - A tip that's gripping is never wound up tight, so its whole line of branches stays open.
-- Until sunrise the star is given the player's aim. After it, whatever the player does, nothing opens, and on each tick every outermost branch curls a step, unless it's a tip that's gripping.
+- Until sunrise, each tick asks just the free tips that face the player's aim to open, with the branches that lead to them or to a grip.
+- After sunrise, whatever the player does, nothing opens, and on each tick every outermost branch curls a step, unless it's a tip that's gripping.
 
-Which tips face the pointer, and that a tick in the dark asks just those to open, is only tested.
+The claims use the code's own formula for whether a tip faces the aim. That such tips really lie toward the pointer is only tested.
 
 **When the pull is too great, the most strained grip lets go first** (grips.stet, clinging.stet, star.stet).
 - On each tick, every grip takes the strain of its own line, and then the grips are judged once, on those strains.
+- A strain moves toward its line's load on every tick until it gets there, and never goes past it.
 - The star loses a grip that way exactly when the strains add up to more than 100 for each grip held. No tick ends with too great a pull and nothing torn.
 - It loses just one, no other was more strained, no older one was as strained, and that one was itself strained past 100.
-- Letting go opens just the grips that are pointed at, and adds none. No tip holds two things, and the star has at most six grips.
-- After a grip is opened or torn, no tip takes hold for 0.6 seconds. Otherwise, if there's room for a grip and a free tip is curling on a twig, such a tip takes hold of its twig.
+- Letting go opens just the grips that the player's aim points at, and adds none. No tip holds two things, and the star has at most six grips.
+- After a grip is opened or torn, no tip takes hold for 0.6 seconds. Otherwise, if there's room for a grip and a free tip is curling on a twig, such a tip takes hold of its twig. A drifting star's numbness wears off by a tick in each tick.
+- A tip only counts as ready to catch if curling it there and then would bring a grip.
 
-The claims use the code's own formulas for a line's strain, for whether a grip is pointed at, and for which twig a tip touches. Those are only tested. So is the tick's part in letting go and taking hold: that it passes on the right aim and the right tips, and that the numbness does wear off.
+The claims use the code's own formulas for a line's load, for whether a grip is pointed at, and for which twig a tip touches. Those are only tested, and so is where the tips lie. Nothing checks that the tips that are ready are the ones painted as lit.
 
 **Food moves inward one fork at a time, and each morsel is counted exactly once** (food.stet, tally.stet, night.stet).
 - On each tick of a night, every morsel on an arm moves one step along its branch, or from the inner end of that to its parent. It's only eaten from a trunk, and then stays eaten.
@@ -56,16 +61,17 @@ A star that never caught anything would keep those rules too. That it catches wh
 **Dawn shows the catch on every branch** (portrait.stet).
 - Given the catches, the portrait writes each one that isn't zero, at the place of that branch's pearl.
 
-That proof stops at the call to the canvas, and rests on Stet's experimental model of pages. A page test reads a pearl for each number from 1 to 12 back from the pixels. It counts the digits and their loops, so as to work in any plain typeface, and can't tell a 2 from a 3.
+That proof stops at the call to the canvas, and rests on Stet's experimental model of pages. That each pearl is on its own branch is only tested. A page test reads a pearl for each number from 1 to 12 back from the pixels. It counts the digits and their loops, so as to work in any plain typeface, and can't tell a 2 from a 3.
 
 ## What's only tested
 
 - The physics: how the water moves the star, where its branches lie, and the reef and its surges.
 - That the page plays sixty ticks a second, and shows and saves the night's own figures.
-- The mouse, a finger and the keys, pausing, most of the hints, and what's saved.
-- The trail, and the rest of dawn. A test plays a whole night in the page, and compares the figures, the table, the trail and the pearls with its own tally of that night's events.
+- The mouse, fingers, a stylus and the keys, mixes of which are compared with a plain model. Page tests cover all but the stylus.
+- Pausing, the shortcuts, most of the hints, and what's saved.
+- The trail, and the rest of dawn. A test plays a whole night in the page, and compares the figures, the table, the trail and the pearls with its own tally of that night's events. Others check that a phone opens the chart on the trail.
 
-Nothing checks the sound, a stylus or the scenery.
+Nothing checks the sound or the scenery.
 
 ## Where the brief is silent
 
@@ -73,6 +79,8 @@ Nothing checks the sound, a stylus or the scenery.
 - "Too great" is about the grips' total, so a strained grip holds for as long as the others have strength to spare. Strain builds over about a third of a second, so a brief jolt can be ridden out. If two grips are strained alike, the older goes.
 - After losing or opening a grip, the star catches no fan for 0.6 seconds, so that it can get clear. It still feeds.
 - At sunrise the star curls up, apart from any lines that are gripping, and has four seconds to swallow what's on its arms. That food counts.
+- A morsel is caught if, at a tick, it's within 5 units of the straight line between an open branch's ends. If several branches are that close, the innermost gets it.
+- The keys always open a side fully. Only a pointer can open it partway.
 - A branch's catch is what it took from the water. What passed along it is shown separately.
 
 ## The code
