@@ -32,13 +32,16 @@ test "the tips that open really lie toward the pointer, and in their order round
   wishes = toward(pointer).wishes(stance.angle, Grips())
   var arms = Arms()
   for _ in 0..30 { arms.flex(wishes) }
+
+  // Arms sway by up to 20 degrees, which cancels out between two moments half a sway apart.
   limbs = pose.limbs(arms, stance)
+  swayed = pose.limbs(arms, Stance { ..stance, seconds: pi / 1.9 })
 
   opened = numbers(75, 155).filter(tip => arms.openness[tip] == 6)
   expect 39 <= opened.size <= 40
   for tip in opened {
-    // An arm sways, so a tip at the edge of the open half can lie a little beyond it.
-    expect limbs[tip].end.unit().dot(pointer.unit()) > -0.25
+    // Branches differ in length, so a tip at the edge of the open half can be 6 degrees beyond it.
+    expect (limbs[tip].end + swayed[tip].end).unit().dot(pointer.unit()) > -0.1
     if is_left(tip) and opened.has(tip + 1) {
       expect limbs[tip].end.cross(limbs[tip + 1].end) > 0.0
     }
