@@ -1,6 +1,6 @@
 # Basket Star Adrift
 
-Tumble a basket star down a current for one ninety-second night. Unfurl its branching arms as sails, curl their tips round sea fans, and gather the food that streams past. Dawn shows your looping trail and the catch on every branch.
+Tumble a basket star down a current for one ninety-second night. Unfurl its branching arms as sails, curl their tips round sea fans and manta rays, and gather the food that streams past. Dawn shows your looping trail and the catch on every branch.
 
 It's a web page with no server, written in Stet and drawn on a 2D canvas. Stet's pages are experimental, and this one has only been tried in Chromium.
 
@@ -19,11 +19,21 @@ It's a web page with no server, written in Stet and drawn on a 2D canvas. Stet's
 - **Sail, spin or drop.** Opening downstream sails, opening up or down climbs or dives with a spin, and a ball sinks.
 - **Catch.** A tip that curls while it touches a sea fan takes hold. Point back at the fan to let go.
 - **Feed.** Fully open branches catch morsels. Most food streams past the tall fans, so stop there. Some circles in the eddies, which carry you round in loops.
+- **Ride.** A tip that curls while it touches a glowing manta grips that spot, and the manta tows you in loops through its cloud of food. Point back at it to let go.
 - **Brace.** Open arms pull hard. A surge comes every 18 seconds, after two seconds' warning, and tears an open star loose.
 
 Held keys come before fingers, and fingers before the mouse. Of several fingers, the newest aims.
 
 Escape or P pauses, and so does leaving the window. M mutes, in a night or a pause. `?reef=123` picks one of 9,999 reefs. The browser keeps your best score, which is one figure for all reefs, and whether the sound is off.
+
+## Mantas, hints and dawn
+
+- A reef has a manta for every three tall fans, and the first comes before the third fan. Each swims its own circuit, near a tall fan and through its own cloud of ordinary morsels. Where it is depends only on the reef's number and the night's time. It stays in the water, and never pushes the star.
+- Grips on a manta are like any others. They count toward the six, share the pull, tear, and open when pointed at. The star may hold a fan and a manta together, and a tip that touches both takes the manta. Tips light up whenever curling would catch a manta.
+- A manta carries the star for twelve seconds in a night, over any number of rides, sunrise included. The time left is shown, with a warning for the last two seconds. Then it shrugs off every grip, which isn't a tear, and nothing is caught for 0.6 seconds. It goes dark, and can't be caught again that night.
+- A full ride draws a loop that's taller than the open star. On reefs 1 to 20, the median night of a player who follows the hints has at least two mantas, four loops, and a tenth more food than without riding. Stopping at fans still pays.
+- A hint stays for at least a second and a half, unless sunrise replaces it. Curling to ease the pull is only advised when the meter is above 70%.
+- Dawn draws rides in a third color, and counts the mantas ridden and the seconds of riding. Its chart opens on the trail's start, with the sea filling at least two thirds of its height.
 
 ## The rules, and what's proved
 
