@@ -235,7 +235,7 @@ test "a finger goes on steering after a second one has brushed the screen" {
   tab.finger_down(css(".sea"), 500.0, 200.0, finger: 2)
   tab.finger_up(finger: 2)
   wait(7s)
-  expect hint(tab).starts_with("Sail for the next")
+  expect hint(tab).starts_with("When your tips light up")
 }
 
 test "with keys, a star sinks while none is held, and climbs while Up is" {
@@ -245,7 +245,7 @@ test "with keys, a star sinks while none is held, and climbs while Up is" {
   expect hint(tab) == "Hold an arrow key, and that side opens."
   wait_for_hint(tab, "Open upward to climb")
   tab.key_down("up")
-  wait(1500ms)
+  wait(1600ms)
   expect hint(tab).starts_with("Sail for the next")
 }
 
@@ -325,4 +325,43 @@ test "a surge is announced, and then passes" {
   expect tab.is_visible("Surge")
   wait(6500ms)
   expect not tab.is_visible("Surge")
+}
+
+test "the hint to ease the pull is gone two seconds after the meter falls, though the surge isn't" {
+  set_time_limit(120s)
+  tab = begin_night()
+  point_downstream(tab)
+  wait_for_hint(tab, "When your tips light up")
+  wait(1500ms)
+  tab.pointer_down()
+  wait(7s)
+  tab.pointer_up()
+  wait_for_hint(tab, "To ease the pull, press and hold")
+  expect pull_percent(tab) > 70
+  tab.pointer_down()
+  expect becomes_true(2s, () => pull_percent(tab) < 70)
+  wait(2s)
+  expect tab.is_visible("Surge") and pull_percent(tab) < 70
+  expect hint(tab).starts_with("Open downstream")
+}
+
+test "over a whole night, only sunrise cuts a hint shorter than a second and a half" {
+  set_time_limit(5m)
+  tab = begin_night()
+  tab.resize(320, 200)
+  tab.set_frame_rate(4)
+  tab.key_down("right")
+  var shown = hint(tab), frames = 0, changes = 0
+  while not shown.starts_with("The sun is rising") {
+    wait(250ms)
+    frames += 1
+    now = hint(tab)
+    if now == shown { continue }
+    expect frames >= 6 or now.starts_with("The sun is rising")
+    shown = now
+    frames = 0
+    changes += 1
+  }
+
+  expect changes > 10 and time_left(tab) == "0:00"
 }

@@ -2,9 +2,11 @@
 import router
 import ./controls
 import ./saved
+import ./sea/advice
 import ./sea/aim { Aim }
 import ./sea/autopilot
 import ./sea/event { Event }
+import ./sea/hint { Hint }
 import ./sea/night { Night }
 import ./sea/reef { Seed }
 import ./sea/star { tick_seconds, ticks_per_second }
@@ -16,6 +18,9 @@ pub var phase = Phase.title
 
 // Behind the title, this is a night that plays itself.
 pub var tonight = demonstration()
+
+// It only changes between frames, so that it's timed from when the player could first see it.
+pub var shown_hint = Hint()
 
 // Whether the night that has just ended beat every one before it.
 pub var is_best_night = false
@@ -48,6 +53,7 @@ pub fn any_reef() -> Seed { 1 + Random.below(9999) }
 pub fn begin(seed: Seed) {
   sound.wake()
   @tonight = Night(seed)
+  @shown_hint = Hint()
   @spare_seconds = 0.0
   @phase = :playing
 }
@@ -81,6 +87,7 @@ pub fn advance(seconds: F64, aim: Aim) -> List<Event> {
   }
 
   if @phase == :playing {
+    @shown_hint.update(advice.for_night(@tonight), @tonight.ticks)
     for event in events { sound.play(event) }
     if @tonight.is_over() { finish() }
   }

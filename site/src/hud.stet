@@ -11,7 +11,6 @@ import ./sea/tide
 pub view Hud() {
   live eaten = game.tonight.food.eaten
   live seconds_left = game.tonight.seconds_left()
-  live hint = advice.for_night(game.tonight)
   live is_surging = game.tonight.is_dark() and tide.mood(game.tonight.seconds()) != :calm
 
   <header class="hud">
@@ -42,19 +41,18 @@ pub view Hud() {
   <footer class="advice">
     if @is_surging { <p class="surge"><Icon name={icons.waves}/>"Surge"</p> }
     <Pull/>
-    <p class="hint" role="status">{wording(@hint, controls.device)}</p>
+    <p class="hint" role="status">{wording(game.shown_hint.advice, controls.device)}</p>
   </footer>
 }
 
 // How near the star is to losing a grip.
 view Pull() {
   live grips = game.tonight.star.clinging.grips
-  live percent = if @grips.is_empty() { 0 } else { 100 * @grips.pull() / @grips.limit() }
 
   if not @grips.is_empty() {
     <label class="pull">
       "Pull on {@grips.all.size.with_noun("grip", "grips")}"
-      <meter min="0" max="100" low="70" high="88" optimum="0" value={@percent}></meter>
+      <meter min="0" max="100" low="70" high="88" optimum="0" value={@grips.percent()}></meter>
     </label>
   }
 }
@@ -68,7 +66,7 @@ table wording(hint: Advice, device: Device) -> Text {
   :whirl   | _      => "An eddy! Stay open, and ride it round for the food that circles here."
   :curl    | _      => "When your tips light up, {device.to_curl} to catch the fan."
   :feed    | _      => "Open downstream to feed, and swing up and down for more."
-  :brace   | _      => "To ease the pull, {device.to_curl} until the surge has passed."
+  :brace   | _      => "To ease the pull, {device.to_curl} until the meter falls."
   :move_on | _      => "There's little food here. Point back at the fan to let go."
   :rest    | _      => "The sun is rising. Time to curl up."
 }

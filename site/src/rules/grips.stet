@@ -37,6 +37,11 @@ pub fn Grips.pull(self) -> Int { @all.sum(grip => Int(grip.strain)) }
 // The most pull that the grips can bear together.
 pub fn Grips.limit(self) -> Int { @all.size * grip_strength }
 
+// The pull as a share of that limit, which is what the player's meter shows.
+pub fn Grips.percent(self) -> Int {
+  if @is_empty() { 0 } else { 100 * @pull() / @limit() }
+}
+
 // Returns false if the tip is already holding something, or the star has all the grips it can keep.
 pub fn Grips.add(edit self, grip: Grip) -> Bool {
   claim result == (old @all.size < most_grips and not old @has(grip.tip))

@@ -5,22 +5,34 @@ import ./reef { stretch_count }
 import ./star { ticks_per_second }
 import ./tide
 
+// Curling costs food, so it's only worth it when the pull meter is above this.
+const worrying_percent = 70
+
 pub type Advice = unfurl | climb | sail | whirl | curl | feed | brace | move_on | rest
 
 pub fn for_night(now: Night) -> Advice {
+  spec held = now.star.clinging.grips
+  claim if result == :brace { 100 * held.pull() > 70 * held.limit() }
+  claim (result == :rest) == not now.is_dark()
+
   if not now.is_dark() { return :rest }
   position = now.star.position
   stop = next_stop(now)
   if now.star.clinging.grips.all.first() is some(grip) {
     is_hungry = now.hungry_ticks > 3 * ticks_per_second
     if is_hungry or grip.fan != reef.tall_fan_number(stop) { return :move_on }
-    return if tide.mood(now.seconds()) == :calm { :feed } else { :brace }
+    is_strained = now.star.clinging.grips.percent() > worrying_percent
+    return if is_strained and tide.mood(now.seconds()) != :calm { :brace } else { :feed }
   }
 
   if now.reef.eddy_near(position).center.is_within(220.0, position) { return :whirl }
-  if position.is_within(380.0, now.reef.tall_fan(stop).heart()) { return :curl }
+  heart = now.reef.tall_fan(stop).heart()
+  if position.is_within(380.0, heart) { return :curl }
   if position.y > now.reef.floor(position.x) - 70.0 { return :climb }
-  if now.seconds() < 4.0 { :unfurl } else { :sail }
+  if now.seconds() < 4.0 { return :unfurl }
+
+  // Any other hint that began this close to the fan would still be on show when the star got there.
+  if position.is_within(700.0, heart) { :curl } else { :sail }
 }
 
 // The first stretch whose fan the star hasn't left behind, and whose ribbon is still worth a stop.

@@ -1,5 +1,6 @@
 import ./aim { Aim }
 import ./autopilot
+import ./geometry { ramp }
 
 test "a player is led to a fan, told to feed there, and then told to move on" {
   var now = Night(1), given: List<Advice> = []
@@ -8,8 +9,10 @@ test "a player is led to a fan, told to feed there, and then told to move on" {
     if not given.has(for_night(now)) { given.push(for_night(now)) }
   }
 
-  expect given[..4] == [:unfurl, :sail, :curl, :feed]
+  expect given[..3] == [:unfurl, :curl, :feed]
   expect given.last() == :move_on and next_stop(now) == 1
+  while not now.star.clinging.grips.is_empty() { _ = now.advance(autopilot.choose_aim(now)) }
+  expect for_night(now) == :sail
 }
 
 test "a star that has sunk is told to climb" {
@@ -18,11 +21,35 @@ test "a star that has sunk is told to climb" {
   expect for_night(now) == :climb
 }
 
-test "a star that's holding on is warned before the surge arrives" {
+fn hanging_until(seconds: F64, held: Aim) -> Night {
   var now = Night(1)
-  while now.star.clinging.grips.all.size < 4 { _ = now.advance(autopilot.choose_aim(now)) }
-  while now.seconds() < 12.0 { _ = now.advance(aim.curled) }
+  while now.seconds() < 8.0 { _ = now.advance(autopilot.choose_aim(now)) }
+  while now.seconds() < seconds { _ = now.advance(held) }
+  now
+}
+
+test "a star that's pulling hard is warned before the surge arrives" {
+  var now = hanging_until(11.5, Aim { direction: -1.0, width: 1.0 })
+  expect for_night(now) == :feed
+
+  // A wide swing takes the meter past 70%.
+  while now.star.clinging.grips.percent() <= 70 {
+    _ = now.advance(Aim { direction: 1.0, width: 1.0 })
+  }
+
   expect for_night(now) == :brace and tide.strength(now.seconds()) == 1.0
+}
+
+test "in a surge, a star is told to curl just when the meter is above 70%" {
+  var now = hanging_until(13.0, aim.curled), percents = Set<Int>()
+  while not now.star.clinging.grips.is_empty() {
+    percent = now.star.clinging.grips.percent()
+    expect tide.mood(now.seconds()) != :calm and (for_night(now) == :brace) == (percent > 70)
+    percents.add(percent)
+    _ = now.advance(Aim { direction: 0.0, width: ramp(13.0, 17.0, now.seconds()) })
+  }
+
+  expect percents.has(70) and percents.has(71)
 }
 
 test "a star that can't reach what's left of the ribbon isn't told to go on feeding" {
