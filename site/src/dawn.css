@@ -56,6 +56,11 @@
   color: var(--faint-ink);
 }
 
+.chart small {
+  margin-right: auto;
+  font-size: inherit;
+}
+
 .chart span::before {
   content: "";
   display: inline-block;
@@ -143,5 +148,10 @@
 
   .chart figcaption {
     justify-content: center;
+  }
+
+  .chart small {
+    width: 100%;
+    text-align: center;
   }
 }

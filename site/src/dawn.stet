@@ -71,15 +71,20 @@ action copy_link() {
   }
 }
 
-// This is the width at which dawn.css gives the chart a taller frame.
+// These are the two shapes that dawn.css gives the chart's frame.
+const wide_frame = 1200.0 / 220.0
+const narrow_frame = 1200.0 / 550.0
+
 fn is_narrow() -> Bool { Window.matches_media("(max-width: 699px)") }
 
 fn opening_zoom() -> Zoom {
-  if is_narrow() { chart.close_up(game.tonight.trail) } else { Zoom.new() }
+  chart.close_up(game.tonight.trail, if is_narrow() { narrow_frame } else { wide_frame })
 }
 
 view TrailChart() {
   var zoom = opening_zoom()
+  live size = chart.camera_for(game.tonight.trail).size
+  live closest = 5.0 * chart.close_up(game.tonight.trail, wide_frame).scale
 
   // Turning a phone changes the shape of the frame, which could leave the trail outside it.
   task refit {
@@ -92,11 +97,11 @@ view TrailChart() {
 
   <figure class="chart">
     <div class="frame">
-      <Zoomable label="The night's trail" zoom={edit @zoom} most={5.0} fills>
+      <Zoomable label="The night's trail" zoom={edit @zoom} most={@closest} fills>
         <canvas
           class="trail"
-          width="3600"
-          height="660"
+          width={(3.0 * @size.x).to_int_clamped()}
+          height={(3.0 * @size.y).to_int_clamped()}
           role="img"
           aria-label="The star's trail over the reef"
           on.mount={await draw_trail(element)}
@@ -104,6 +109,7 @@ view TrailChart() {
       </Zoomable>
     </div>
     <figcaption>
+      if @zoom.scale > 1.0 { <small>"Drag the chart to follow the trail."</small> }
       <span class="drifting">"Adrift"</span>
       <span class="holding">"Swinging"</span>
       <span class="landing">"Caught a fan"</span>

@@ -5,6 +5,7 @@ import ./rules/branches { arm_of, name_of }
 import ./sea/aim { Aim }
 import ./sea/geometry { Vector }
 import ./sea/night { Night }
+import ./sea/reef { Seed }
 
 with test_tabs
 
@@ -22,8 +23,8 @@ data Expected {
   distance: F64 = 0.0,
 }
 
-fn night_with_right_held() -> Expected {
-  var expected = Expected { night: Night(reef_number) }
+fn night_with_right_held(seed: Seed) -> Expected {
+  var expected = Expected { night: Night(seed) }
   while not expected.night.is_over() {
     was_at: Vector = copy expected.night.star.position
     for event in expected.night.advance(Aim { direction: 0.0, width: 1.0 }) {
@@ -63,10 +64,15 @@ fn play_with_right_held(expected: Expected) -> BrowserTab {
   tab
 }
 
+// Where a point in the sea is drawn, from the chart's corner.
+fn chart_pixel(tab: BrowserTab, night: Night, point: Vector) -> Vector {
+  lens = chart.camera_for(night.trail)
+  lens.to_screen(point) * (tab.bounding_box(css(".trail")).width / lens.size.x)
+}
+
 // The color of the chart at a point in the sea.
 fn chart_color(tab: BrowserTab, night: Night, point: Vector) -> test_tabs.TestColor {
-  scale = tab.bounding_box(css(".trail")).width / chart.size.x
-  pixel = chart.camera_for(night.trail).to_screen(point) * scale
+  pixel = chart_pixel(tab, night, point)
   tab.color_at(css(".trail"), pixel.x, pixel.y)
 }
 
@@ -174,7 +180,7 @@ fn expect_table(tab: BrowserTab, expected: Expected) {
 
 test "dawn shows the night that was played, and the next night starts afresh" {
   set_time_limit(5m)
-  expected = night_with_right_held()
+  expected = night_with_right_held(reef_number)
   tab = play_with_right_held(expected)
   expect tab.is_visible("Dawn on reef 46")
   expect_figures(tab, expected)
@@ -207,4 +213,53 @@ test "a night with nothing caught still has its dawn, which leaves the best scor
 
   tab.click("Drift a new reef")
   expect tab.texts(role(:timer)) == ["1:30"]
+}
+
+fn is_in_frame(tab: BrowserTab, night: Night, point: Vector) -> Bool {
+  (frame, picture) = (tab.bounding_box(css(".frame")), tab.bounding_box(css(".trail")))
+  pixel = chart_pixel(tab, night, point)
+  0.0 < picture.x + pixel.x - frame.x < frame.width
+    and 0.0 < picture.y + pixel.y - frame.y < frame.height
+}
+
+test "a long night's chart opens on its start, is mostly sea, and can be dragged to its end" {
+  set_time_limit(5m)
+  night = night_with_right_held(7).night
+  tab = open_small_tab("/?reef=7")
+  tab.store(:local, "basket-star", `{"best": 700, "is_muted": false}`)
+  tab.press("enter")
+  tab.key_down("right")
+  wait(93s)
+  tab.key_up("right")
+  (width, height) = each((1280, 720), (390, 800))
+  tab.resize(width, height)
+  wait(5s)
+  expect tab.has_text(css(".verdict"), "Your best is 700.")
+
+  (start, end) = (night.trail.steps[0].position, night.trail.end())
+  expect is_in_frame(tab, night, start) and chart_color(tab, night, start).r > 220
+  expect not is_in_frame(tab, night, end) and tab.is_visible("Drag the chart to follow the trail.")
+
+  // The chart is as tall as its frame, and keeps its shape.
+  (frame, picture) = (tab.bounding_box(css(".frame")), tab.bounding_box(css(".trail")))
+  size = chart.camera_for(night.trail).size
+  expect picture.y.is_near(frame.y, 1.0) and picture.height.is_near(frame.height, 1.0)
+  expect (picture.width / picture.height).is_near(size.x / size.y, 0.05)
+
+  // Below the surface the sunrise's orange gives way to the veil over the sea.
+  surface = chart_pixel(tab, night, Vector {}).y
+  expect surface < frame.height / 3.0
+  expect tab.color_at(css(".trail"), 5.0, surface - 3.0).r > 235
+  expect tab.color_at(css(".trail"), 5.0, surface + 3.0).r < 200
+
+  tab.scroll_by(css(".dawn"), 0.0, frame.y - 10.0)
+  for _ in 0..9 {
+    tab.point_at(css(".frame"), frame.width - 10.0, 100.0)
+    tab.pointer_down()
+    tab.point_at(css(".frame"), 10.0, 100.0)
+    tab.pointer_up()
+  }
+
+  wait(1s)
+  expect is_in_frame(tab, night, end)
 }

@@ -11,8 +11,8 @@ import ./drawing { Pen, add_circle, add_line, fill, fill_view, glow, line_to, rg
 import ./scenery
 import ./water
 
-// The chart is laid out at this size, whatever size it's shown at.
-pub const size = at(1200.0, 220.0)
+// The chart is laid out at this size, whatever size it's shown at. A long trail makes it wider.
+const least_size = at(1200.0, 220.0)
 
 // It shows this much of the sea beyond each end of the trail.
 const margin = 350.0
@@ -30,18 +30,21 @@ pub fn paint_wake(pen: Pen, trail: Trail) {
   }
 }
 
-// Takes in the whole trail and all of the sea's depth. Any room that's left over is sky.
+// Takes in the whole trail, all of the sea's depth and a strip of sky.
 pub fn camera_for(trail: Trail) -> Camera {
   (left, right) = trail.span()
-  scale = min(size.x / (right - left + 2.0 * margin), size.y / (deepest + 260.0))
+  scale = least_size.y / (deepest + 260.0)
+  size = at(max(((right - left + 2.0 * margin) * scale).ceil(), least_size.x), least_size.y)
   Camera { center: at((left + right) / 2.0, deepest + 40.0 - size.y / scale / 2.0), size, scale }
 }
 
-// A part of the chart that's large enough to read on a narrow screen. It has all of the sea's
-// depth, and begins where the trail does, unless there's room for the whole trail in its middle.
-pub fn close_up(trail: Trail) -> Zoom {
-  scale = 2.5
-  start = camera_for(trail).to_screen(at(trail.span().0 - margin, 0.0)).x / size.x
+// The part of the chart that fills a frame which is `shape` times as wide as it's tall. It has all
+// of the sea's depth, and begins where the trail does, unless there's room for the whole trail in
+// its middle.
+pub fn close_up(trail: Trail, shape: F64) -> Zoom {
+  lens = camera_for(trail)
+  scale = lens.size.x / lens.size.y / shape
+  start = lens.to_screen(at(trail.span().0 - margin, 0.0)).x / lens.size.x
   Zoom.new(scale: scale, x: min(start + 0.5 / scale, 0.5), y: 0.5)
 }
 
@@ -61,19 +64,19 @@ fn paint_sunrise(pen: Pen, camera: Camera) {
   pixel = 1.0 / camera.scale
   pen.save()
   pen.begin_path()
-  pen.rect(corner.x, corner.y, size.x * pixel, -corner.y)
+  pen.rect(corner.x, corner.y, camera.size.x * pixel, -corner.y)
   pen.clip()
-  sky = pen.create_linear_gradient(0.0, -130.0 * pixel, 0.0, 0.0)
+  sky = pen.create_linear_gradient(0.0, -60.0 * pixel, 0.0, 0.0)
   sky.add_color_stop(0.0, rgb(92, 84, 150).css())
   sky.add_color_stop(0.6, rgb(226, 134, 146).css())
   sky.add_color_stop(1.0, rgb(255, 196, 146).css())
   pen.fill_style = sky
   fill_view(pen, camera)
 
-  sun = at(corner.x + 0.8 * size.x * pixel, 4.0 * pixel)
+  sun = at(corner.x + 0.8 * least_size.x * pixel, 4.0 * pixel)
   glow(pen, sun, 220.0 * pixel, rgb(255, 232, 170), 0.85)
   pen.begin_path()
-  add_circle(pen, sun, 22.0 * pixel)
+  add_circle(pen, sun, 16.0 * pixel)
   fill(pen, rgb(255, 248, 222).css())
   pen.restore()
 }
