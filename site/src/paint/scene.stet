@@ -9,6 +9,7 @@ import ./chart
 import ./creature
 import ./drawing { Pen }
 import ./effects { Effects }
+import ./mantas
 import ./marks
 import ./morsels
 import ./scenery
@@ -36,6 +37,11 @@ pub fn paint(pen: Pen, camera: Camera, night: Night, ahead: F64, aim: Aim, effec
 
   effects.paint_flecks(pen)
   scenery.paint_fans(pen, camera, reef, seconds, daylight)
+  for ray in reef.mantas {
+    posture = ray.posture(seconds)
+    if camera.spans(posture.position.x, 240.0) { mantas.paint(pen, posture, 1.0) }
+  }
+
   chart.paint_wake(pen, night.trail)
   morsels.paint_adrift(pen, camera, reef, night.food, night.swept + night.current() * ahead)
   if night.is_dark() { marks.paint_aim(pen, stance.position, aim) }

@@ -2,11 +2,15 @@
 import random { Rng }
 import ./fan { Fan }
 import ./geometry { Vector, at, mix, ramp }
+import ./manta { Manta }
 import ./tide
 
 // The reef is a row of stretches, each with a tall fan, a low one and an eddy.
 pub const stretch_count = 30
 pub const stretch_length = 1150.0
+
+// The middle stretch of every three has a manta.
+pub const manta_count = stretch_count / 3
 
 pub const deepest = 1320.0
 pub const current_speed = 210.0
@@ -22,6 +26,7 @@ pub type Reef {
   pub readonly seed: Seed,
   pub readonly fans: List<Fan> = [],
   pub readonly eddies: List<Eddy> = [],
+  pub readonly mantas: List<Manta> = [],
 }
 
 pub fn Reef.new(seed: Seed) -> Reef {
@@ -29,6 +34,12 @@ pub fn Reef.new(seed: Seed) -> Reef {
   for stretch in 0..stretch_count {
     reef.add_stretch(edit rng, F64(stretch) * stretch_length, depth)
     depth = mix(depth, mix(480.0, 1200.0, rng.float()), 0.75)
+  }
+
+  // These draw their numbers last, so that the fans and eddies don't depend on them.
+  for number in 0..manta_count {
+    turn = if (seed + number) % 2 == 0 { 1.0 } else { -1.0 }
+    reef.mantas.push(manta.beside(edit rng, reef.tall_fan(3 * number + 1).heart(), turn))
   }
 
   reef

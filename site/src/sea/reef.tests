@@ -31,3 +31,11 @@ test "a twig is found where it's leaning, and open water has none" {
   expect sea_fan.twig_near(sea_fan.twig_end(100, seconds), 1.0, seconds) == 100
   expect sea_fan.twig_near(sea_fan.root + at(0.0, 60.0), 20.0, seconds) is none
 }
+
+// These sums were taken before there were mantas.
+test "each reef has the fans and eddies that it always had" {
+  (seed, fans, eddies) = each((1, 1089627, -1926), (7, 1087984, 3516), (9999, 1089437, -4529))
+  reef = Reef(seed)
+  expect reef.fans.sum(it => (it.root.x + it.root.y + it.twigs[200].to.x).to_int_clamped()) == fans
+  expect reef.eddies.sum(eddy => (eddy.turn * eddy.center.y).to_int_clamped()) == eddies
+}
