@@ -29,7 +29,7 @@ fn night_with_right_held(seed: Seed) -> Expected {
     was_at: Vector = copy expected.night.star.position
     for event in expected.night.advance(Aim { direction: 0.0, width: 1.0 }) {
       if event is :snared(_, branch) { expected.catches[branch] += 1 }
-      if event is :gripped(_, fan) { expected.fans.add(fan) }
+      if event is :gripped(_, :twig(fan, _)) { expected.fans.add(fan) }
       if event is :torn(_) { expected.tears += 1 }
     }
 

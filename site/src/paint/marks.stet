@@ -1,7 +1,6 @@
 // Marks that guide the player: the side that is opening, how the grips are faring, and the way
 // ahead.
 import browser
-import ../rules/branches { first_tip }
 import ../rules/grips { Grips, grip_strength }
 import ../sea/advice
 import ../sea/aim { Aim }
@@ -30,12 +29,7 @@ pub fn paint_aim(pen: Pen, center: Vector, aim: Aim) {
 // Open tips light up where they'd catch if they curled now.
 pub fn paint_touches(pen: Pen, night: Night, limbs: [Limb]) {
   pen.begin_path()
-  for tip in first_tip..limbs.size {
-    if night.star.arms.openness[tip] == 0 { continue }
-    if not night.star.clinging.is_ready_to_catch(limbs[tip], night.reef, night.seconds()) {
-      continue
-    }
-
+  for tip in night.star.ready_tips(night.reef, night.seconds()) {
     add_circle(pen, limbs[tip].end, 3.0)
   }
 

@@ -1,5 +1,5 @@
-// The tips that are holding on to sea fans. This keeps the second rule: when the pull is too great,
-// the most strained grip lets go first.
+// The tips that are holding on to sea fans and mantas. This keeps the second rule: when the pull is
+// too great, the most strained grip lets go first.
 import ./branches { Tip }
 
 pub const most_grips = 6
@@ -10,8 +10,10 @@ pub const grip_strength = 100
 // Strains are whole numbers so that any two can be compared, which isn't so of floats.
 pub type Strain = Int where 0 <= it <= 1_000_000
 
-// A tip, and the twig of the fan that it's wrapped round.
-pub data Grip { tip: Tip, fan: Size, twig: Size, strain: Strain = 0 }
+// What a tip is wrapped round, by the numbers of a fan and its twig, or of a manta and its spot.
+pub type Hold = twig(fan: Size, twig: Size) | spot(manta: Size, spot: Size)
+
+pub data Grip { tip: Tip, hold: Hold, strain: Strain = 0 }
 
 // The grips are kept from oldest to newest.
 pub type Grips { pub readonly all: List<Grip> = [] }
@@ -29,6 +31,15 @@ pub fn Grips.has(self, tip: Tip) -> Bool {
   claim result == (any at in 0..@all.size { @all[at].tip == tip })
 
   @all.any(grip => grip.tip == tip)
+}
+
+// The number of a manta that's being held, if any is.
+pub fn Grips.ridden(self) -> Size? {
+  for grip in @all {
+    if grip.hold is :spot(manta, _) { return manta }
+  }
+
+  none
 }
 
 // The pull on all of the grips together.

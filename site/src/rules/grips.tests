@@ -1,7 +1,7 @@
 fn strained(strains: [Int]) -> Grips {
   var grips = Grips()
   for at, strain in strains {
-    expect grips.add(Grip { tip: 75 + at, fan: 0, twig: at, strain })
+    expect grips.add(Grip { tip: 75 + at, hold: :twig(0, at), strain })
   }
 
   grips
@@ -36,9 +36,9 @@ test "a star that holds nothing has nothing to lose" {
 
 test "a tip takes one grip, and the star takes six" {
   var grips = strained([0, 0, 0, 0, 0])
-  expect not grips.add(Grip { tip: 75, fan: 1, twig: 9 })
-  expect grips.add(Grip { tip: 100, fan: 1, twig: 9 })
-  expect not grips.add(Grip { tip: 101, fan: 1, twig: 9 })
+  expect not grips.add(Grip { tip: 75, hold: :twig(1, 9) })
+  expect grips.add(Grip { tip: 100, hold: :twig(1, 9) })
+  expect not grips.add(Grip { tip: 101, hold: :twig(1, 9) })
 }
 
 test "opening one tip leaves the other grips" {

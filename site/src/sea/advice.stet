@@ -20,7 +20,8 @@ pub fn for_night(now: Night) -> Advice {
   stop = next_stop(now)
   if now.star.clinging.grips.all.first() is some(grip) {
     is_hungry = now.hungry_ticks > 3 * ticks_per_second
-    if is_hungry or grip.fan != reef.tall_fan_number(stop) { return :move_on }
+    is_at_stop = grip.hold is :twig(fan, _) and fan == reef.tall_fan_number(stop)
+    if is_hungry or not is_at_stop { return :move_on }
     is_strained = now.star.clinging.grips.percent() > worrying_percent
     return if is_strained and tide.mood(now.seconds()) != :calm { :brace } else { :feed }
   }

@@ -1,16 +1,16 @@
-// How the star catches hold of sea fans, hangs from them and lets go.
+// How the star catches hold of sea fans and mantas, hangs from them and lets go.
 import ../rules/branches { Tip, branch_count }
-import ../rules/grips { Grip, Grips, Strain, most_grips }
+import ../rules/grips { Grip, Grips, Hold, Strain, most_grips }
 import ./aim { Aim }
 import ./event { Event }
 import ./geometry { Vector, mix }
 import ./pose { Limb }
 import ./reef { Reef }
 
-// A curling tip catches a twig that's this close.
+// A curling tip catches a twig or a spot that's this close.
 const catching_reach = 20.0
 
-// Each grip is an elastic line from the disc to its twig, which pulls but never pushes.
+// Each grip is an elastic line from the disc to what it holds, which pulls but never pushes.
 const springiness = 12.0
 const damping = 1.1
 
@@ -37,7 +37,16 @@ pub type Clinging { pub readonly grips: Grips = Grips(), pub readonly numb_for: 
 pub fn Clinging.new() -> Clinging { Clinging {} }
 
 pub fn anchor(grip: Grip, reef: Reef, seconds: F64) -> Vector {
-  reef.fans[grip.fan].twig_end(grip.twig, seconds)
+  match grip.hold {
+    :twig(fan, twig) => reef.fans[fan].twig_end(twig, seconds)
+    :spot(manta, spot) => reef.mantas[manta].spot(spot, seconds)
+  }
+}
+
+// The star's velocity as one of its grips feels it. A fan sways too slowly to matter.
+fn velocity_from(grip: Grip, velocity: Vector, reef: Reef, seconds: F64) -> Vector {
+  :spot(manta, _) = grip.hold else return velocity
+  velocity - reef.mantas[manta].velocity(seconds)
 }
 
 // Opens the grips that the player is pointing at.
@@ -70,13 +79,17 @@ fn is_pointed_at(grip: Grip, aim: Aim, center: Vector, reef: Reef, seconds: F64)
   aim.releases((anchor(grip, reef, seconds) - center).angle())
 }
 
-// Whether to show the player that curling this tip now would bring a drifting star to a stop.
-pub fn Clinging.is_ready_to_catch(self, tip: Limb, reef: Reef, seconds: F64) -> Bool {
-  @numb_for == 0 and @grips.is_empty() and twig_at(tip, reef, seconds) is not none
+// Whether to show the player that curling this tip now would catch a manta, or would bring a
+// drifting star to a stop.
+pub fn Clinging.is_ready_to_catch(self, tip: Tip, limb: Limb, reef: Reef, seconds: F64) -> Bool {
+  if @numb_for > 0 or @grips.all.size == most_grips or @grips.has(tip) { return false }
+  @spot_at(limb, reef, seconds) is not none
+    or @grips.is_empty() and twig_at(limb, reef, seconds) is not none
 }
 
-// Wraps the first of these tips that's touching a fan round its twig.
-pub fn Clinging.catch_fans(
+// Wraps the first of these tips that's touching a manta round its spot, or else the first that's
+// touching a fan round its twig.
+pub fn Clinging.take_hold(
   edit self,
   curling: [Tip],
   limbs: [Limb],
@@ -93,18 +106,29 @@ pub fn Clinging.catch_fans(
     }
   }
 
+  // One that's curling on a manta comes first.
+  claim if old @numb_for == 0 and old @grips.all.size < most_grips {
+    every tip in curling {
+      (old @grips).has(tip)
+        or (old self).spot_at(limbs[tip], reef, seconds) is none
+        or result is some(:gripped(_, :spot(_, _)))
+    }
+  }
+
   // A player who curls a tip that's shown as ready is never let down.
   claim every tip in curling {
-    if (old self).is_ready_to_catch(limbs[tip], reef, seconds) { result is not none }
+    if (old self).is_ready_to_catch(tip, limbs[tip], reef, seconds) { result is not none }
   }
 
   claim if result is none { identical(self, old self) }
   claim if result is some(event) {
-    event is :gripped(_, _)
+    event is :gripped(_, hold)
       and @grips.all.last() is some(newest)
       and @grips.all == old @grips.all + [newest]
       and curling.has(newest.tip)
-      and twig_at(limbs[newest.tip], reef, seconds) == (newest.fan, newest.twig)
+      and newest.hold == hold
+      and ((old self).spot_at(limbs[newest.tip], reef, seconds) == hold
+        or twig_at(limbs[newest.tip], reef, seconds) == hold)
       and newest.strain == 0
   }
 
@@ -112,17 +136,28 @@ pub fn Clinging.catch_fans(
 
   if @numb_for > 0 { return none }
   for tip in curling {
-    (fan, twig) = twig_at(limbs[tip], reef, seconds) else continue
-    grip = Grip { tip, fan, twig }
-    if @grips.add(grip) { return :gripped(anchor(grip, reef, seconds), fan) }
+    grip = Grip { tip, hold: @spot_at(limbs[tip], reef, seconds) else continue }
+    if @grips.add(grip) { return :gripped(anchor(grip, reef, seconds), grip.hold) }
+  }
+
+  for tip in curling {
+    grip = Grip { tip, hold: twig_at(limbs[tip], reef, seconds) else continue }
+    if @grips.add(grip) { return :gripped(anchor(grip, reef, seconds), grip.hold) }
   }
 
   none
 }
 
-// The numbers of the fan and the twig that a tip is touching.
-fn twig_at(tip: Limb, reef: Reef, seconds: F64) -> (Size, Size)? {
-  reef.twig_near(tip.end, catching_reach, seconds)
+// The twig that a tip is touching.
+fn twig_at(tip: Limb, reef: Reef, seconds: F64) -> Hold? {
+  (fan, twig) = try reef.twig_near(tip.end, catching_reach, seconds)
+  :twig(fan, twig)
+}
+
+// The spot of a manta that a tip is touching.
+fn Clinging.spot_at(self, tip: Limb, reef: Reef, seconds: F64) -> Hold? {
+  (manta, spot) = try reef.spot_near(tip.end, catching_reach, seconds)
+  :spot(manta, spot)
 }
 
 // Works out how hard each grip is pulled, and how they pull back. `limbs` are the branches as
@@ -135,12 +170,13 @@ pub fn Clinging.take_strain(
   reef: Reef,
   seconds: F64,
 ) -> Tug {
-  // Each grip takes the strain of its own line, from its own tip to its own twig.
+  // Each grip takes the strain of its own line, from its own tip to its own hold.
   claim @grips.all.size == old @grips.all.size
   claim every at, grip in old @grips.all {
     arm = limbs[grip.tip].end - center
     line = anchor(grip, reef, seconds) - center
-    tension = tension_in(line, slack_length(arm, grip, old @grips), velocity)
+    felt = velocity_from(grip, velocity, reef, seconds)
+    tension = tension_in(line, slack_length(arm, grip, old @grips), felt)
     @grips.all[at] == Grip { ..grip, strain: eased(grip.strain, load_of(tension)) }
   }
 
@@ -153,10 +189,11 @@ pub fn Clinging.take_strain(
   for index, grip in held.all {
     arm = limbs[grip.tip].end - center
     line = anchor(grip, reef, seconds) - center
-    tension = tension_in(line, slack_length(arm, grip, held), velocity)
+    felt = velocity_from(grip, velocity, reef, seconds)
+    tension = tension_in(line, slack_length(arm, grip, held), felt)
     @grips.set_strain(index, eased(grip.strain, load_of(tension)))
 
-    // A grip also turns the star until the arm that holds it points at the twig.
+    // A grip also turns the star until the arm that holds it points at its hold.
     tug.force += line.unit() * tension
     tug.torque += 70.0 * arm.unit().cross(line.unit()) / F64(held.all.size)
   }

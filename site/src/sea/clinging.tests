@@ -1,6 +1,7 @@
 import math { pi }
 import ../rules/arms { Arms }
 import ./geometry { at }
+import ./manta
 import ./pose { Stance }
 import ./star { Star }
 
@@ -88,7 +89,7 @@ fn rigged(stretches: [F64]) -> Rig {
   limbs = pose.limbs(Arms(), Stance { position: center, angle: 0.0 })
   var rig = Rig { reef, center, limbs, clinging: Clinging() }
   for index, stretch in stretches {
-    grip = Grip { tip: 80 + 10 * index, fan: 0, twig: 30 + 60 * index }
+    grip = Grip { tip: 80 + 10 * index, hold: :twig(0, 30 + 60 * index) }
     twig = anchor(grip, rig.reef, calm)
     rig.limbs[grip.tip].end = twig + (center - twig).unit() * stretch
     expect rig.clinging.grips.add(grip)
@@ -140,7 +141,7 @@ test "a steady pull that's only a little too great tears the grip" {
 fn Rig.ticks_until_catch(edit self) -> Int {
   @limbs[154].end = @reef.tall_fan(0).twig_end(100, calm)
   for tick in 0..100 {
-    if @clinging.catch_fans([154], @limbs, @reef, calm) is not none { return tick }
+    if @clinging.take_hold([154], @limbs, @reef, calm) is not none { return tick }
     @clinging.let_go(Aim {}, @center, @reef, calm)
   }
 
@@ -165,11 +166,11 @@ test "a tip on a twig doesn't light up until the numbness after a tear has worn 
   expect rig.clinging.give_way(rig.reef, calm) is not none
   rig.limbs[154].end = rig.reef.tall_fan(0).twig_end(100, calm)
   for _ in 0..36 {
-    expect not rig.clinging.is_ready_to_catch(rig.limbs[154], rig.reef, calm)
+    expect not rig.clinging.is_ready_to_catch(154, rig.limbs[154], rig.reef, calm)
     rig.clinging.let_go(Aim {}, rig.center, rig.reef, calm)
   }
 
-  expect rig.clinging.is_ready_to_catch(rig.limbs[154], rig.reef, calm)
+  expect rig.clinging.is_ready_to_catch(154, rig.limbs[154], rig.reef, calm)
 }
 
 test "only the grip that's pointed at opens" {
@@ -216,9 +217,129 @@ test "any tip catches a twig from 19 away, and none does from 21" {
   for tip in tips {
     var clinging = Clinging(), limbs = copy rig.limbs
     limbs[tip].end = top - at(0.0, 21.0)
-    expect clinging.catch_fans(tips, limbs, rig.reef, calm) is none
+    expect clinging.take_hold(tips, limbs, rig.reef, calm) is none
     limbs[tip].end = top - at(0.0, 19.0)
-    expect clinging.catch_fans(tips, limbs, rig.reef, calm) is some(:gripped(_, 0))
+    expect clinging.take_hold(tips, limbs, rig.reef, calm) is some(:gripped(_, :twig(0, _)))
     expect clinging.grips.has(tip)
   }
+}
+
+// Gives the star a grip on the first fan, or on the first manta, for each of these strains.
+fn holding(on_fan: [Int], on_manta: [Int]) -> Rig {
+  var rig = rigged([])
+  for index, strain in on_fan {
+    expect rig.clinging.grips.add(Grip { tip: 80 + index, hold: :twig(0, 30 * index), strain })
+  }
+
+  for index, strain in on_manta {
+    expect rig.clinging.grips.add(Grip { tip: 100 + index, hold: :spot(0, 9 * index), strain })
+  }
+
+  rig
+}
+
+test "the most strained grip tears, whether it holds a fan or a manta" {
+  (on_fan, on_manta, left) = each(
+    ([60, 90], 160, [60, 90].list()),
+    ([160, 90], 60, [90, 60].list()),
+    ([60, 90], 150, [60, 90, 150].list()),
+  )
+
+  var rig = holding(on_fan, [on_manta])
+  expect (rig.clinging.give_way(rig.reef, calm) is none) == (left.size == 3)
+  expect rig.strains() == left
+}
+
+// Lays a tip on the first manta's back, and says whether it lights up.
+fn Rig.brush_manta(edit self, tip: Tip) -> Bool {
+  @limbs[tip].end = @reef.mantas[0].position(calm)
+  @clinging.is_ready_to_catch(tip, @limbs[tip], @reef, calm)
+}
+
+fn Rig.curl(edit self, tips: [Tip]) -> Event? { @clinging.take_hold(tips, @limbs, @reef, calm) }
+
+test "a tip lights up on a manta and catches it while a fan is held, unless there are six grips" {
+  count = each(0..=6)
+  var rig = holding(List.filled(count, 0), [])
+  expect rig.brush_manta(154) == (count < 6)
+  expect (rig.curl([154]) is some(:gripped(_, :spot(0, _)))) == (count < 6)
+  expect rig.clinging.grips.all.size == min(count + 1, 6) and not rig.brush_manta(154)
+}
+
+test "a tip grips a manta where it touches it, anywhere on the body, and not from further off" (
+  x: i8,
+  y: i8,
+) {
+  var rig = rigged([])
+  posture = rig.reef.mantas[0].posture(calm)
+  outward = F64(y).abs() / 128.0
+  along = mix(manta.trailing_edge(outward), manta.leading_edge(outward), F64(x).abs() / 128.0)
+  for clear in [at(135.0, 0.0), at(-100.0, 70.0), at(60.0, 130.0), at(-34.0, -175.0)] {
+    rig.limbs[154].end =
+      posture.position + posture.forward * clear.x + posture.forward.turned_clockwise() * clear.y
+    expect rig.curl([154]) is not some(:gripped(_, :spot(_, _)))
+    rig.clinging = Clinging()
+  }
+
+  rig.limbs[154].end = posture.place(at(along, 150.0 * F64(y) / 128.0))
+  expect rig.curl([154]) is some(:gripped(point, :spot(0, _)))
+    and point.is_within(20.0, rig.limbs[154].end)
+}
+
+test "a tip that touches both a fan and a manta takes the manta, before any tip takes the fan" {
+  var rig = rigged([])
+  rig.limbs[75].end = rig.reef.tall_fan(0).twig_end(100, calm)
+  var seconds = 0.0
+  while seconds < 12.0 {
+    rig.limbs[154].end = rig.reef.mantas[0].position(seconds)
+    if twig_at(rig.limbs[154], rig.reef, seconds) is not none { break }
+    seconds += 0.05
+  }
+
+  expect seconds < 12.0 and twig_at(rig.limbs[75], rig.reef, seconds) is not none
+  expect rig.clinging.take_hold([75, 154], rig.limbs, rig.reef, seconds)
+    is some(:gripped(_, :spot(0, _)))
+}
+
+// The star opens in clear water, and then curls as it comes up behind the first manta.
+fn riding() -> Trial {
+  var trial = Trial { reef: Reef(1), star: Star(at(-3000.0, 600.0)) }
+  trial.play(30, open_toward(0.0), calm)
+  trial.star.position = trial.reef.mantas[0].position(0.0) - at(150.0, 0.0)
+  trial.ride(0, 90, _ => Aim {})
+  trial
+}
+
+// The aim is chosen by the direction in which the manta lies.
+fn Trial.ride(edit self, from: Int, to: Int, choose: fn(F64) -> Aim) {
+  for tick in from..to {
+    seconds = F64(tick) / 60.0
+    @play(1, choose((@reef.mantas[0].position(seconds) - @star.position).angle()), seconds)
+  }
+}
+
+test "a manta tows the star, whose open arms pull harder, and pointing at it lets go" {
+  var curled = riding(), open = riding(), curled_pull = 0, open_pull = 0
+  for tick in 90..400 {
+    curled.ride(tick, tick + 1, _ => Aim {})
+    open.ride(tick, tick + 1, toward => open_toward(toward + pi))
+    curled_pull += curled.pull()
+    open_pull += open.pull()
+  }
+
+  expect curled.star.position.is_within(320.0, curled.reef.mantas[0].position(400.0 / 60.0))
+  expect curled.tears() == 0 and open.tears() == 0 and 3 * open_pull > 4 * curled_pull > 0
+
+  open.ride(400, 420, toward => open_toward(toward))
+  expect open.grip_count() == 0 and open.tears() == 0
+}
+
+test "a manta that swims right through the star doesn't push it" {
+  sea = Reef(1)
+  place = sea.mantas[0].position(0.0)
+  var ball = Star(place)
+  _ = ball.advance(Aim {}, sea, 0.0)
+
+  // It feels only the current's drag and its own weight.
+  expect ball.velocity.is_within(1e-9, (sea.flow(place, 0.0) * 0.45 + at(0.0, 190.0)) / 60.0)
 }

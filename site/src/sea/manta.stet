@@ -31,7 +31,7 @@ pub data Manta {
 
 // The circuit goes above or below the fan's heart, wherever there's more room.
 pub fn beside(edit rng: Rng, heart: Vector, turn: F64) -> Manta {
-  radius = at(mix(180.0, 250.0, rng.float()), mix(270.0, 320.0, rng.float()))
+  radius = at(mix(230.0, 320.0, rng.float()), mix(310.0, 360.0, rng.float()))
   is_above = heart.y > (highest + lowest) / 2.0
   Manta {
     center: at(heart.x - 20.0, if is_above { highest + radius.y } else { lowest - radius.y }),
@@ -39,7 +39,7 @@ pub fn beside(edit rng: Rng, heart: Vector, turn: F64) -> Manta {
     lean: mix(-0.25, 0.25, rng.float()),
     bulge: mix(-0.22, 0.22, rng.float()),
     turn,
-    lap_seconds: (radius.x + radius.y) / 56.0,
+    lap_seconds: (radius.x + radius.y) / 67.0,
     phase: tau * rng.float(),
   }
 }
@@ -53,7 +53,11 @@ pub fn Manta.circuit(self, angle: F64) -> Vector {
 // It's slower when it swims against the current.
 pub fn Manta.position(self, seconds: F64) -> Vector {
   steady = @phase + @turn * tau * seconds / @lap_seconds
-  @circuit(steady + 0.3 * @turn * steady.cos())
+  @circuit(steady + 0.12 * @turn * steady.cos())
+}
+
+pub fn Manta.velocity(self, seconds: F64) -> Vector {
+  (@position(seconds + 0.1) - @position(seconds - 0.1)) / 0.2
 }
 
 // How a manta lies at one moment. `beat` is how far its wings are through their stroke, in radians.
@@ -62,7 +66,7 @@ pub data Posture { position: Vector, forward: Vector, turn: F64, beat: F64 }
 pub fn Manta.posture(self, seconds: F64) -> Posture {
   Posture {
     position: @position(seconds),
-    forward: (@position(seconds + 0.3) - @position(seconds - 0.3)).unit(),
+    forward: @velocity(seconds).unit(),
     turn: @turn,
     beat: @phase + tau * seconds / seconds_per_beat,
   }
@@ -82,3 +86,42 @@ pub fn Posture.place(self, point: Vector) -> Vector {
 // The x of a wing's two edges, from an `outward` of 0 at the spine to 1 at the wingtip.
 pub fn leading_edge(outward: F64) -> F64 { 72.0 - 106.0 * outward * outward }
 pub fn trailing_edge(outward: F64) -> F64 { -80.0 + 158.0 * outward - 112.0 * outward * outward }
+
+// The points that a tip can take hold of. They cover the wings, the horns and the tail.
+const spots: List<Vector> = laid_out_spots()
+
+fn laid_out_spots() -> List<Vector> {
+  var found: List<Vector> = [at(90.0, -27.0), at(90.0, 27.0)]
+  for step in 0..6 { found.push(at(tail_end + 16.0 * F64(step), 0.0)) }
+  for row in -9..=9 {
+    outward = F64(row.abs()) / 9.0
+    (front, back) = (leading_edge(outward), trailing_edge(outward))
+    count = ((front - back) / 16.0).to_int_clamped(1, 10)
+    for step in 0..count {
+      found.push(at(mix(front, back, (F64(step) + 0.5) / F64(count)), half_span * F64(row) / 9.0))
+    }
+  }
+
+  found
+}
+
+// Where a spot is in the sea.
+pub fn Manta.spot(self, spot: Size, seconds: F64) -> Vector { @posture(seconds).place(spots[spot]) }
+
+// The spot that's nearest to a point, if any is within `distance`.
+pub fn Manta.spot_near(self, point: Vector, distance: F64, seconds: F64) -> Size? {
+  // This first test is only for speed. No circuit strays so far from its center.
+  if (point.x - @center.x).abs() > 2.0 * @radius.x + reach + distance { return none }
+  if not point.is_within(reach + distance, @position(seconds)) { return none }
+  lying = @posture(seconds)
+  var nearest: Size? = none, gap = distance
+  for index, spot in spots {
+    offset = (lying.place(spot) - point).length()
+    if offset <= gap {
+      nearest = index
+      gap = offset
+    }
+  }
+
+  nearest
+}

@@ -134,7 +134,7 @@ fn Night.track_hunger(edit self, events: [Event], player_aim: Aim) {
 fn Night.extend_trail(edit self, events: [Event]) {
   @trail.extend(Step { position: @star.position, is_holding: not @star.clinging.grips.is_empty() })
   for event in events {
-    if event is :gripped(point, fan) { @trail.land(fan, point) }
+    if event is :gripped(point, :twig(fan, _)) { @trail.land(fan, point) }
     if event is :torn(point) { @trail.tear(point) }
   }
 }

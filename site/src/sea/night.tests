@@ -149,7 +149,7 @@ test "the trail marks where each fan was first caught, and where each grip tore"
   var night = Night(5), landings = Map<Size, Vector>(), tears = List<Vector>()
   while night.seconds() < 40.0 {
     for event in night.advance(Aim { direction: 0.0, width: 1.0 }) {
-      if event is :gripped(point, fan) and not landings.has(fan) { landings[fan] = point }
+      if event is :gripped(point, :twig(fan, _)) and not landings.has(fan) { landings[fan] = point }
       if event is :torn(point) { tears.push(point) }
     }
   }

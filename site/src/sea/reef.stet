@@ -74,6 +74,15 @@ pub fn Reef.twig_near(self, point: Vector, reach: F64, seconds: F64) -> (Size, S
   none
 }
 
+// The same for a manta and its spot.
+pub fn Reef.spot_near(self, point: Vector, reach: F64, seconds: F64) -> (Size, Size)? {
+  for number, ray in @mantas {
+    if ray.spot_near(point, reach, seconds) is some(spot) { return (number, spot) }
+  }
+
+  none
+}
+
 // The depth of the seabed.
 pub fn Reef.floor(self, x: F64) -> F64 {
   shift = F64(@seed)

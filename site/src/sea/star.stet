@@ -25,6 +25,10 @@ const lift = 850.0
 const ball_pace = 0.5
 const sail_pace = 0.88
 
+// The water round a rider goes along with the manta by this share. Without that shelter, a star
+// that opened fully would be torn off in the calmest water.
+const slipstream = 0.75
+
 pub type Star {
   pub position: Vector,
   pub velocity: Vector = Vector {},
@@ -68,12 +72,12 @@ pub fn Star.advance(edit self, aim: Aim, reef: Reef, seconds: F64) -> List<Event
   claim every Arms.flex(moved) returned _ { identical(moved, @arms) }
 
   // The player's own aim decides which grips open, and every tip that's curling may take hold.
-  claim Clinging.let_go.calls.size == 1 and Clinging.catch_fans.calls.size == 1
+  claim Clinging.let_go.calls.size == 1 and Clinging.take_hold.calls.size == 1
   claim before Clinging.let_go(held, given, center) {
     identical(held, old @clinging) and identical(given, aim) and identical(center, old @position)
   }
 
-  claim before Clinging.catch_fans(_, offered) {
+  claim before Clinging.take_hold(_, offered) {
     any Arms.flex(moved, wishes) returned _ {
       every tip: Tip {
         offered.has(tip) == (wishes[tip] == :curl and moved.openness[tip] > 0)
@@ -113,7 +117,7 @@ pub fn Star.advance(edit self, aim: Aim, reef: Reef, seconds: F64) -> List<Event
   curling = @move_arms(aim)
 
   limbs = pose.limbs(@arms, @stance(reef, seconds))
-  caught = @clinging.catch_fans(curling, limbs, reef, seconds)
+  caught = @clinging.take_hold(curling, limbs, reef, seconds)
   tug = @clinging.take_strain(@position, @velocity, limbs, reef, seconds)
   torn = @clinging.give_way(reef, seconds)
 
@@ -138,7 +142,7 @@ fn Star.move_body(edit self, tug: Tug, reef: Reef, seconds: F64) {
 
   @velocity += tug.force * tick_seconds
   @spin += (tug.torque - tug.stiffness * @spin) * tick_seconds
-  @feel_water(reef.flow(@position, seconds))
+  @feel_water(@flow(reef, seconds))
   @position += @velocity * tick_seconds
   @angle += @spin * tick_seconds
   @stay_in_water(reef)
@@ -186,22 +190,33 @@ proof fn only_open_lines_resist(arms: Arms, wishes: [Wish], first: Int) {
   if first < first_tip { only_open_lines_resist(arms, wishes, first + 1) }
 }
 
-pub fn Star.stance(self, reef: Reef, seconds: F64) -> Stance {
-  Stance {
-    position: @position,
-    angle: @angle,
-    stream: reef.flow(@position, seconds) - @velocity,
-    seconds,
-  }
+// The velocity of the water round the star.
+fn Star.flow(self, reef: Reef, seconds: F64) -> Vector {
+  current = reef.flow(@position, seconds)
+  manta = @clinging.grips.ridden() else return current
+  current.toward(reef.mantas[manta].velocity(seconds), slipstream)
 }
 
-// Where the branches lie, with each grip on its twig.
+pub fn Star.stance(self, reef: Reef, seconds: F64) -> Stance {
+  Stance { position: @position, angle: @angle, stream: @flow(reef, seconds) - @velocity, seconds }
+}
+
+// Where the branches lie, with each grip on its twig or its spot.
 pub fn Star.limbs(self, reef: Reef, stance: Stance) -> List<Limb> {
   var limbs = pose.limbs(@arms, stance)
   pins =
     @clinging.grips.all.map(grip => (Branch(grip.tip), clinging.anchor(grip, reef, stance.seconds)))
   pose.pin(edit limbs, pins)
   limbs
+}
+
+// The open tips that are ready to catch. As in a tick, that goes by where they'd lie if the star
+// held nothing.
+pub fn Star.ready_tips(self, reef: Reef, seconds: F64) -> List<Tip> {
+  limbs = pose.limbs(@arms, @stance(reef, seconds))
+  List.filled_by(tip_count, index => Tip(first_tip + index)).filter(tip => {
+    @arms.openness[tip] > 0 and @clinging.is_ready_to_catch(tip, limbs[tip], reef, seconds)
+  })
 }
 
 // A tip is curling from when it starts to close until it's wound up tight.

@@ -40,9 +40,10 @@ test "a ball rolls along the seabed, and the surface stops a climb" {
   expect after(12, open_toward(-pi / 2.0)).position.y == 30.0
 }
 
+// The third eddy is the first that no manta swims past, for the spinning tips to catch.
 test "an eddy carries an open star right round, and then lets it go" {
   sea = Reef(each(1, 2, 3))
-  eddy = sea.eddies[0]
+  eddy = sea.eddies[2]
   var star = Star(eddy.center - at(150.0, 0.0)), turned = 0.0
   for tick in 0..12 * 60 {
     was_at = star.position - eddy.center
