@@ -9,6 +9,7 @@
   --faint-ink: #b4cbe0;
   --coral: #ffab80;
   --morsel: #96ffd6;
+  --manta: #60d6ff;
   --glass: rgb(5 16 38 / 0.88);
   color-scheme: dark;
 }

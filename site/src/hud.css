@@ -69,7 +69,7 @@
   width: 9rem;
 }
 
-.hint, .surge {
+.hint, .surge, .ride {
   margin: 0;
   padding: 0.4rem 1.1rem;
   border-radius: 1.2rem;
@@ -86,6 +86,16 @@
   background: #ffd28a;
   color: #2a1505;
   font-weight: 600;
+}
+
+.ride {
+  color: var(--manta);
+  font-weight: 600;
+}
+
+.ride.tiring {
+  background: var(--manta);
+  color: #04182c;
 }
 
 @media (max-width: 480px) {

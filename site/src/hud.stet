@@ -6,6 +6,7 @@ import ./hands { Device }
 import ./saved
 import ./sea/advice { Advice }
 import ./sea/night { night_seconds }
+import ./sea/star { ticks_per_second }
 import ./sea/tide
 
 pub view Hud() {
@@ -40,9 +41,23 @@ pub view Hud() {
   </header>
   <footer class="advice">
     if @is_surging { <p class="surge"><Icon name={icons.waves}/>"Surge"</p> }
+    <Ride/>
     <Pull/>
     <p class="hint" role="status">{wording(game.shown_hint.advice, controls.device)}</p>
   </footer>
+}
+
+// How much longer the manta will carry the star, in seconds that are rounded up.
+view Ride() {
+  live held = game.tonight.star.clinging
+
+  if @held.grips.ridden() is some(manta) {
+    is_tiring = @held.rides.is_tiring(manta)
+    <p class="ride" class.tiring={is_tiring}>
+      if is_tiring { "The manta is tiring! " } else { "Riding: " }
+      "{@held.rides.ticks_left(manta).ceil_div(ticks_per_second)} s left"
+    </p>
+  }
 }
 
 // How near the star is to losing a grip.

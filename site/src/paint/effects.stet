@@ -5,6 +5,7 @@ import ../sea/geometry { Vector, at, mix, scatter }
 import ../sea/night { Night }
 import ./camera { Camera }
 import ./drawing { Color, Pen, add_circle, add_line, glow, rgb, stroke }
+import ./mantas { marking_color }
 import ./marks { easy_color, strained_color }
 import ./morsels { morsel_color }
 
@@ -29,6 +30,7 @@ pub fn Effects.show(edit self, event: Event) {
   match event {
     :gripped(center, _) => @ripples.push(Ripple { center, radius: 34.0, color: easy_color })
     :torn(center) => @ripples.push(Ripple { center, radius: 70.0, color: strained_color })
+    :shrugged(center) => @ripples.push(Ripple { center, radius: 150.0, color: marking_color })
     :snared(center, _) => @ripples.push(Ripple { center, radius: 16.0, color: morsel_color })
     :swallowed => @gulp = min(@gulp + 0.5, 1.0)
   }

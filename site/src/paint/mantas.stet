@@ -1,5 +1,7 @@
 // The manta rays, which are seen from above their backs.
 import browser
+import ../rules/rides { MantaNumber }
+import ../sea/clinging { Clinging }
 import ../sea/geometry { Vector, at, mix, scatter }
 import ../sea/manta { Posture, half_span, leading_edge, tail_end, trailing_edge }
 import ./drawing { Pen, add_circle, fill, glow, line_to, rgb, stroke }
@@ -11,7 +13,13 @@ const wingtip_color = rgb(66, 92, 176)
 
 const sides = [-1.0, 1.0]
 
-// `light` is how brightly its markings glow, from 0 to 1.
+// How brightly a manta's markings glow, from 0 to 1. They pulse when it's about to shrug.
+pub fn light_of(number: MantaNumber, held: Clinging, seconds: F64) -> F64 {
+  if held.rides.is_tired(number) { return 0.0 }
+  is_warning = held.rides.is_tiring(number) and held.grips.is_on(number)
+  if is_warning { 0.6 + 0.4 * (12.0 * seconds).sin() } else { 1.0 }
+}
+
 pub fn paint(pen: Pen, posture: Posture, light: F64) {
   glow(pen, posture.position, 240.0, marking_color, 0.2 * light)
   paint_tail_and_horns(pen, posture, light)

@@ -37,9 +37,10 @@ pub fn paint(pen: Pen, camera: Camera, night: Night, ahead: F64, aim: Aim, effec
 
   effects.paint_flecks(pen)
   scenery.paint_fans(pen, camera, reef, seconds, daylight)
-  for ray in reef.mantas {
+  for number, ray in reef.mantas {
     posture = ray.posture(seconds)
-    if camera.spans(posture.position.x, 240.0) { mantas.paint(pen, posture, 1.0) }
+    if not camera.spans(posture.position.x, 240.0) { continue }
+    mantas.paint(pen, posture, mantas.light_of(number, star.clinging, seconds))
   }
 
   chart.paint_wake(pen, night.trail)

@@ -1,6 +1,7 @@
 // The tips that are holding on to sea fans and mantas. This keeps the second rule: when the pull is
 // too great, the most strained grip lets go first.
 import ./branches { Tip }
+import ./rides { MantaNumber }
 
 pub const most_grips = 6
 
@@ -11,7 +12,7 @@ pub const grip_strength = 100
 pub type Strain = Int where 0 <= it <= 1_000_000
 
 // What a tip is wrapped round, by the numbers of a fan and its twig, or of a manta and its spot.
-pub type Hold = twig(fan: Size, twig: Size) | spot(manta: Size, spot: Size)
+pub type Hold = twig(fan: Size, twig: Size) | spot(manta: MantaNumber, spot: Size)
 
 pub data Grip { tip: Tip, hold: Hold, strain: Strain = 0 }
 
@@ -33,8 +34,12 @@ pub fn Grips.has(self, tip: Tip) -> Bool {
   @all.any(grip => grip.tip == tip)
 }
 
+pub fn Grips.is_on(self, manta: MantaNumber) -> Bool {
+  @all.any(grip => grip.hold is :spot(held, _) and held == manta)
+}
+
 // The number of a manta that's being held, if any is.
-pub fn Grips.ridden(self) -> Size? {
+pub fn Grips.ridden(self) -> MantaNumber? {
   for grip in @all {
     if grip.hold is :spot(manta, _) { return manta }
   }

@@ -1,6 +1,7 @@
 // How the star catches hold of sea fans and mantas, hangs from them and lets go.
 import ../rules/branches { Tip, branch_count }
 import ../rules/grips { Grip, Grips, Hold, Strain, most_grips }
+import ../rules/rides { MantaNumber, Rides }
 import ./aim { Aim }
 import ./event { Event }
 import ./geometry { Vector, mix }
@@ -31,8 +32,14 @@ const numb_ticks = 36
 // What the grips do to the star. `stiffness` damps its spin.
 pub data Tug { force: Vector = Vector {}, torque: F64 = 0.0, stiffness: F64 = 0.0 }
 
-pub type Clinging { pub readonly grips: Grips = Grips(), pub readonly numb_for: Int = 0 }
+pub type Clinging {
+  pub readonly grips: Grips = Grips(),
+  pub readonly rides: Rides = Rides(),
+  pub readonly numb_for: Int = 0,
+}
   claim 0 <= @numb_for <= numb_ticks
+  // No tip ever holds a tired manta.
+  claim every grip in @grips.all { not is_on_tired_manta(grip, @rides) }
 
 pub fn Clinging.new() -> Clinging { Clinging {} }
 
@@ -49,6 +56,44 @@ fn velocity_from(grip: Grip, velocity: Vector, reef: Reef, seconds: F64) -> Vect
   velocity - reef.mantas[manta].velocity(seconds)
 }
 
+// Lets a tick go by. Numbness wears off, a manta that's held tires, and one whose time is up
+// shrugs.
+pub fn Clinging.pass_tick(edit self, reef: Reef, seconds: F64) -> Event? {
+  claim every manta: MantaNumber {
+    @rides.carried[manta]
+      == old @rides.carried[manta] + (if (old @grips).is_on(manta) { 1 } else { 0 })
+  }
+
+  // A shrug opens every grip on that manta, and no other. It numbs the star, but isn't a tear.
+  claim @grips.all == (old @grips.all).filter(grip => not is_on_tired_manta(grip, @rides))
+  claim every grip in @grips.all { (old @grips).has(grip.tip) }
+  claim if @grips.all.size < old @grips.all.size {
+    result is some(:shrugged(_)) and @numb_for == numb_ticks
+  } else {
+    result is none and @numb_for == max(old @numb_for - 1, 0)
+  }
+
+  @numb_for = max(@numb_for - 1, 0)
+  @rides.count_tick(@grips)
+  held = copy @grips.all
+  var shrug: Event? = none
+  for done, grip in held {
+    invariant @grips.all
+      == held[..done].filter(it => not is_on_tired_manta(it, @rides)) + held[done..]
+
+    if not is_on_tired_manta(grip, @rides) { continue }
+    @grips.release(grip.tip)
+    @numb_for = numb_ticks
+    shrug = :shrugged(anchor(grip, reef, seconds))
+  }
+
+  shrug
+}
+
+fn is_on_tired_manta(grip: Grip, so_far: Rides) -> Bool {
+  grip.hold is :spot(manta, _) and so_far.is_tired(manta)
+}
+
 // Opens the grips that the player is pointing at.
 pub fn Clinging.let_go(edit self, aim: Aim, center: Vector, reef: Reef, seconds: F64) {
   claim @grips.all
@@ -56,14 +101,9 @@ pub fn Clinging.let_go(edit self, aim: Aim, center: Vector, reef: Reef, seconds:
 
   claim every grip in @grips.all { (old @grips).has(grip.tip) }
 
-  // Opening a grip numbs the star, and otherwise the numbness wears off by a tick.
-  claim if @grips.all.size < old @grips.all.size {
-    @numb_for == numb_ticks
-  } else {
-    @numb_for == max(old @numb_for - 1, 0)
-  }
+  // Opening a grip numbs the star.
+  claim @numb_for == if @grips.all.size < old @grips.all.size { numb_ticks } else { old @numb_for }
 
-  @numb_for = max(@numb_for - 1, 0)
   held = copy @grips.all
   for done, grip in held {
     invariant @grips.all
@@ -154,10 +194,10 @@ fn twig_at(tip: Limb, reef: Reef, seconds: F64) -> Hold? {
   :twig(fan, twig)
 }
 
-// The spot of a manta that a tip is touching.
+// The spot that a tip is touching, on a manta that isn't tired.
 fn Clinging.spot_at(self, tip: Limb, reef: Reef, seconds: F64) -> Hold? {
   (manta, spot) = try reef.spot_near(tip.end, catching_reach, seconds)
-  :spot(manta, spot)
+  if @rides.is_tired(manta) { none } else { :spot(manta, spot) }
 }
 
 // Works out how hard each grip is pulled, and how they pull back. `limbs` are the branches as

@@ -142,7 +142,7 @@ fn Rig.ticks_until_catch(edit self) -> Int {
   @limbs[154].end = @reef.tall_fan(0).twig_end(100, calm)
   for tick in 0..100 {
     if @clinging.take_hold([154], @limbs, @reef, calm) is not none { return tick }
-    @clinging.let_go(Aim {}, @center, @reef, calm)
+    _ = @clinging.pass_tick(@reef, calm)
   }
 
   100
@@ -167,7 +167,7 @@ test "a tip on a twig doesn't light up until the numbness after a tear has worn 
   rig.limbs[154].end = rig.reef.tall_fan(0).twig_end(100, calm)
   for _ in 0..36 {
     expect not rig.clinging.is_ready_to_catch(154, rig.limbs[154], rig.reef, calm)
-    rig.clinging.let_go(Aim {}, rig.center, rig.reef, calm)
+    _ = rig.clinging.pass_tick(rig.reef, calm)
   }
 
   expect rig.clinging.is_ready_to_catch(154, rig.limbs[154], rig.reef, calm)
@@ -342,4 +342,49 @@ test "a manta that swims right through the star doesn't push it" {
 
   // It feels only the current's drag and its own weight.
   expect ball.velocity.is_within(1e-9, (sea.flow(place, 0.0) * 0.45 + at(0.0, 190.0)) / 60.0)
+}
+
+// Lets some ticks go by, and returns how many shrugs there were.
+fn Rig.pass(edit self, ticks: Int) -> Int {
+  var shrugs = 0
+  for _ in 0..ticks {
+    if @clinging.pass_tick(@reef, calm) is some(:shrugged(_)) { shrugs += 1 }
+  }
+
+  shrugs
+}
+
+test "a manta's twelve seconds are shared between rides, and then it can't be caught" {
+  var rig = holding([], [0, 0, 0])
+  expect rig.pass(5 * 60) == 0
+  toward = (rig.reef.mantas[0].position(calm) - rig.center).angle()
+  rig.clinging.let_go(open_toward(toward), rig.center, rig.reef, calm)
+  expect rig.clinging.grips.is_empty() and rig.pass(20 * 60) == 0
+
+  expect rig.brush_manta(154) and rig.curl([154]) is not none
+  expect rig.clinging.rides.ticks_left(0) == 7 * 60
+  expect rig.pass(5 * 60 - 1) == 0 and not rig.clinging.rides.is_tiring(0)
+  expect rig.pass(1) == 0 and rig.clinging.rides.is_tiring(0)
+  expect rig.pass(2 * 60 - 1) == 0 and rig.pass(1) == 1 and rig.clinging.grips.is_empty()
+
+  expect rig.pass(20 * 60) == 0 and not rig.brush_manta(154)
+  expect rig.curl([154]) is not some(:gripped(_, :spot(_, _)))
+  expect rig.clinging.rides.carried == [720, 0, 0, 0, 0, 0, 0, 0, 0, 0]
+}
+
+test "a shrug leaves the grips on a fan, tears nothing, and numbs the star for 0.6 seconds" {
+  var rig = holding([100, 100], [20, 100])
+  on_fan = rig.clinging.grips.all[..2].list()
+  expect rig.pass(720) == 1 and rig.clinging.grips.all == on_fan
+  expect rig.clinging.give_way(rig.reef, calm) is none and rig.ticks_until_catch() == 36
+}
+
+test "a star that hangs on is carried for just twelve seconds, and then shrugged off" {
+  var trial = riding()
+  trial.ride(90, 720, _ => Aim {})
+  expect trial.star.clinging.grips.ridden() == 0
+  trial.ride(720, 721, _ => Aim {})
+  expect trial.grip_count() == 0
+    and trial.tears() == 0
+    and trial.events.last() is some(:shrugged(_))
 }

@@ -6,5 +6,6 @@ import ./geometry { Vector }
 pub type Event =
   | gripped(at: Vector, hold: Hold)
   | torn(at: Vector)
+  | shrugged(at: Vector)
   | snared(at: Vector, branch: Branch)
   | swallowed

@@ -1,5 +1,6 @@
 // The reef that one night is spent on, with its seabed, its sea fans and the current over them.
 import random { Rng }
+import ../rules/rides { MantaNumber, manta_count }
 import ./fan { Fan }
 import ./geometry { Vector, at, mix, ramp }
 import ./manta { Manta }
@@ -8,9 +9,6 @@ import ./tide
 // The reef is a row of stretches, each with a tall fan, a low one and an eddy.
 pub const stretch_count = 30
 pub const stretch_length = 1150.0
-
-// The middle stretch of every three has a manta.
-pub const manta_count = stretch_count / 3
 
 pub const deepest = 1320.0
 pub const current_speed = 210.0
@@ -36,7 +34,8 @@ pub fn Reef.new(seed: Seed) -> Reef {
     depth = mix(depth, mix(480.0, 1200.0, rng.float()), 0.75)
   }
 
-  // These draw their numbers last, so that the fans and eddies don't depend on them.
+  // The middle stretch of every three has a manta. They draw their numbers last, so that the fans
+  // and eddies don't depend on them.
   for number in 0..manta_count {
     turn = if (seed + number) % 2 == 0 { 1.0 } else { -1.0 }
     reef.mantas.push(manta.beside(edit rng, reef.tall_fan(3 * number + 1).heart(), turn))
@@ -75,9 +74,9 @@ pub fn Reef.twig_near(self, point: Vector, reach: F64, seconds: F64) -> (Size, S
 }
 
 // The same for a manta and its spot.
-pub fn Reef.spot_near(self, point: Vector, reach: F64, seconds: F64) -> (Size, Size)? {
-  for number, ray in @mantas {
-    if ray.spot_near(point, reach, seconds) is some(spot) { return (number, spot) }
+pub fn Reef.spot_near(self, point: Vector, reach: F64, seconds: F64) -> (MantaNumber, Size)? {
+  for number in 0..manta_count {
+    if @mantas[number].spot_near(point, reach, seconds) is some(spot) { return (number, spot) }
   }
 
   none

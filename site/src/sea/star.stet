@@ -2,6 +2,7 @@
 import ../rules/arms { Arms, Wish, fully_open, is_outermost, is_parent_open }
 import ../rules/branches { Branch, Tip, branch_count, first_tip, tip_count }
 import ../rules/grips { Grips }
+import ../rules/rides { MantaNumber }
 import ./aim { Aim, bearing, wish_at_fork }
 import ./clinging { Clinging, Tug }
 import ./event { Event }
@@ -48,7 +49,7 @@ data Sail { area: F64, side: Vector }
 
 // Plays one tick, and returns what happened to the star's grips.
 pub fn Star.advance(edit self, aim: Aim, reef: Reef, seconds: F64) -> List<Event> {
-  claim every event in result { event is :gripped(_, _) | :torn(_) }
+  claim every event in result { event is :gripped(_, _) | :torn(_) | :shrugged(_) }
 
   // The arms move one step in a tick, so a branch can't open in the same tick as its parent.
   claim every branch: Branch {
@@ -71,10 +72,22 @@ pub fn Star.advance(edit self, aim: Aim, reef: Reef, seconds: F64) -> List<Event
 
   claim every Arms.flex(moved) returned _ { identical(moved, @arms) }
 
+  // Each tick that begins with a manta held counts toward its twelve seconds, and no other does.
+  claim every manta: MantaNumber {
+    @clinging.rides.carried[manta]
+      == old @clinging.rides.carried[manta]
+        + (if (old @clinging.grips).is_on(manta) { 1 } else { 0 })
+  }
+
+  claim Clinging.pass_tick.calls.size == 1
+  claim before Clinging.pass_tick(held) { identical(held, old @clinging) }
+
   // The player's own aim decides which grips open, and every tip that's curling may take hold.
   claim Clinging.let_go.calls.size == 1 and Clinging.take_hold.calls.size == 1
   claim before Clinging.let_go(held, given, center) {
-    identical(held, old @clinging) and identical(given, aim) and identical(center, old @position)
+    (any Clinging.pass_tick(later) returned _ { identical(held, later) })
+      and identical(given, aim)
+      and identical(center, old @position)
   }
 
   claim before Clinging.take_hold(_, offered) {
@@ -113,6 +126,7 @@ pub fn Star.advance(edit self, aim: Aim, reef: Reef, seconds: F64) -> List<Event
     every grip in @clinging.grips.all { (old @clinging.grips).has(grip.tip) }
   }
 
+  shrug = @clinging.pass_tick(reef, seconds)
   @clinging.let_go(aim, @position, reef, seconds)
   curling = @move_arms(aim)
 
@@ -122,7 +136,7 @@ pub fn Star.advance(edit self, aim: Aim, reef: Reef, seconds: F64) -> List<Event
   torn = @clinging.give_way(reef, seconds)
 
   @move_body(tug, reef, seconds)
-  [caught, torn].filter_map(event => event)
+  [shrug, caught, torn].filter_map(event => event)
 }
 
 // Returns the tips that are curling.

@@ -1,0 +1,33 @@
+// How long each manta has carried the star tonight. None does so for more than twelve seconds.
+import ./grips { Grips }
+
+pub const manta_count = 10
+
+// Twelve seconds, and the last two of them.
+const ride_ticks = 720
+const warning_ticks = 120
+
+pub type MantaNumber = Int where 0 <= it < manta_count
+
+// `carried` is in ticks, by the manta's number.
+pub type Rides { pub readonly carried: List<Int> = List.filled(manta_count, 0) }
+  claim @carried.size == manta_count
+  claim every manta: MantaNumber { 0 <= @carried[manta] <= 12 * 60 }
+
+pub fn Rides.new() -> Rides { Rides {} }
+
+pub fn Rides.ticks_left(self, manta: MantaNumber) -> Int { ride_ticks - @carried[manta] }
+pub fn Rides.is_tiring(self, manta: MantaNumber) -> Bool { @ticks_left(manta) <= warning_ticks }
+pub fn Rides.is_tired(self, manta: MantaNumber) -> Bool { @ticks_left(manta) == 0 }
+
+// Counts one tick for each manta that's held, by however many tips.
+pub fn Rides.count_tick(edit self, held: Grips) {
+  proved require every manta: MantaNumber { not (held.is_on(manta) and @is_tired(manta)) }
+  claim every manta: MantaNumber {
+    @carried[manta] == old @carried[manta] + (if held.is_on(manta) { 1 } else { 0 })
+  }
+
+  for manta in 0..manta_count {
+    if held.is_on(manta) { @carried[manta] += 1 }
+  }
+}
