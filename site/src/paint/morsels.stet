@@ -11,10 +11,9 @@ import ./drawing { Pen, add_circle, fill, rgb }
 pub const morsel_color = rgb(150, 255, 214)
 
 pub fn paint_adrift(pen: Pen, camera: Camera, reef: Reef, food: Food, swept: F64) {
-  (first, end) =
-    plankton.numbers_between(camera.top_left().x - 20.0, camera.bottom_right().x + 20.0)
+  near = plankton.numbers_between(reef, camera.top_left().x - 20.0, camera.bottom_right().x + 20.0)
   var lights = List<(Vector, F64)>()
-  for morsel in first..end {
+  for morsel in near {
     if not food.is_adrift(morsel) { continue }
     speck = plankton.speck(reef, morsel, swept)
     if speck.brightness == 0.0 { continue }

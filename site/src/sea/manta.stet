@@ -50,6 +50,11 @@ pub fn Manta.circuit(self, angle: F64) -> Vector {
   @center + at(@radius.x * angle.cos() * (1.0 + @bulge * angle.sin()) + @lean * down, down)
 }
 
+// No point of the circuit is further than this upstream or downstream of its center.
+pub fn Manta.widest(self) -> F64 {
+  @radius.x * (1.0 + @bulge.abs() / 2.0) + @radius.y * @lean.abs()
+}
+
 // It's slower when it swims against the current.
 pub fn Manta.position(self, seconds: F64) -> Vector {
   steady = @phase + @turn * tau * seconds / @lap_seconds
@@ -110,8 +115,7 @@ pub fn Manta.spot(self, spot: Size, seconds: F64) -> Vector { @posture(seconds).
 
 // The spot that's nearest to a point, if any is within `distance`.
 pub fn Manta.spot_near(self, point: Vector, distance: F64, seconds: F64) -> Size? {
-  // This first test is only for speed. No circuit strays so far from its center.
-  if (point.x - @center.x).abs() > 2.0 * @radius.x + reach + distance { return none }
+  if (point.x - @center.x).abs() > @widest() + reach + distance { return none }
   if not point.is_within(reach + distance, @position(seconds)) { return none }
   lying = @posture(seconds)
   var nearest: Size? = none, gap = distance

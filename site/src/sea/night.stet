@@ -160,8 +160,7 @@ fn Night.snare_morsels(edit self) -> List<Event> {
   for limb in limbs { furthest = max(furthest, (limb.end - center).length()) }
   reach = furthest + sticking_reach
 
-  (first, end) = plankton.numbers_between(center.x - reach, center.x + reach)
-  for morsel in first..end {
+  for morsel in plankton.numbers_between(@reef, center.x - reach, center.x + reach) {
     if not @food.is_adrift(morsel) { continue }
     speck = plankton.speck(@reef, morsel, @swept)
     if speck.brightness < 0.3 or not speck.position.is_within(reach, center) { continue }

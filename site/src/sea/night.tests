@@ -116,13 +116,16 @@ fn gap_to(limb: Limb, point: Vector) -> F64 {
   (point - limb.start).cross(along).abs() / along.length()
 }
 
-// Plays a tick, and compares each morsel near the first two fans with a plain search.
+// Plays a tick, and compares each morsel near the first two fans, and the first manta, with a plain
+// search.
 fn advance_and_check_catches(edit night: Night) {
   (seconds, swept, before) = (night.seconds(), night.swept, night.food.morsels)
   _ = night.advance(autopilot.choose_aim(night))
   limbs = night.star.limbs(night.reef, night.star.stance(night.reef, seconds))
   open = List.filled_by(155, branch => branch).filter(it => night.star.arms.openness[it] == 6)
-  for morsel in 0..2 * plankton.morsels_per_stretch {
+  ribbons = List.filled_by(2 * plankton.morsels_per_stretch, morsel => morsel)
+  cloud = List.filled_by(plankton.cloud_size, index => plankton.first_in_cloud(0) + index)
+  for morsel in ribbons + cloud {
     if before[morsel] is not :adrift { continue }
     speck = plankton.speck(night.reef, morsel, swept)
     is_touched = speck.brightness >= 0.3
@@ -143,6 +146,7 @@ test "a morsel is caught just when it shows and touches an open branch, and just
   var night = Night(each(1, 2))
   while night.seconds() < 20.0 { advance_and_check_catches(edit night) }
   expect night.food.catches.sum() > 80
+  expect night.food.morsels[plankton.first_in_cloud(0)..].any(morsel => morsel is not :adrift)
 }
 
 test "the trail marks where each fan was first caught, and where each grip tore" {

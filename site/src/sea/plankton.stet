@@ -1,14 +1,24 @@
 // Where the night's morsels drift. In each stretch of the reef, a ribbon of them streams through
 // the tall fan and a ring of them circles the eddy. A sailing star keeps pace with a ribbon and
-// meets little of it, but one that holds on has it all brought to its arms.
+// meets little of it, but one that holds on has it all brought to its arms. Each manta has a
+// cloud of them too.
 import math { tau }
+import ../rules/rides { manta_count }
 import ./geometry { Vector, at, heading, mix, ramp, scatter }
+import ./manta { Manta }
 import ./reef { Reef, stretch_count, stretch_length }
 
 pub const ribbon_size = 120
 const ring_size = 20
 pub const morsels_per_stretch = ribbon_size + ring_size
-pub const morsel_count = stretch_count * morsels_per_stretch
+pub const cloud_size = 240
+
+// The clouds' morsels are numbered after those of all the stretches.
+const first_in_clouds = stretch_count * morsels_per_stretch
+pub const morsel_count = first_in_clouds + manta_count * cloud_size
+
+// A cloud reaches this far from its manta's circuit.
+const cloud_spread = 170.0
 
 // A ribbon is a loop. Only part of it shows, from a little upstream of the fan, so that a star has
 // to wait there to meet it all.
@@ -20,10 +30,17 @@ const ribbon_width = 360.0
 // A morsel fades out at the end of its ribbon, and comes back at the start.
 pub data Speck { position: Vector, brightness: F64 }
 
-pub fn is_in_ring(morsel: Size) -> Bool { morsel % morsels_per_stretch >= ribbon_size }
+fn is_in_ring(morsel: Size) -> Bool { morsel % morsels_per_stretch >= ribbon_size }
+
+pub fn first_in_cloud(manta: Size) -> Size { first_in_clouds + manta * cloud_size }
 
 // `swept` is how far the current has run since dusk.
 pub fn speck(reef: Reef, morsel: Size, swept: F64) -> Speck {
+  if morsel >= first_in_clouds {
+    ray = reef.mantas[(morsel - first_in_clouds) / cloud_size]
+    return Speck { position: place_in_cloud(ray, morsel, F64(reef.seed), swept), brightness: 1.0 }
+  }
+
   stretch = morsel / morsels_per_stretch
   phase = scatter(morsel, F64(reef.seed))
   lane = scatter(morsel, F64(reef.seed) + 0.5)
@@ -45,11 +62,26 @@ pub fn speck(reef: Reef, morsel: Size, swept: F64) -> Speck {
   }
 }
 
-// The range of numbers that has every morsel between these two distances downstream.
-pub fn numbers_between(left: F64, right: F64) -> (Size, Size) {
+// A cloud is spread all along its manta's circuit, and turns slowly the other way.
+fn place_in_cloud(ray: Manta, morsel: Size, seed: F64, swept: F64) -> Vector {
+  along = tau * scatter(morsel, seed) - ray.turn * swept / 2400.0
+  bearing = tau * scatter(morsel, seed + 0.25) + swept / 900.0
+  ray.circuit(along) + heading(bearing) * (cloud_spread * scatter(morsel, seed + 0.5).sqrt())
+}
+
+// Some numbers that include those of every morsel between these two distances downstream.
+pub fn numbers_between(reef: Reef, left: F64, right: F64) -> List<Size> {
   first = ((left - stretch_length) / stretch_length).ceil().to_int_clamped(0, stretch_count)
   end = ((right + upstream_length) / stretch_length + 1.0).to_int_clamped(first, stretch_count)
-  (first * morsels_per_stretch, end * morsels_per_stretch)
+  var numbers = List<Size>()
+  for morsel in first * morsels_per_stretch..end * morsels_per_stretch { numbers.push(morsel) }
+  for number, ray in reef.mantas {
+    reach = ray.widest() + cloud_spread
+    if ray.center.x + reach < left or right < ray.center.x - reach { continue }
+    for index in 0..cloud_size { numbers.push(first_in_cloud(number) + index) }
+  }
+
+  numbers
 }
 
 test "a morsel is always among the numbers for the place where it is" {
@@ -57,7 +89,26 @@ test "a morsel is always among the numbers for the place where it is" {
   swept = each(0.0, 450.0, 20000.0)
   for morsel in 0..morsel_count {
     x = speck(sea, morsel, swept).position.x
-    (first, end) = numbers_between(x, x)
-    expect first <= morsel < end
+    expect numbers_between(sea, x, x).count(number => number == morsel) == 1
+  }
+}
+
+// This sum was taken before there were mantas.
+test "the ribbons and rings are where they always were" {
+  sea = Reef(7)
+  places = List.filled_by(4200, morsel => speck(sea, morsel, 450.0).position)
+  expect places.sum(place => (place.x + place.y).to_int_clamped()) == 74142210
+}
+
+test "each manta swims through its own cloud, all of which is in open water" {
+  sea = Reef(each(1, 7, 9999))
+  swept = each(0.0, 9000.0, 24000.0)
+  for number, ray in sea.mantas {
+    cloud =
+      List.filled_by(cloud_size, it => speck(sea, first_in_cloud(number) + it, swept).position)
+    expect cloud.all(place => 20.0 < place.y < sea.floor(place.x))
+    for seconds in 0..10 {
+      expect cloud.any(place => place.is_within(120.0, ray.position(F64(seconds))))
+    }
   }
 }
