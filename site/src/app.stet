@@ -94,6 +94,13 @@ view HowToPlay() {
         "Open arms gather the glowing morsels, but they pull hard on your grip."
       </p>
     </li>
+    <li>
+      <Icon name={icons.fish}/>
+      <p>
+        <b>"Ride a manta. "</b>
+        "Catch one as you would a fan, and it loops you through its food for twelve seconds."
+      </p>
+    </li>
   </ul>
 }
 

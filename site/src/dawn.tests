@@ -9,7 +9,7 @@ import ./sea/reef { Seed }
 
 with test_tabs
 
-const reef_number = 96
+const reef_number = 92
 
 // What a night should come to, tallied from what happens in each tick and not from its own totals.
 data Expected {
@@ -182,7 +182,7 @@ test "dawn shows the night that was played, and the next night starts afresh" {
   set_time_limit(5m)
   expected = night_with_right_held(reef_number)
   tab = play_with_right_held(expected)
-  expect tab.is_visible("Dawn on reef 96")
+  expect tab.is_visible("Dawn on reef 92")
   expect_figures(tab, expected)
   expect_trail(tab, expected)
   expect_digits(tab, expected)
@@ -192,7 +192,7 @@ test "dawn shows the night that was played, and the next night starts afresh" {
   expect 150 <= expected.catches.sum() < 400
   expect tab.texts(css(".verdict")) == ["A light supper. It's your best yet."]
   tab.click("Copy a link to this reef")
-  expect tab.is_visible("Link copied.") and (tab.copied() else "").ends_with("/?reef=96")
+  expect tab.is_visible("Link copied.") and (tab.copied() else "").ends_with("/?reef=92")
 
   tab.click("Same reef again")
   expect tab.texts(role(:timer)) == ["1:30"] and tab.texts(css(".eaten")) == ["0 eaten"]

@@ -8,7 +8,8 @@ import ../sea/geometry { Vector, at, heading, ramp }
 import ../sea/night { Night }
 import ../sea/pose { Limb }
 import ./camera { Camera }
-import ./drawing { Pen, add_circle, add_line, fill, glow, rgb, stroke }
+import ./drawing { Color, Pen, add_circle, add_line, fill, glow, rgb, stroke }
+import ./mantas { marking_color }
 
 pub const easy_color = rgb(255, 244, 200)
 pub const strained_color = rgb(255, 72, 84)
@@ -50,9 +51,16 @@ pub fn paint_grips(pen: Pen, grips: Grips, limbs: [Limb]) {
   }
 }
 
-// While the next fan is out of sight, an arrow at the edge of the view points to it.
+// While the next fan or a nearby manta is out of sight, an arrow at the view's edge points to it.
 pub fn paint_way_ahead(pen: Pen, camera: Camera, night: Night) {
-  gap = night.reef.tall_fan(advice.next_stop(night)).heart() - camera.center
+  paint_arrow(pen, camera, night.reef.tall_fan(advice.next_stop(night)).heart(), rgb(240, 150, 235))
+  if advice.manta_ahead(night) is some(number) {
+    paint_arrow(pen, camera, night.reef.mantas[number].position(night.seconds()), marking_color)
+  }
+}
+
+fn paint_arrow(pen: Pen, camera: Camera, target: Vector, color: Color) {
+  gap = target - camera.center
   room = (camera.size / 2.0 - at(26.0, 90.0)) / camera.scale
   overshoot = max(gap.x.abs() / max(room.x, 1.0), gap.y.abs() / max(room.y, 1.0))
   if overshoot <= 1.2 { return }
@@ -63,5 +71,5 @@ pub fn paint_way_ahead(pen: Pen, camera: Camera, night: Night) {
     add_line(pen, point, point - forward + forward.turned_clockwise() * side)
   }
 
-  stroke(pen, rgb(240, 150, 235).css(opacity: ramp(1.2, 1.5, overshoot)), 3.5 / camera.scale)
+  stroke(pen, color.css(opacity: ramp(1.2, 1.5, overshoot)), 3.5 / camera.scale)
 }

@@ -29,7 +29,8 @@ fn hanging_until(seconds: F64, held: Aim) -> Night {
 }
 
 test "a star that's pulling hard is warned before the surge arrives" {
-  var now = hanging_until(11.5, Aim { direction: -1.0, width: 1.0 })
+  var now = hanging_until(10.5, aim.curled)
+  while now.seconds() < 11.5 { _ = now.advance(Aim { direction: -1.0, width: 1.0 }) }
   expect for_night(now) == :feed
 
   // A wide swing takes the meter past 70%.
@@ -62,4 +63,25 @@ test "a star that can't reach what's left of the ribbon isn't told to go on feed
 
   expect not now.star.clinging.grips.is_empty() and next_stop(now) == 0
   expect for_night(now) == :move_on
+}
+
+test "a player is led to a manta, told to feed from it, and not sent after a tired one" {
+  var now = Night(2), given: List<Advice> = []
+  while not now.star.clinging.rides.is_tired(0) and now.is_dark() {
+    _ = now.advance(autopilot.choose_aim(now))
+    given.push(for_night(now))
+    if now.star.clinging.grips.ridden() is none { continue }
+    expect for_night(now) == if now.star.clinging.grips.percent() > 70 { :brace } else { :ride }
+  }
+
+  expect (given.find(:chase) else 9999) < (given.find(:ride) else 0)
+  expect now.is_dark() and manta_ahead(now) is none and for_night(now) != :chase
+}
+
+test "a star that hangs from the fan beside a manta is told to let go as the manta comes round" {
+  var now = Night(2)
+  night.curl_into_fan(edit now, 1)
+  while for_night(now) != :hop and now.is_dark() { _ = now.advance(aim.curled) }
+  expect not now.star.clinging.grips.is_empty() and now.star.clinging.grips.ridden() is none
+  expect now.reef.mantas[0].position(now.seconds() + 2.0).is_within(360.0, now.star.position)
 }

@@ -1,26 +1,58 @@
 // Plays a fair night by itself, behind the title and in tests. It does as the player is advised to.
-import ./advice
+import ./advice { Advice }
 import ./aim { Aim }
 import ./clinging
-import ./geometry { at }
+import ./geometry { Vector, at }
 import ./night { Night }
 
-pub fn choose_aim(now: Night) -> Aim {
-  match advice.for_night(now) {
-    :feed => swing(now, 1.0)
-    :brace => swing(now, 0.4)
-    :move_on => let_go(now)
-    else => sail(now)
+pub fn choose_aim(now: Night) -> Aim { follow(advice.for_night(now), now) }
+
+// A hint can outlast what it was about, so this also looks at what the star is holding.
+pub fn follow(hint: Advice, now: Night) -> Aim {
+  grips = now.star.clinging.grips
+  if grips.is_empty() {
+    return if hint is :chase | :hop | :ride { chase(now) } else { sail(now) }
   }
+
+  is_riding = grips.ridden() is not none
+  if hint is :move_on | :hop and not is_riding { return let_go(now) }
+
+  // It goes on curling until it has a good hold, and has caught up with any manta.
+  if hint is :curl | :chase and grips.all.size < 5 { return aim.curled }
+  if grips.ridden() is some(manta) {
+    pace = now.reef.mantas[manta].velocity(now.seconds())
+    if not now.star.velocity.is_within(170.0, pace) { return aim.curled }
+  }
+
+  width = if hint == :brace { 0.4 } else { 1.0 }
+  if is_riding { open_away(now, width) } else { swing(now, width) }
 }
 
 fn swing(now: Night, width: F64) -> Aim {
   Aim { direction: 1.1 * (1.1 * now.seconds()).sin() - 0.2, width }
 }
 
-fn let_go(now: Night) -> Aim {
-  twig = clinging.anchor(now.star.clinging.grips.all[0], now.reef, now.seconds())
-  Aim { direction: (twig - now.star.position).angle(), width: 0.7 }
+fn let_go(now: Night) -> Aim { Aim { direction: toward_grip(now).angle(), width: 0.7 } }
+
+fn open_away(now: Night, width: F64) -> Aim {
+  Aim { direction: (-toward_grip(now)).angle(), width }
+}
+
+fn toward_grip(now: Night) -> Vector {
+  clinging.anchor(now.star.clinging.grips.all[0], now.reef, now.seconds()) - now.star.position
+}
+
+// It opens toward the manta, and curls when a good many tips are over it.
+fn chase(now: Night) -> Aim {
+  number = advice.manta_ahead(now) else return sail(now)
+  ray = now.reef.mantas[number]
+  gap = ray.position(now.seconds()) - now.star.position
+  if gap.length() < 250.0 and now.star.ready_tips(now.reef, now.seconds()).size >= 5 {
+    return aim.curled
+  }
+
+  lead = min(gap.length() / 400.0, 1.5)
+  Aim { direction: (ray.position(now.seconds() + lead) - now.star.position).angle(), width: 1.0 }
 }
 
 // It curls late, so as to hang from the downstream edge of the fan.

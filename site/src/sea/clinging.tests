@@ -1,5 +1,5 @@
 import math { pi }
-import ../rules/arms { Arms }
+import ../rules/arms { Arms, Wish }
 import ./geometry { at }
 import ./manta
 import ./pose { Stance }
@@ -320,18 +320,27 @@ fn Trial.ride(edit self, from: Int, to: Int, choose: fn(F64) -> Aim) {
 
 test "a manta tows the star, whose open arms pull harder, and pointing at it lets go" {
   var curled = riding(), open = riding(), curled_pull = 0, open_pull = 0
-  for tick in 90..400 {
+  for tick in 90..190 {
     curled.ride(tick, tick + 1, _ => Aim {})
     open.ride(tick, tick + 1, toward => open_toward(toward + pi))
+    if tick < 120 { continue }  // The arms take half a second to open.
     curled_pull += curled.pull()
     open_pull += open.pull()
   }
 
-  expect curled.star.position.is_within(320.0, curled.reef.mantas[0].position(400.0 / 60.0))
-  expect curled.tears() == 0 and open.tears() == 0 and 3 * open_pull > 4 * curled_pull > 0
+  expect curled.star.position.is_within(320.0, curled.reef.mantas[0].position(190.0 / 60.0))
+  expect curled.tears() == 0 and open.tears() == 0 and 5 * open_pull > 6 * curled_pull > 0
 
-  open.ride(400, 420, toward => open_toward(toward))
-  expect open.grip_count() == 0 and open.tears() == 0
+  // Left open, it's soon torn off. The other points at each of its grips in turn.
+  open.ride(190, 400, toward => open_toward(toward + pi))
+  expect open.tears() > 0
+  for tick in 190..195 {
+    grip = curled.star.clinging.grips.all.first() else break
+    line = anchor(grip, curled.reef, F64(tick) / 60.0) - curled.star.position
+    curled.ride(tick, tick + 1, _ => open_toward(line.angle()))
+  }
+
+  expect curled.grip_count() == 0 and curled.tears() == 0
 }
 
 test "a manta that swims right through the star doesn't push it" {
@@ -387,4 +396,72 @@ test "a star that hangs on is carried for just twelve seconds, and then shrugged
   expect trial.grip_count() == 0
     and trial.tears() == 0
     and trial.events.last() is some(:shrugged(_))
+}
+
+pub fn with_tired_mantas() -> Clinging { Clinging { rides: rides.all_tired() } }
+
+// The height of the tallest stretch of a path that ends where it crosses itself.
+fn tallest_loop(path: [Vector]) -> F64 {
+  var tallest = 0.0
+  for end in 3..path.size {
+    var top = path[end].y, bottom = path[end].y
+    for start in reverse 1..end - 1 {
+      top = min(top, path[start].y)
+      bottom = max(bottom, path[start].y)
+      (a, b, c, d) = (path[start - 1], path[start], path[end - 1], path[end])
+      if (b - a).cross(c - a) * (b - a).cross(d - a) < 0.0
+          and (d - c).cross(a - c) * (d - c).cross(b - c) < 0.0 {
+        tallest = max(tallest, bottom - top)
+      }
+    }
+  }
+
+  tallest
+}
+
+// From the highest tip to the lowest, with every branch open.
+fn open_height() -> F64 {
+  var open = Arms()
+  for _ in 0..30 { open.flex(List.filled(155, Wish.open)) }
+  var top = 0.0, bottom = 0.0
+  for limb in pose.limbs(open, Stance { position: Vector {}, angle: 0.0 }) {
+    top = min(top, limb.end.y)
+    bottom = max(bottom, limb.end.y)
+  }
+
+  bottom - top
+}
+
+// The star comes from upstream, and sails on after the shrug. Not every ride lasts that long.
+test "a full ride draws a loop that's taller than the open star, however the star is held" {
+  set_time_limit(5m)
+  width = each(0.0, 0.5, 1.0)
+  star_height = open_height()
+  var full_rides = 0
+  for seed in 1..=20 {
+    for number in 0..3 {
+      var trial = Trial { reef: Reef(seed), star: Star(at(-3000.0, 600.0)) }
+      ray = copy trial.reef.mantas[number]
+      trial.play(30, open_toward(0.0), calm)
+      trial.star.position = ray.position(0.0) - at(150.0, 0.0)
+      var path: List<Vector> = [trial.star.position - at(900.0, 0.0)]
+      for tick in 0..15 * 60 {
+        seconds = F64(tick) / 60.0
+        if tick == 721 and not trial.star.clinging.rides.is_tired(number) { break }
+        away = Aim { direction: (trial.star.position - ray.position(seconds)).angle(), width }
+        trial.play(
+          1,
+          if tick < 90 { Aim {} } else if tick <= 720 { away } else { open_toward(0.0) },
+          seconds,
+        )
+        if tick % 5 == 0 { path.push(trial.star.position) }
+      }
+
+      if not trial.star.clinging.rides.is_tired(number) { continue }
+      full_rides += 1
+      expect (seed, number, tallest_loop(path) > star_height) == (seed, number, true)
+    }
+  }
+
+  expect full_rides >= 30
 }

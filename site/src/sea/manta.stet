@@ -27,6 +27,8 @@ pub data Manta {
   turn: F64,
   lap_seconds: F64,
   phase: F64,
+  // How far round the circuit its top or its bottom is, whichever is further from the fan.
+  far_end: F64,
 }
 
 // The circuit goes above or below the fan's heart, wherever there's more room.
@@ -39,8 +41,9 @@ pub fn beside(edit rng: Rng, heart: Vector, turn: F64) -> Manta {
     lean: mix(-0.25, 0.25, rng.float()),
     bulge: mix(-0.22, 0.22, rng.float()),
     turn,
-    lap_seconds: (radius.x + radius.y) / 67.0,
+    lap_seconds: (radius.x + radius.y) / 76.0,
     phase: tau * rng.float(),
+    far_end: if is_above { -tau / 4.0 } else { tau / 4.0 },
   }
 }
 
@@ -55,10 +58,8 @@ pub fn Manta.widest(self) -> F64 {
   @radius.x * (1.0 + @bulge.abs() / 2.0) + @radius.y * @lean.abs()
 }
 
-// It's slower when it swims against the current.
 pub fn Manta.position(self, seconds: F64) -> Vector {
-  steady = @phase + @turn * tau * seconds / @lap_seconds
-  @circuit(steady + 0.12 * @turn * steady.cos())
+  @circuit(@phase + @turn * tau * seconds / @lap_seconds)
 }
 
 pub fn Manta.velocity(self, seconds: F64) -> Vector {

@@ -161,3 +161,20 @@ test "the trail marks where each fan was first caught, and where each grip tore"
   expect landings.size > 1 and night.trail.landings == landings
   expect tears.size > 1 and night.trail.tears == tears
 }
+
+pub fn tire_mantas(edit night: Night) { star.tire_mantas(edit night.star) }
+
+// Opens the star, and then moves it to where it can curl its tips round something.
+fn curl_at(edit night: Night, place: fn(Night) -> Vector) {
+  for _ in 0..30 {
+    night.star.position = at(-3000.0, 600.0)
+    _ = night.advance(Aim { direction: 0.0, width: 1.0 })
+  }
+
+  night.star.position = place(night) - at(150.0, 0.0)
+  for _ in 0..6 { _ = night.advance(aim.curled) }
+}
+
+pub fn curl_into_fan(edit night: Night, stretch: Size) {
+  curl_at(edit night, it => it.reef.tall_fan(stretch).heart() + at(120.0, 0.0))
+}

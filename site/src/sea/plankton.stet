@@ -11,13 +11,16 @@ import ./reef { Reef, stretch_count, stretch_length }
 pub const ribbon_size = 120
 const ring_size = 20
 pub const morsels_per_stretch = ribbon_size + ring_size
-pub const cloud_size = 240
+
+// Much less, and a ride isn't worth its time. Much more, and a stop at a fan isn't.
+pub const cloud_size = 190
 
 // The clouds' morsels are numbered after those of all the stretches.
 const first_in_clouds = stretch_count * morsels_per_stretch
 pub const morsel_count = first_in_clouds + manta_count * cloud_size
 
-// A cloud reaches this far from its manta's circuit.
+// A cloud covers this much of its manta's circuit, in radians, and reaches this far from it.
+const cloud_arc = 2.6
 const cloud_spread = 170.0
 
 // A ribbon is a loop. Only part of it shows, from a little upstream of the fan, so that a star has
@@ -62,9 +65,10 @@ pub fn speck(reef: Reef, morsel: Size, swept: F64) -> Speck {
   }
 }
 
-// A cloud is spread all along its manta's circuit, and turns slowly the other way.
+// A cloud lies along the end of the circuit that's away from the fan, so it takes a ride to reach
+// much of it. Each morsel circles slowly in its place.
 fn place_in_cloud(ray: Manta, morsel: Size, seed: F64, swept: F64) -> Vector {
-  along = tau * scatter(morsel, seed) - ray.turn * swept / 2400.0
+  along = ray.far_end + cloud_arc * (scatter(morsel, seed) - 0.5)
   bearing = tau * scatter(morsel, seed + 0.25) + swept / 900.0
   ray.circuit(along) + heading(bearing) * (cloud_spread * scatter(morsel, seed + 0.5).sqrt())
 }
@@ -107,8 +111,9 @@ test "each manta swims through its own cloud, all of which is in open water" {
     cloud =
       List.filled_by(cloud_size, it => speck(sea, first_in_cloud(number) + it, swept).position)
     expect cloud.all(place => 20.0 < place.y < sea.floor(place.x))
-    for seconds in 0..10 {
-      expect cloud.any(place => place.is_within(120.0, ray.position(F64(seconds))))
-    }
+
+    // It spends over a third of each lap among the morsels.
+    lap = List.filled_by(30, step => ray.position(ray.lap_seconds * F64(step) / 30.0))
+    expect lap.count(point => cloud.any(place => place.is_within(60.0, point))) > 10
   }
 }

@@ -55,3 +55,5 @@ test "an eddy carries an open star right round, and then lets it go" {
 
   expect turned * eddy.turn > 2.0 * pi and star.position.x > eddy.center.x + 200.0
 }
+
+pub fn tire_mantas(edit body: Star) { body.clinging = clinging.with_tired_mantas() }
