@@ -1,4 +1,6 @@
 import test_tabs { BrowserTab, becomes_true, css, open_tab, role, wait }
+import ./sea/aim { Aim }
+import ./sea/night { Night }
 
 with test_tabs
 
@@ -364,4 +366,40 @@ test "over a whole night, only sunrise cuts a hint shorter than a second and a h
   }
 
   expect changes > 10 and time_left(tab) == "0:00"
+}
+
+// On reef 38, a star that's held open to the right catches a manta and rides it to the end.
+test "a ride shows its time left, and warns for the last two seconds, whatever pauses it has" {
+  set_time_limit(5m)
+  var model = Night(38), shown = List<Text>()
+  tab = open_tab("/?reef=38")
+  tab.resize(320, 200)
+  tab.set_frame_rate(4)
+  expect tab.has_text(css(".how"), "Ride a manta.")
+  tab.press("enter")
+  tab.key_down("right")
+  while model.star.clinging.grips.ridden() is none {
+    _ = model.advance(Aim { direction: 0.0, width: 1.0 })
+  }
+
+  wait(Duration.from_ms(model.ticks * 1000 / 60 - 500))
+  for _ in 0..56 {
+    now = tab.texts(css(".ride")).join("")
+    if shown.last() != now { shown.push(now) }
+    if now == "Riding: 7 s left" and not shown.has("paused") {
+      tab.press("p")
+      wait(1m)
+      expect tab.has_text(css(".how"), "Ride a manta.") and tab.texts(css(".ride")) == [now]
+      tab.key_up("right")
+      tab.click("Drift on")
+      tab.key_down("right")
+      shown.insert(0, "paused")
+    }
+
+    wait(250ms)
+  }
+
+  calm = List.filled_by(10, gone => "Riding: {12 - gone} s left")
+  expect shown[1..]
+    == [""] + calm + ["The manta is tiring! 2 s left", "The manta is tiring! 1 s left", ""]
 }

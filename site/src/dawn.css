@@ -72,6 +72,7 @@
 
 .chart .drifting::before { background: #fffae2 }
 .chart .holding::before { background: #ffc440 }
+.chart .riding::before { background: #28dcff }
 
 .chart .landing::before {
   width: 10px;
@@ -120,7 +121,8 @@
 
 .figures {
   display: flex;
-  gap: 2.2rem;
+  flex-wrap: wrap;
+  gap: 0.6rem 2.2rem;
 }
 
 .figures dt {

@@ -13,6 +13,7 @@ const drawing_time = 2500.0
 pub view Dawn() {
   var shows_table = false
   live trail = game.tonight.trail
+  live rides = game.tonight.star.clinging.rides
   live catches = game.tonight.food.catches
 
   <section class="dawn" tabindex="-1" autofocus aria-label="Dawn">
@@ -28,6 +29,8 @@ pub view Dawn() {
         <dl class="figures">
           <div><dt>"Trail"</dt><dd>"{@trail.meters().to_fixed(1)} m"</dd></div>
           <div><dt>"Fans caught"</dt><dd>"{@trail.landings.size}"</dd></div>
+          <div><dt>"Mantas ridden"</dt><dd>"{@rides.mantas_ridden()}"</dd></div>
+          <div><dt>"Time riding"</dt><dd>"{@rides.seconds()} s"</dd></div>
           <div><dt>"Grips torn"</dt><dd>"{@trail.tears.size}"</dd></div>
         </dl>
         <haul.ArmTotals catches={@catches}/>
@@ -112,6 +115,7 @@ view TrailChart() {
       if @zoom.scale > 1.0 { <small>"Drag the chart to follow the trail."</small> }
       <span class="drifting">"Adrift"</span>
       <span class="holding">"Swinging"</span>
+      <span class="riding">"Riding a manta"</span>
       <span class="landing">"Caught a fan"</span>
       <span class="torn">"Grip torn"</span>
     </figcaption>

@@ -16,8 +16,11 @@ data Expected {
   night: Night,
   catches: List<Int> = List.filled(155, 0),
   fans: Set<Int> = Set(),
+  mantas: Set<Int> = Set(),
+  riding_ticks: Int = 0,
   tears: Int = 0,
-  // Places where the star was holding on, and where it was adrift.
+  // Places where the star was riding, where it was holding a fan, and where it was adrift.
+  ridden: List<Vector> = [],
   held: List<Vector> = [],
   adrift: List<Vector> = [],
   distance: F64 = 0.0,
@@ -30,10 +33,14 @@ fn night_with_right_held(seed: Seed) -> Expected {
     for event in expected.night.advance(Aim { direction: 0.0, width: 1.0 }) {
       if event is :snared(_, branch) { expected.catches[branch] += 1 }
       if event is :gripped(_, :twig(fan, _)) { expected.fans.add(fan) }
+      if event is :gripped(_, :spot(manta, _)) { expected.mantas.add(manta) }
       if event is :torn(_) { expected.tears += 1 }
     }
 
-    if expected.night.ticks % 20 == 0 {
+    if expected.night.star.clinging.grips.all.any(grip => grip.hold is :spot(_, _)) {
+      expected.riding_ticks += 1
+      if expected.night.ticks % 5 == 0 { expected.ridden.push(was_at) }
+    } else if expected.night.ticks % 20 == 0 {
       is_adrift = expected.night.star.clinging.grips.is_empty()
       if is_adrift { expected.adrift.push(was_at) } else { expected.held.push(was_at) }
     }
@@ -81,7 +88,12 @@ fn expect_figures(tab: BrowserTab, expected: Expected) {
     and expected.fans.size > 0
     and expected.tears > expected.fans.size
   expect tab.texts(css("h1")) == ["{expected.catches.sum()} morsels eaten"]
-  [length, fans, tears] = tab.texts(css(".figures dd")) else panic("there should be three figures")
+  expect tab.texts(css(".figures dt"))
+    == ["Trail", "Fans caught", "Mantas ridden", "Time riding", "Grips torn"]
+  [length, fans, mantas, riding, tears] =
+    tab.texts(css(".figures dd")) else panic("a figure is missing")
+  expect expected.mantas.size == 2 and mantas == "2"
+  expect riding == "{(F64(expected.riding_ticks) / 60.0).round()} s"
   expect fans == "{expected.fans.size}" and tears == "{expected.tears}"
 
   // The trail cuts the corners of the smallest wobbles, so it's a little short.
@@ -92,12 +104,20 @@ fn expect_figures(tab: BrowserTab, expected: Expected) {
 fn expect_trail(tab: BrowserTab, expected: Expected) {
   night = expected.night
   for steps in night.trail.steps.chunks(night.trail.steps.size / 12) {
-    expect chart_color(tab, night, steps[0].position).r > 220
+    color = chart_color(tab, night, steps[0].position)
+    expect if steps[0].motion == :riding { color.b > 220 } else { color.r > 220 }
   }
 
   expect chart_color(tab, night, Vector { x: 0.0, y: 1300.0 }).r < 100
 
-  // The trail is gold for a swing and white for a drift, except where one is drawn over the other.
+  // The trail is blue for a ride, gold for a swing and white for a drift, except where one is drawn
+  // over another.
+  expect tab.is_visible("Riding a manta")
+  expect 2 * expected.ridden.count(point => {
+    color = chart_color(tab, night, point)
+    color.r < 100 and color.b > 220
+  }) > expected.ridden.size
+
   expect 2 * expected.held.count(point => chart_color(tab, night, point).b < 120)
     > expected.held.size
   expect 2 * expected.adrift.count(point => chart_color(tab, night, point).b > 200)
@@ -209,6 +229,7 @@ test "a night with nothing caught still has its dawn, which leaves the best scor
   expect tab.texts(css("h1")) == ["0 morsels eaten"]
   expect tab.texts(css(".verdict")) == ["A hungry night. Your best is 12."]
   expect tab.texts(css(".arms b")) == ["0", "0", "0", "0", "0"]
+  expect tab.texts(css(".figures dd"))[1..] == ["0", "0", "0 s", "0"]
   expect not tab.overflows_horizontally(css(".dawn"))
 
   tab.click("Drift a new reef")

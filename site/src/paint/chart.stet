@@ -19,6 +19,7 @@ const margin = 350.0
 
 const drifting_color = rgb(255, 250, 226)
 const holding_color = rgb(255, 196, 64)
+const riding_color = rgb(40, 220, 255)
 const torn_color = rgb(255, 60, 76)
 
 // The newest part of the trail, which fades toward its tail.
@@ -86,7 +87,12 @@ pub fn paint_steps(pen: Pen, camera: Camera, steps: [Step]) {
   for index in 1..steps.size {
     pen.begin_path()
     add_line(pen, steps[index - 1].position, steps[index].position)
-    color = if steps[index].is_holding { holding_color } else { drifting_color }
+    color = match steps[index].motion {
+      :drifting => drifting_color
+      :swinging => holding_color
+      :riding => riding_color
+    }
+
     stroke(pen, color.css(), 1.7 / camera.scale)
   }
 }

@@ -8,7 +8,7 @@ fn is_in_close_up(trail: Trail, frame_height: F64, point: Vector) -> Bool {
 
 fn straight_trail(length: F64) -> Trail {
   var trail = Trail(at(-1200.0, 600.0))
-  trail.extend(Step { position: at(-1200.0 + length, 600.0), is_holding: false })
+  trail.extend(Step { position: at(-1200.0 + length, 600.0), motion: :drifting })
   trail
 }
 

@@ -20,6 +20,11 @@ pub fn Rides.ticks_left(self, manta: MantaNumber) -> Int { ride_ticks - @carried
 pub fn Rides.is_tiring(self, manta: MantaNumber) -> Bool { @ticks_left(manta) <= warning_ticks }
 pub fn Rides.is_tired(self, manta: MantaNumber) -> Bool { @ticks_left(manta) == 0 }
 
+pub fn Rides.mantas_ridden(self) -> Int { @carried.count(ticks => ticks > 0) }
+
+// All of the night's riding, to the nearest second.
+pub fn Rides.seconds(self) -> Int { (@carried.sum() + 30) / 60 }
+
 // Counts one tick for each manta that's held, by however many tips.
 pub fn Rides.count_tick(edit self, held: Grips) {
   proved require every manta: MantaNumber { not (held.is_on(manta) and @is_tired(manta)) }

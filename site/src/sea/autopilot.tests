@@ -79,7 +79,7 @@ test "on reefs 1 to 20, following the hints brings mantas, loops and food, and f
   set_time_limit(10m)
   has_keys = each(false, true)
   nights = twenty_nights(:obedient, has_keys)
-  expect median(nights.map(it => it.star.clinging.rides.carried.count(ticks => ticks > 0))) >= 2.0
+  expect median(nights.map(it => it.star.clinging.rides.mantas_ridden())) >= 2.0
   expect median(nights.map(it => loop_heights(it.trail.steps).count(tall => tall > 100.0))) >= 4.0
   expect median_food(nights) >= 1.1 * median_food(twenty_nights(:never_rides, has_keys))
   expect median_food(nights) > median_food(twenty_nights(:never_stops, has_keys))
@@ -87,6 +87,6 @@ test "on reefs 1 to 20, following the hints brings mantas, loops and food, and f
 
 test "a trail that crosses itself once has one loop, as tall as the part that it closes" {
   points = [at(0.0, 0.0), at(200.0, 0.0), at(200.0, 150.0), at(100.0, 150.0), at(100.0, -900.0)]
-  steps = points.map(position => Step { position, is_holding: false })
+  steps = points.map(position => Step { position, motion: :drifting })
   expect loop_heights(steps[..4]) == [] and loop_heights(steps) == [150.0]
 }

@@ -10,7 +10,7 @@ import ./pose { Limb }
 import ./reef { Reef, Seed, current_speed }
 import ./star { Star, tick_seconds, ticks_per_second }
 import ./tide
-import ./trail { Step, Trail }
+import ./trail { Motion, Step, Trail }
 
 pub const night_seconds = 90
 const night_ticks = night_seconds * ticks_per_second
@@ -132,7 +132,13 @@ fn Night.track_hunger(edit self, events: [Event], player_aim: Aim) {
 }
 
 fn Night.extend_trail(edit self, events: [Event]) {
-  @trail.extend(Step { position: @star.position, is_holding: not @star.clinging.grips.is_empty() })
+  held = @star.clinging.grips
+  holding = if held.ridden() is none { Motion.swinging } else { :riding }
+  @trail.extend(Step {
+    position: @star.position,
+    motion: if held.is_empty() { :drifting } else { holding },
+  })
+
   for event in events {
     if event is :gripped(point, :twig(fan, _)) { @trail.land(fan, point) }
     if event is :torn(point) { @trail.tear(point) }

@@ -1,6 +1,7 @@
 import ../rules/branches { branch_count }
 import ./autopilot
 import ./reef { stretch_count, stretch_length }
+import ./clinging
 
 fn played(seed: Seed, choose: fn(Night) -> Aim) -> Night {
   var night = Night(seed)
@@ -177,4 +178,73 @@ fn curl_at(edit night: Night, place: fn(Night) -> Vector) {
 
 pub fn curl_into_fan(edit night: Night, stretch: Size) {
   curl_at(edit night, it => it.reef.tall_fan(stretch).heart() + at(120.0, 0.0))
+}
+
+fn curl_onto_manta(edit night: Night) {
+  curl_at(edit night, it => it.reef.mantas[0].position(it.seconds()))
+}
+
+test "on reef 7, a star that never opens drifts just as it did before there were mantas" {
+  set_time_limit(120s)
+  night = played(7, _ => aim.curled)
+  rides = night.star.clinging.rides
+  expect night.food.eaten == 0 and night.trail.meters().to_fixed(1) == "19.2"
+  expect night.trail.landings.size == 0 and rides.mantas_ridden() == 0 and rides.seconds() == 0
+}
+
+test "however a night is played, its mantas are in the same places thirty seconds in" {
+  set_time_limit(120s)
+  var idle = Night(7), busy = Night(7)
+  for _ in 0..30 * 60 {
+    _ = idle.advance(aim.curled)
+    _ = busy.advance(autopilot.choose_aim(busy))
+  }
+
+  expect busy.star.clinging.rides.mantas_ridden() > 0
+  expect idle.reef.mantas.map(ray => ray.position(idle.seconds()))
+    == busy.reef.mantas.map(ray => ray.position(busy.seconds()))
+}
+
+test "two rides on one manta count it once, with twelve seconds, no fan and no tear" {
+  set_time_limit(120s)
+  var night = Night(3)
+  curl_onto_manta(edit night)
+  while night.star.clinging.rides.carried[0] < 5 * 60 - 1 { _ = night.advance(aim.curled) }
+  line = clinging.anchor(night.star.clinging.grips.all[0], night.reef, night.seconds())
+    - night.star.position
+  _ = night.advance(Aim { direction: line.angle(), width: 1.0 })
+  expect night.star.clinging.grips.is_empty() and night.star.clinging.rides.seconds() == 5
+
+  for _ in 0..10 { _ = night.advance(aim.curled) }
+  curl_onto_manta(edit night)
+  for _ in 0..8 * 60 { _ = night.advance(aim.curled) }
+  rides = copy night.star.clinging.rides
+  expect rides.mantas_ridden() == 1 and rides.seconds() == 12 and rides.is_tired(0)
+  expect night.trail.landings.size == 0 and night.trail.tears.is_empty()
+
+  // It can't be caught again, but its cloud can still be eaten.
+  curl_onto_manta(edit night)
+  expect night.star.clinging.grips.ridden() is none
+  first = plankton.first_in_cloud(0)
+  left = night.food.morsels[first..].count(morsel => morsel is :adrift)
+  for _ in 0..90 {
+    night.star.position = night.reef.mantas[0].circuit(night.reef.mantas[0].far_end)
+    _ = night.advance(Aim { direction: 0.0, width: 1.0 })
+  }
+
+  expect night.food.morsels[first..].count(morsel => morsel is :adrift) < left
+}
+
+test "a ride that begins three seconds before sunrise counts seven, and its food is eaten" {
+  var night = Night { ..Night(2), ticks: 87 * 60 - 31 }
+  curl_onto_manta(edit night)
+  caught_at = night.trail.steps.size
+  while not night.is_over() {
+    if night.ticks == 90 * 60 - 1 { night.food.catch_on(plankton.morsel_count - 1, 154, 0) }
+    _ = night.advance(aim.curled)
+  }
+
+  expect night.star.clinging.rides.carried[0] == 7 * 60 and night.star.clinging.rides.seconds() == 7
+  expect night.trail.steps[caught_at..].all(step => step.motion == :riding)
+  expect night.food.carried() == 0 and night.food.eaten == night.food.catches.sum() > 0
 }

@@ -4,7 +4,10 @@ import ./geometry { Vector }
 // A real basket star is about half a meter across, which sets the scale.
 const units_per_meter = 500.0
 
-pub data Step { position: Vector, is_holding: Bool }
+// A star that holds both a fan and a manta is riding.
+pub type Motion = drifting | swinging | riding
+
+pub data Step { position: Vector, motion: Motion }
 
 pub type Trail {
   pub readonly steps: List<Step>,
@@ -16,7 +19,7 @@ pub type Trail {
   claim not @steps.is_empty()
 
 pub fn Trail.new(start: Vector) -> Trail {
-  Trail { steps: [Step { position: start, is_holding: false }] }
+  Trail { steps: [Step { position: start, motion: :drifting }] }
 }
 
 // Steps are kept a little way apart, so a star at rest adds none.

@@ -3,7 +3,7 @@ import ./geometry { at }
 test "a trail that doubles back is as long as all of its legs" {
   var trail = Trail(at(0.0, 0.0))
   for position in [at(300.0, 400.0), at(301.0, 400.0), at(-700.0, 400.0)] {
-    trail.extend(Step { position, is_holding: false })
+    trail.extend(Step { position, motion: :drifting })
   }
 
   expect trail.steps.size == 3 and trail.meters() == 3.0 and trail.span() == (-700.0, 300.0)
