@@ -35,11 +35,18 @@ pub fn Grips.has(self, tip: Tip) -> Bool {
 }
 
 pub fn Grips.is_on(self, manta: MantaNumber) -> Bool {
+  claim result == (any at in 0..@all.size { @all[at].hold is :spot(held, _) and held == manta })
+
   @all.any(grip => grip.hold is :spot(held, _) and held == manta)
 }
 
 // The number of a manta that's being held, if any is.
 pub fn Grips.ridden(self) -> MantaNumber? {
+  claim if result is some(manta) { @is_on(manta) }
+  claim if result is none {
+    every manta: MantaNumber { not @is_on(manta) }
+  }
+
   for grip in @all {
     if grip.hold is :spot(manta, _) { return manta }
   }

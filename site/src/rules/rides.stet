@@ -14,11 +14,20 @@ pub type Rides { pub readonly carried: List<Int> = List.filled(manta_count, 0) }
   claim @carried.size == manta_count
   claim every manta: MantaNumber { 0 <= @carried[manta] <= 12 * 60 }
 
-pub fn Rides.new() -> Rides { Rides {} }
+pub fn Rides.new() -> Rides {
+  claim result.carried.all(ticks => ticks == 0)
+
+  Rides {}
+}
 
 pub fn Rides.ticks_left(self, manta: MantaNumber) -> Int { ride_ticks - @carried[manta] }
 pub fn Rides.is_tiring(self, manta: MantaNumber) -> Bool { @ticks_left(manta) <= warning_ticks }
-pub fn Rides.is_tired(self, manta: MantaNumber) -> Bool { @ticks_left(manta) == 0 }
+
+pub fn Rides.is_tired(self, manta: MantaNumber) -> Bool {
+  claim result == (@carried[manta] == 12 * 60)
+
+  @ticks_left(manta) == 0
+}
 
 pub fn Rides.mantas_ridden(self) -> Int { @carried.count(ticks => ticks > 0) }
 

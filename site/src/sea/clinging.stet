@@ -160,6 +160,12 @@ pub fn Clinging.take_hold(
     if (old self).is_ready_to_catch(tip, limbs[tip], reef, seconds) { result is not none }
   }
 
+  // Nor does a tip catch a manta without having been shown as ready.
+  claim if result is some(:gripped(_, :spot(_, _))) {
+    @grips.all.last() is some(newest)
+      and (old self).is_ready_to_catch(newest.tip, limbs[newest.tip], reef, seconds)
+  }
+
   claim if result is none { identical(self, old self) }
   claim if result is some(event) {
     event is :gripped(_, hold)
