@@ -75,6 +75,10 @@
     display: inline;
   }
 
+  .title .how li {
+    font-size: 0.9rem;
+  }
+
   .title button {
     justify-self: stretch;
   }

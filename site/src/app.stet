@@ -98,7 +98,7 @@ view HowToPlay() {
       <Icon name={icons.fish}/>
       <p>
         <b>"Ride a manta. "</b>
-        "Catch one as you would a fan, and it loops you through its food for twelve seconds."
+        "Catch it like a fan, and loop through its food for 12 seconds."
       </p>
     </li>
   </ul>

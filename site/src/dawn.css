@@ -144,6 +144,12 @@
     order: -1;
   }
 
+  .figures {
+    display: grid;
+    grid-template-columns: repeat(3, auto);
+    column-gap: 1rem;
+  }
+
   .frame {
     aspect-ratio: 1200 / 550;
   }
