@@ -37,7 +37,7 @@ Escape or P pauses, and so does leaving the window. M mutes, in a night or a pau
 
 ## The rules, and what's proved
 
-The brief's rules are in site/src/rules, and site/src/sea applies them on each tick. `stet prove` proves the following for every reef and every way of playing. No rule is left to a check at run time. A proof says nothing about a tick that panics. The claims take the figures 100 and six from the code, so only tests would notice a change in those.
+The brief's rules, and the mantas' twelve seconds, are in site/src/rules, and site/src/sea applies them on each tick. `stet prove` proves the following for every reef and every way of playing. No rule is left to a check at run time. A proof says nothing about a tick that panics. The claims take the figures 100 and six from the code, so only tests would notice a change in those.
 
 **A branch opens only after its parent has opened** (arms.stet, aim.stet, star.stet, night.stet).
 - A branch opens one step in a tick at most, and only if its parent was already fully open. Nothing is ever open, even a little, beyond a branch that isn't fully open.
@@ -52,12 +52,18 @@ The claims use the code's own formula for whether a tip faces the aim. That such
 - On each tick, every grip takes the strain of its own line, and then the grips are judged once, on those strains.
 - A strain moves toward its line's load on every tick until it gets there, and never goes past it.
 - The star loses a grip that way exactly when the strains add up to more than 100 for each grip held. No tick ends with too great a pull and nothing torn.
-- It loses just one, no other was more strained, no older one was as strained, and that one was itself strained past 100.
+- It loses just one, whether that holds a fan or a manta. No other was more strained, no older one was as strained, and that one was itself strained past 100.
 - Letting go opens just the grips that the player's aim points at, and adds none. No tip holds two things, and the star has at most six grips.
-- After a grip is opened or torn, no tip takes hold for 0.6 seconds. Otherwise, if there's room for a grip and a free tip is curling on a twig, such a tip takes hold of its twig. A drifting star's numbness wears off by a tick in each tick.
-- A tip only counts as ready to catch if curling it there and then would bring a grip.
+- After a grip is opened, torn or shrugged off, no tip takes hold for 0.6 seconds. Otherwise, if there's room for a grip and a free tip is curling on a twig, or on a manta that isn't tired, such a tip takes hold there. A manta comes before a twig. A drifting star's numbness wears off by a tick in each tick.
+- A tip only counts as ready to catch if curling it there and then would bring a grip, and a tip that catches a manta did count as ready.
 
-The claims use the code's own formulas for a line's load, for whether a grip is pointed at, and for which twig a tip touches. Those are only tested, and so is where the tips lie. Nothing checks that the tips that are ready are the ones painted as lit.
+The claims use the code's own formulas for a line's load, for whether a grip is pointed at, and for which twig or which spot of a manta a tip touches. Those are only tested, and so is where the tips lie. Nothing checks that the tips that are ready are the ones painted as lit.
+
+**No manta carries the star for more than twelve seconds in a night, and no tip ever holds a tired one** (rides.stet, clinging.stet, star.stet).
+- Each tick that begins with any tip on a manta adds one to that manta's count, and nothing else changes it. The count never passes 720 ticks, at which the manta is tired.
+- No grip is ever on a tired manta. Its shrug opens just the grips that are on it, and isn't reported as a tear.
+
+The countdown, the warning, the dark markings and dawn's figures are only tested.
 
 **Food moves inward one fork at a time, and each morsel is counted exactly once** (food.stet, tally.stet, night.stet).
 - On each tick of a night, every morsel on an arm moves one step along its branch, or from the inner end of that to its parent. It's only eaten from a trunk, and then stays eaten.
@@ -65,8 +71,15 @@ The claims use the code's own formulas for a line's load, for whether a grip is 
 - The score is the number of eaten morsels. The branches' catches add up to that, plus what's still on the arms.
 - When a night is over nothing is left on the arms, so the branches' catches equal the score.
 - The five arms' totals add up to the branches' catches.
+- A cloud's morsels are in the same list as the rest, so all of this holds for them too.
 
 A star that never caught anything would keep those rules too. That it catches what it touches is only tested, by comparing each tick's catches with a plain search.
+
+**Hints** (hint.stet, advice.stet).
+- A hint gives way to the latest advice once it's more than a second and a half old, and no sooner, unless that advice is sunrise's.
+- The advice to ease the pull is only given when the pull is over 70% of the limit. Like any hint, it then stays for its second and a half.
+
+That the page shows that hint is only tested.
 
 **Dawn shows the catch on every branch** (portrait.stet).
 - Given the catches, the portrait writes each one that isn't zero, at the place of that branch's pearl.
@@ -76,21 +89,29 @@ That proof stops at the call to the canvas, and rests on Stet's experimental mod
 ## What's only tested
 
 - The physics: how the water moves the star, where its branches lie, and the reef and its surges.
+- The mantas' circuits and clouds, the towing, and that a reef keeps its old fans, eddies and food.
+- That a full ride draws a tall loop, on reefs 1 to 20, with the star curled, half open and open. The loop may be closed by the way in or the way out.
+- That riding is worth it, for a scripted player who follows the hints with a pointer, and one with keys. Their median nights have three mantas and four loops, and about a sixth more food than with every manta tired. They eat about 4% more than if they rode but never stopped at a fan.
 - That the page plays sixty ticks a second, and shows and saves the night's own figures.
 - The mouse, fingers, a stylus and the keys, mixes of which are compared with a plain model. Page tests cover all but the stylus.
 - Pausing, the shortcuts, most of the hints, and what's saved.
-- The trail, and the rest of dawn. A test plays a whole night in the page, and compares the figures, the table, the trail and the pearls with its own tally of that night's events. Others check that a phone opens the chart on the trail.
+- The trail, and the rest of dawn. A test plays a whole night in the page, and compares the figures, the table, the trail and the pearls with its own tally of that night's events. Others check how the chart opens on a desktop and a phone, and drag it to the trail's end.
 
-Nothing checks the sound or the scenery.
+Nothing checks the sound, the scenery, the arrows or how a manta is painted.
 
 ## Where the brief is silent
 
 - Each arm forks four times, which makes 155 branches and 80 tips. They curl from the tips inward, so a tip that's gripping keeps its own line of branches open.
 - "Too great" is about the grips' total, so a strained grip holds for as long as the others have strength to spare. Strain builds over about a third of a second, so a brief jolt can be ridden out. If two grips are strained alike, the older goes.
-- After losing or opening a grip, the star catches no fan for 0.6 seconds, so that it can get clear. It still feeds.
+- After losing or opening a grip, the star catches nothing for 0.6 seconds, so that it can get clear. It still feeds.
 - At sunrise the star curls up, apart from any lines that are gripping, and has four seconds to swallow what's on its arms. That food counts.
 - A morsel is caught if, at a tick, it's within 5 units of the straight line between an open branch's ends. If several branches are that close, the innermost gets it.
 - The keys always open a side fully. Only a pointer can open it partway.
+- A rider is in the manta's slipstream, where the water moves three quarters of the way with the manta. Without that, a fully open star tore off within seconds in calm water, and keys can't open partway. A manta does nothing to a star that isn't holding it.
+- If some curling tips touch a manta and others a fan, the manta is taken first. Touch goes by where a tip would lie if the star held nothing, as it does for fans.
+- The time left is rounded up, and dawn's time riding to the nearest second. Any grip, however brief, makes a manta ridden.
+- On a fan, the hint to ease the pull also needs a surge or its warning. On a manta it doesn't. A hint is reworded at once if the player changes between the mouse, a finger and the keys.
+- The hint to leave a fan comes when half of its ribbon has been caught.
 - A branch's catch is what it took from the water. What passed along it is shown separately.
 
 ## The code
