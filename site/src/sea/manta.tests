@@ -9,14 +9,22 @@ fn lap(ray: Manta) -> List<Vector> {
   List.filled_by(100, step => ray.position(ray.lap_seconds * F64(step) / 100.0))
 }
 
+// Whether each manta's middle passes within a wing's length of its fan's twigs.
+fn do_all_pass_their_fans(sea: Reef) -> Bool {
+  List.filled_by(10, number => number).all(number => {
+    sea_fan = sea.tall_fan(3 * number + 1)
+    lap(sea.mantas[number]).any(point => sea_fan.twig_near(point, 150.0, 0.0) is not none)
+  })
+}
+
+// One of this reef's circuits is wide and round, with the fan in the very middle.
+expect do_all_pass_their_fans(Reef(4727))
+
 test "a reef has a manta by every third tall fan, and the first is before the third fan" (
   seed: Seed,
 ) {
   sea = Reef(seed)
-  expect sea.mantas.size == 10
-  for number, ray in sea.mantas {
-    expect lap(ray).any(point => point.is_within(300.0, sea.tall_fan(3 * number + 1).heart()))
-  }
+  expect sea.mantas.size == 10 and do_all_pass_their_fans(sea)
 
   expect lap(sea.mantas[0]).all(point => point.x + reach < sea.tall_fan(2).root.x)
 }
