@@ -31,10 +31,10 @@ pub fn paint_wake(pen: Pen, trail: Trail) {
   }
 }
 
-// Takes in the whole trail, all of the sea's depth and a strip of sky.
+// Takes in the whole trail, all of the sea's depth, and enough sky to hold the zoom buttons.
 pub fn camera_for(trail: Trail) -> Camera {
   (left, right) = trail.span()
-  scale = least_size.y / (deepest + 260.0)
+  scale = least_size.y / (deepest + 400.0)
   size = at(max(((right - left + 2.0 * margin) * scale).ceil(), least_size.x), least_size.y)
   Camera { center: at((left + right) / 2.0, deepest + 40.0 - size.y / scale / 2.0), size, scale }
 }
