@@ -90,7 +90,7 @@ That proof stops at the call to the canvas, and rests on Stet's experimental mod
 
 - The physics: how the water moves the star, where its branches lie, and the reef and its surges.
 - The mantas' circuits and clouds, the towing, and that a reef keeps its old fans, eddies and food.
-- That a full ride draws a tall loop, on reefs 1 to 20, with the star curled, half open and open. The loop may be closed by the way in or the way out.
+- That a full ride draws a tall loop, on reefs 1 to 20, with the star curled, half open and open. The loop may be closed by the way in or the way out. It isn't certain on every reef: of 428 such rides on reefs 1 to 60, one closed a loop that was shorter than the star.
 - That riding is worth it, for a scripted player who follows the hints with a pointer, and one with keys. Their median nights have three mantas and four loops, and about a sixth more food than with every manta tired. They eat about 4% more than if they rode but never stopped at a fan.
 - That the page plays sixty ticks a second, and shows and saves the night's own figures.
 - The mouse, fingers, a stylus and the keys, mixes of which are compared with a plain model. Page tests cover all but the stylus.
