@@ -19,7 +19,7 @@ It's a web page with no server, written in Stet and drawn on a 2D canvas. Stet's
 - **Sail, spin or drop.** Opening downstream sails, opening up or down climbs or dives with a spin, and a ball sinks.
 - **Catch.** A tip that curls while it touches a sea fan takes hold. Point back at the fan to let go.
 - **Feed.** Fully open branches catch morsels. Most food streams past the tall fans, so stop there. Some circles in the eddies, which carry you round in loops.
-- **Ride.** A tip that curls while it touches a glowing manta grips that spot, and the manta tows you in loops through its cloud of food. Point back at it to let go.
+- **Ride.** A tip that curls while it touches a glowing manta grips that spot, and the manta tows you in loops through its cloud of food. Point back at it to let go. A rider slips off a fan when the pull meter is above 70%, and stays on the manta.
 - **Brace.** Open arms pull hard. A surge comes every 18 seconds, after two seconds' warning, and tears an open star loose.
 
 Held keys come before fingers, and fingers before the mouse. Of several fingers, the newest aims.
@@ -30,6 +30,8 @@ Escape or P pauses, and so does leaving the window. M mutes, in a night or a pau
 
 - A reef has a manta for every three tall fans, and the first comes before the third fan. Each swims its own circuit, near a tall fan and through its own cloud of ordinary morsels. Where it is depends only on the reef's number and the night's time. It stays in the water, and never pushes the star.
 - Grips on a manta are like any others. They count toward the six, share the pull, tear, and open when pointed at. The star may hold a fan and a manta together, and a tip that touches both takes the manta. Tips light up whenever curling would catch a manta.
+- Whenever the star holds both and the meter is above 70%, every grip on a fan slips off at once, and the grips on the manta stay. That's so whichever was caught first, and during sunrise too. A slip isn't a tear, and nothing is caught for 0.6 seconds after it. The fan still counts as caught, and the manta's time runs on.
+- The brief's rule that the most strained grip lets go first outranks a slip. So if the pull is too great, which is over 100%, and a grip on the manta is more strained than any on a fan, that grip tears first. The rest then slip if the rule above still calls for it.
 - A manta carries the star for twelve seconds in a night, over any number of rides, sunrise included. The time left is shown, with a warning for the last two seconds. Then it shrugs off every grip, which isn't a tear, and nothing is caught for 0.6 seconds. It goes dark, and can't be caught again that night.
 - A full ride draws a loop that's taller than the open star. On reefs 1 to 20, the median night of a player who follows the hints has at least two mantas, four loops, and a tenth more food than without riding. Stopping at fans still pays.
 - A hint stays for at least a second and a half, unless sunrise replaces it. Curling to ease the pull is only advised when the meter is above 70%.
@@ -108,6 +110,7 @@ Nothing checks the sound, the scenery, the arrows or how a manta is painted.
 - A morsel is caught if, at a tick, it's within 5 units of the straight line between an open branch's ends. If several branches are that close, the innermost gets it.
 - The keys always open a side fully. Only a pointer can open it partway.
 - A rider is in the manta's slipstream, where the water moves three quarters of the way with the manta. Without that, a fully open star tore off within seconds in calm water, and keys can't open partway. A manta does nothing to a star that isn't holding it.
+- A slip goes by the meter's reading, which is rounded down, so a pull of 70.9% holds. If the manta's grips can't bear their own pull afterward, one tears in the same tick, as it would on any ride.
 - If some curling tips touch a manta and others a fan, the manta is taken first. Touch goes by where a tip would lie if the star held nothing, as it does for fans.
 - The time left is rounded up, and dawn's time riding to the nearest second. Any grip, however brief, makes a manta ridden.
 - On a fan, the hint to ease the pull also needs a surge or its warning. On a manta it doesn't. A hint is reworded at once if the player changes between the mouse, a finger and the keys.
