@@ -8,6 +8,9 @@ pub const most_grips = 6
 // The pull that one grip adds to what the star can bear.
 pub const grip_strength = 100
 
+// A rider slips off a fan when the pull meter is above this.
+const slipping_percent = 70
+
 // Strains are whole numbers so that any two can be compared, which isn't so of floats.
 pub type Strain = Int where 0 <= it <= 1_000_000
 
@@ -15,6 +18,8 @@ pub type Strain = Int where 0 <= it <= 1_000_000
 pub type Hold = twig(fan: Size, twig: Size) | spot(manta: MantaNumber, spot: Size)
 
 pub data Grip { tip: Tip, hold: Hold, strain: Strain = 0 }
+
+fn Grip.is_on_fan(self) -> Bool { @hold is :twig(_, _) }
 
 // The grips are kept from oldest to newest.
 pub type Grips { pub readonly all: List<Grip> = [] }
@@ -93,6 +98,17 @@ pub fn Grips.release(edit self, tip: Tip) {
 
   at = @all.find_where(grip => grip.tip == tip) else return
   _ = @all.remove(at)
+}
+
+// If a fan has snagged a ride, this slips every grip on a fan, and returns the most strained one.
+pub fn Grips.slip(edit self) -> Grip? {
+  if @ridden() is none or @percent() <= slipping_percent { return none }
+  worst = copy try @all.filter(grip => grip.is_on_fan()).max_by(grip => grip.strain)
+
+  // Under too great a pull the most strained grip has to go first, even if it's on the manta.
+  if @pull() > @limit() and @all.any(grip => grip.strain > worst.strain) { return none }
+  @all.retain(grip => not grip.is_on_fan())
+  worst
 }
 
 // If the pull is too great, this tears the most strained grip loose and returns it. Of grips that

@@ -47,3 +47,55 @@ test "opening one tip leaves the other grips" {
   grips.release(100)
   expect tips(grips) == [75, 77]
 }
+
+// The grips on the fan have tips from 75 up, and those on the manta from 100 up.
+fn snagged(on_fan: [Int], on_manta: [Int]) -> Grips {
+  var grips = strained(on_fan)
+  for at, strain in on_manta {
+    expect grips.add(Grip { tip: 100 + at, hold: :spot(0, at), strain })
+  }
+
+  grips
+}
+
+test "at 75%, both of the fan's grips slip together, and leave 65% on two grips" {
+  var grips = snagged([80, 90], [60, 70])
+  expect grips.percent() == 75 and grips.slip()?.tip == 76
+  expect tips(grips) == [100, 101] and grips.percent() == 65
+}
+
+test "a fan and a manta are both held while the meter reads 70%, and not at 71%" {
+  (strain, percent, left) = each((90, 70, 4), (93, 70, 4), (94, 71, 2))
+  var grips = snagged([strain, 70], [60, 60])
+  expect grips.percent() == percent and (grips.slip() is none) == (left == 4)
+  expect grips.all.size == left and grips.has(100) and grips.has(101)
+}
+
+test "a fan's grip slips though it's the least strained, and leaves the meter higher" {
+  var grips = snagged([60], [75, 81])
+  expect grips.percent() == 72 and grips.slip()?.tip == 75
+  expect tips(grips) == [100, 101] and grips.percent() == 78
+}
+
+test "a star that holds only a fan, or only a manta, or nothing, never slips" {
+  three = List.filled(3, each(90, 300))
+  for held in [snagged(three, []), snagged([], three), Grips()] {
+    var grips = copy held
+    expect grips.slip() is none and grips == held
+  }
+}
+
+test "every fan is slipped, whether it was caught before the manta or after" {
+  var grips = snagged([80], [80])
+  expect grips.add(Grip { tip: 76, hold: :twig(1, 0), strain: 80 })
+  expect grips.add(Grip { tip: 101, hold: :spot(0, 1), strain: 80 })
+  expect grips.slip() is not none and tips(grips) == [100, 101]
+}
+
+test "under too great a pull, nothing slips ahead of a more strained grip on the manta" {
+  (on_fan, on_manta, slips) =
+    each((151, 150, true), (150, 150, true), (149, 150, false), (50, 150, true), (51, 150, false))
+
+  var grips = snagged([on_fan], [on_manta])
+  expect (grips.slip() is not none) == slips and grips.has(75) == not slips and grips.has(100)
+}
