@@ -9,7 +9,7 @@ import ./sea/reef { Seed }
 
 with test_tabs
 
-const reef_number = 92
+const reef_number = 216
 
 // What a night should come to, tallied from what happens in each tick and not from its own totals.
 data Expected {
@@ -202,7 +202,7 @@ test "dawn shows the night that was played, and the next night starts afresh" {
   set_time_limit(5m)
   expected = night_with_right_held(reef_number)
   tab = play_with_right_held(expected)
-  expect tab.is_visible("Dawn on reef 92")
+  expect tab.is_visible("Dawn on reef 216")
   expect_figures(tab, expected)
   expect_trail(tab, expected)
   expect_digits(tab, expected)
@@ -212,7 +212,7 @@ test "dawn shows the night that was played, and the next night starts afresh" {
   expect 150 <= expected.catches.sum() < 400
   expect tab.texts(css(".verdict")) == ["A light supper. It's your best yet."]
   tab.click("Copy a link to this reef")
-  expect tab.is_visible("Link copied.") and (tab.copied() else "").ends_with("/?reef=92")
+  expect tab.is_visible("Link copied.") and (tab.copied() else "").ends_with("/?reef=216")
 
   tab.click("Same reef again")
   expect tab.texts(role(:timer)) == ["1:30"] and tab.texts(css(".eaten")) == ["0 eaten"]
@@ -247,7 +247,7 @@ test "a long night's chart opens on its start, is mostly sea, and can be dragged
   set_time_limit(5m)
   night = night_with_right_held(7).night
   tab = open_small_tab("/?reef=7")
-  tab.store(:local, "basket-star", `{"best": 700, "is_muted": false}`)
+  tab.store(:local, "basket-star", `{"best": 800, "is_muted": false}`)
   tab.press("enter")
   tab.key_down("right")
   wait(93s)
@@ -255,7 +255,7 @@ test "a long night's chart opens on its start, is mostly sea, and can be dragged
   (width, height) = each((1280, 720), (390, 800))
   tab.resize(width, height)
   wait(5s)
-  expect tab.has_text(css(".verdict"), "Your best is 700.")
+  expect tab.has_text(css(".verdict"), "Your best is 800.")
 
   (start, end) = (night.trail.steps[0].position, night.trail.end())
   expect is_in_frame(tab, night, start) and chart_color(tab, night, start).r > 220

@@ -33,6 +33,7 @@ pub fn play(event: Event) {
     :snared(_, branch) => chime(context, branch)
     :gripped(_, _) => tone(context, 150.0, 210.0, volume: 0.07, seconds: 0.12)
     :torn(_) => tone(context, 420.0, 70.0, volume: 0.16, seconds: 0.22)
+    :slipped(_) => tone(context, 210.0, 150.0, volume: 0.05, seconds: 0.3)
     :shrugged(_) => tone(context, 130.0, 260.0, volume: 0.1, seconds: 0.5)
     :swallowed => {}
   }

@@ -30,6 +30,7 @@ pub fn Effects.show(edit self, event: Event) {
   match event {
     :gripped(center, _) => @ripples.push(Ripple { center, radius: 34.0, color: easy_color })
     :torn(center) => @ripples.push(Ripple { center, radius: 70.0, color: strained_color })
+    :slipped(center) => @ripples.push(Ripple { center, radius: 46.0, color: marking_color })
     :shrugged(center) => @ripples.push(Ripple { center, radius: 150.0, color: marking_color })
     :snared(center, _) => @ripples.push(Ripple { center, radius: 16.0, color: morsel_color })
     :swallowed => @gulp = min(@gulp + 0.5, 1.0)

@@ -275,6 +275,13 @@ fn eased(strain: Strain, load: Strain) -> Strain {
   if load > strain { strain + step } else { strain - step }
 }
 
+// Slips off any fan that has snagged a ride.
+pub fn Clinging.slip(edit self, reef: Reef, seconds: F64) -> Event? {
+  grip = try @grips.slip()
+  @numb_for = numb_ticks
+  :slipped(anchor(grip, reef, seconds))
+}
+
 // Tears one grip loose, if the pull is too great.
 pub fn Clinging.give_way(edit self, reef: Reef, seconds: F64) -> Event? {
   claim (result is none) == (old @grips.pull() <= old @grips.limit())

@@ -250,6 +250,15 @@ test "the most strained grip tears, whether it holds a fan or a manta" {
   expect rig.strains() == left
 }
 
+test "a slip isn't reported as a tear, and no fan is caught for 0.6 seconds after it" {
+  var kept = holding([90, 70], [60, 60]), rig = holding([80, 90], [60, 70])
+  expect kept.clinging.slip(kept.reef, calm) is none and kept.ticks_until_catch() == 0
+
+  place = anchor(rig.clinging.grips.all[1], rig.reef, calm)
+  expect rig.clinging.slip(rig.reef, calm) == :slipped(place) and rig.strains() == [60, 70]
+  expect rig.clinging.give_way(rig.reef, calm) is none and rig.ticks_until_catch() == 36
+}
+
 // Lays a tip on the first manta's back, and says whether it lights up.
 fn Rig.brush_manta(edit self, tip: Tip) -> Bool {
   @limbs[tip].end = @reef.mantas[0].position(calm)
@@ -399,6 +408,14 @@ test "a star that hangs on is carried for just twelve seconds, and then shrugged
 }
 
 pub fn with_tired_mantas() -> Clinging { Clinging { rides: rides.all_tired() } }
+
+// A star with these grips, whose manta has already carried it for some ticks.
+pub fn with_grips(held: [Grip], ticks: Int) -> Clinging {
+  var clinging = Clinging()
+  for grip in held { expect clinging.grips.add(grip) }
+  for _ in 0..ticks { clinging.rides.count_tick(clinging.grips) }
+  clinging
+}
 
 // The height of the tallest stretch of a path that ends where it crosses itself.
 fn tallest_loop(path: [Vector]) -> F64 {

@@ -6,6 +6,7 @@ import ./geometry { Vector }
 pub type Event =
   | gripped(at: Vector, hold: Hold)
   | torn(at: Vector)
+  | slipped(at: Vector)
   | shrugged(at: Vector)
   | snared(at: Vector, branch: Branch)
   | swallowed

@@ -1,4 +1,5 @@
 import ../rules/branches { branch_count }
+import ../rules/grips { Grip }
 import ./autopilot
 import ./reef { stretch_count, stretch_length }
 import ./clinging
@@ -247,4 +248,104 @@ test "a ride that begins three seconds before sunrise counts seven, and its food
   expect night.star.clinging.rides.carried[0] == 7 * 60 and night.star.clinging.rides.seconds() == 7
   expect night.trail.steps[caught_at..].all(step => step.motion == :riding)
   expect night.food.carried() == 0 and night.food.eaten == night.food.catches.sum() > 0
+}
+
+// On reef 2, the star catches the fan beside the first manta two seconds before this tick. From
+// then on, it hangs there until the manta is over the fan.
+fn under_manta(ticks: Int) -> Night {
+  var night = Night { ..Night(2), ticks: ticks - 120 }
+  curl_into_fan(edit night, 1)
+  while night.ticks < ticks or twig_under_manta(night) is none { _ = night.advance(aim.curled) }
+  night
+}
+
+fn twig_under_manta(night: Night) -> (Size, Size)? {
+  night.reef.twig_near(night.reef.mantas[0].position(night.seconds()), 40.0, night.seconds())
+}
+
+// Moves the star's grips so that the next tick leaves them with these strains, and leaves the ride
+// with eight seconds. Every line is slack, so that tick takes a twentieth off each strain.
+fn snag(edit night: Night, on_fan: [Int], on_manta: [Int]) {
+  (fan, twig) = twig_under_manta(night) else panic("the manta isn't over a fan")
+  night.star.position = night.reef.mantas[0].position(night.seconds())
+  night.star.velocity = night.reef.mantas[0].velocity(night.seconds())
+  (manta, spot) = night.reef.spot_near(night.star.position, 20.0, night.seconds())
+    else panic("a manta has a spot at its middle")
+  var held = List<Grip>()
+  for index, strain in on_fan.list() + on_manta.list() {
+    held.push(Grip {
+      tip: night.star.clinging.grips.all[index].tip,
+      hold: if index < on_fan.size { :twig(fan, twig) } else { :spot(manta, spot) },
+      strain: strain + (strain + 10) / 19,
+    })
+  }
+
+  star.set_clinging(edit night.star, clinging.with_grips(held, 4 * 60 - 1))
+}
+
+// Plays a tick, and says how grips were lost in it, and what strains are left.
+fn losses(edit night: Night) -> (Text, List<Int>) {
+  var ways = List<Text>()
+  for event in night.advance(aim.curled) {
+    if event is :slipped(_) { ways.push("slip") }
+    if event is :torn(_) { ways.push("tear") }
+    if event is :shrugged(_) { ways.push("shrug") }
+  }
+
+  (ways.join(", "), night.star.clinging.grips.all.map(grip => Int(grip.strain)))
+}
+
+fn expect_losses(night: Night, on_fan: [Int], on_manta: [Int], ways: Str, left: [Int]) {
+  var snagged = copy night
+  snag(edit snagged, on_fan, on_manta)
+  expect losses(edit snagged) == (ways, left.list())
+  expect snagged.trail.tears.size == if ways.contains("tear") { 1 } else { 0 }
+}
+
+test "a rider slips off a fan on the tick that the meter passes 70%, in the dark or after sunrise" {
+  ticks = each(2 * 60, 91 * 60)
+  night = under_manta(ticks)
+  expect if night.is_dark() { night.seconds() < 12.0 } else { night.ticks == 91 * 60 }
+  expect_losses(night, [80, 90], [60, 70], "slip", [60, 70])
+  expect_losses(night, [90, 70], [60, 60], "", [90, 70, 60, 60])
+  expect_losses(night, [94, 70], [60, 60], "slip", [60, 60])
+  expect_losses(night, [60], [75, 81], "slip", [75, 81])
+  expect_losses(night, [90, 90, 90], [], "", [90, 90, 90])
+  expect_losses(night, [], [90, 90, 90], "", [90, 90, 90])
+}
+
+test "under too great a pull, a rider's most strained grip still lets go first" {
+  night = under_manta(2 * 60)
+
+  // On a fan, it slips with the others, and nothing tears.
+  expect_losses(night, [300, 90], [60, 70], "slip", [60, 70])
+
+  // On the manta it tears, and then the rest slip if they're still a snag.
+  expect_losses(night, [140, 140], [150, 20], "tear, slip", [20])
+  expect_losses(night, [60], [250, 20], "tear", [60, 20])
+  expect_losses(night, [90], [150], "tear", [90])
+
+  // A slip can leave the manta's grips with more than they can bear.
+  expect_losses(night, [10, 20], [130, 140], "slip, tear", [130])
+}
+
+test "after a slip the ride runs its time, and dawn has its fan, its manta and no tear" {
+  set_time_limit(120s)
+  var night = under_manta(2 * 60)
+  snag(edit night, [80, 90], [60, 70])
+  expect losses(edit night).0 == "slip" and night.star.clinging.rides.ticks_left(0) == 8 * 60
+
+  // Two grips can't bear being towed round a whole circuit, so the star is kept on the manta's
+  // back.
+  for _ in 1..8 * 60 {
+    night.star.position = night.reef.mantas[0].position(night.seconds())
+    night.star.velocity = night.reef.mantas[0].velocity(night.seconds())
+    expect losses(edit night).0 == "" and night.star.clinging.grips.all.size == 2
+  }
+
+  expect losses(edit night) == ("shrug", [])
+  while not night.is_over() { _ = night.advance(aim.curled) }
+  rides = night.star.clinging.rides
+  expect night.trail.landings.size == 1 and rides.mantas_ridden() == 1 and rides.seconds() == 12
+  expect night.trail.tears.is_empty()
 }

@@ -49,7 +49,9 @@ data Sail { area: F64, side: Vector }
 
 // Plays one tick, and returns what happened to the star's grips.
 pub fn Star.advance(edit self, aim: Aim, reef: Reef, seconds: F64) -> List<Event> {
-  claim every event in result { event is :gripped(_, _) | :torn(_) | :shrugged(_) }
+  claim every event in result {
+    event is :gripped(_, _) | :torn(_) | :slipped(_) | :shrugged(_)
+  }
 
   // The arms move one step in a tick, so a branch can't open in the same tick as its parent.
   claim every branch: Branch {
@@ -133,10 +135,14 @@ pub fn Star.advance(edit self, aim: Aim, reef: Reef, seconds: F64) -> List<Event
   limbs = pose.limbs(@arms, @stance(reef, seconds))
   caught = @clinging.take_hold(curling, limbs, reef, seconds)
   tug = @clinging.take_strain(@position, @velocity, limbs, reef, seconds)
+
+  // A slip comes first, so that a snag tears nothing. One that had to wait for a tear follows it.
+  slipped = @clinging.slip(reef, seconds)
   torn = @clinging.give_way(reef, seconds)
+  slipped_late = @clinging.slip(reef, seconds)
 
   @move_body(tug, reef, seconds)
-  [shrug, caught, torn].filter_map(event => event)
+  [shrug, caught, slipped, torn, slipped_late].filter_map(event => event)
 }
 
 // Returns the tips that are curling.

@@ -57,3 +57,9 @@ test "an eddy carries an open star right round, and then lets it go" {
 }
 
 pub fn tire_mantas(edit body: Star) { body.clinging = clinging.with_tired_mantas() }
+
+// Gives the star other grips, and winds up every tip that's left free.
+pub fn set_clinging(edit body: Star, held: Clinging) {
+  body.clinging = held
+  for _ in 0..30 { _ = body.move_arms(aim.curled) }
+}
