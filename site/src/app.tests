@@ -403,3 +403,26 @@ test "a ride shows its time left, and warns for the last two seconds, whatever p
   expect shown[1..]
     == [""] + calm + ["The manta is tiring! 2 s left", "The manta is tiring! 1 s left", ""]
 }
+
+// On reef 7, a star that's held open to the right is snagged by a fan late in its first ride.
+test "when a rider slips off a fan, the meter is left with the manta's grips, and the ride goes on" {
+  set_time_limit(5m)
+  right = Aim { direction: 0.0, width: 1.0 }
+  var model = Night(7), held = copy model.star.clinging.grips
+  while not model.advance(right).any(event => event is :slipped(_)) {
+    held = model.star.clinging.grips
+  }
+
+  on_manta = held.all.count(grip => grip.hold is :spot(_, _))
+  expect 1 < on_manta < held.all.size
+  tab = open_tab("/?reef=7")
+  tab.resize(320, 200)
+  tab.set_frame_rate(4)
+  tab.press("enter")
+  tab.key_down("right")
+  wait(Duration.from_ms(model.ticks * 1000 / 60 - 1000))
+  tab.set_frame_rate(60)
+  expect becomes_true(2s, () => tab.texts(css(".pull")) == ["Pull on {held.all.size} grips"])
+  expect becomes_true(2s, () => tab.texts(css(".pull")) == ["Pull on {on_manta} grips"])
+  expect tab.texts(css(".ride")) == ["The manta is tiring! 1 s left"]
+}

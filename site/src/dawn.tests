@@ -19,6 +19,7 @@ data Expected {
   mantas: Set<Int> = Set(),
   riding_ticks: Int = 0,
   tears: Int = 0,
+  slips: List<Vector> = [],
   // Places where the star was riding, where it was holding a fan, and where it was adrift.
   ridden: List<Vector> = [],
   held: List<Vector> = [],
@@ -35,6 +36,7 @@ fn night_with_right_held(seed: Seed) -> Expected {
       if event is :gripped(_, :twig(fan, _)) { expected.fans.add(fan) }
       if event is :gripped(_, :spot(manta, _)) { expected.mantas.add(manta) }
       if event is :torn(_) { expected.tears += 1 }
+      if event is :slipped(point) { expected.slips.push(point) }
     }
 
     if expected.night.star.clinging.grips.all.any(grip => grip.hold is :spot(_, _)) {
@@ -60,7 +62,7 @@ fn open_small_tab(address: Str) -> BrowserTab {
 }
 
 fn play_with_right_held(expected: Expected) -> BrowserTab {
-  tab = open_small_tab("/?reef={reef_number}")
+  tab = open_small_tab("/?reef={expected.night.reef.seed}")
   tab.press("enter")
   tab.key_down("right")
   wait(93s)
@@ -218,6 +220,27 @@ test "dawn shows the night that was played, and the next night starts afresh" {
   expect tab.texts(role(:timer)) == ["1:30"] and tab.texts(css(".eaten")) == ["0 eaten"]
   tab.reload()
   expect tab.is_visible("Your best night: {expected.catches.sum()} morsels")
+}
+
+test "on reef 38, where nothing slips, dawn shows just what it did before there were slips" {
+  set_time_limit(5m)
+  tab = play_with_right_held(night_with_right_held(38))
+  expect tab.texts(css("h1")) == ["524 morsels eaten"]
+  expect tab.texts(css(".figures dd")) == ["39.2 m", "7", "1", "12 s", "20"]
+}
+
+fn is_marked_torn(tab: BrowserTab, night: Night, point: Vector) -> Bool {
+  color = chart_color(tab, night, point)
+  color.r > 240 and color.g < 90
+}
+
+test "dawn neither counts nor marks a slip as a tear" {
+  set_time_limit(5m)
+  expected = night_with_right_held(7)
+  tab = play_with_right_held(expected)
+  expect_figures(tab, expected)
+  expect expected.night.trail.tears.all(point => is_marked_torn(tab, expected.night, point))
+  expect expected.slips.map(point => is_marked_torn(tab, expected.night, point)) == [false, false]
 }
 
 test "a night with nothing caught still has its dawn, which leaves the best score alone" {
