@@ -102,6 +102,23 @@ pub fn Grips.release(edit self, tip: Tip) {
 
 // If a fan has snagged a ride, this slips every grip on a fan, and returns the most strained one.
 pub fn Grips.slip(edit self) -> Grip? {
+  claim (result is not none) == (is_snagged(old self) and not must_manta_go_first(old self))
+  claim if result is none { identical(self, old self) }
+  claim if result is some(worst) {
+    @all == (old @all).filter(grip => grip.hold is :spot(_, _))
+      and (old @all).has(worst)
+      and worst.hold is :twig(_, _)
+  }
+
+  // A slip never opens a grip on a manta, and never leaves the star adrift.
+  claim every grip in old @all { grip.hold is :twig(_, _) or @all.has(grip) }
+  claim @is_empty() == old @is_empty()
+
+  // When the pull is too great, no grip that stays was more strained than all of those that slip.
+  claim if result is some(worst) and old @pull() > old @limit() {
+    every grip in old @all { grip.strain <= worst.strain }
+  }
+
   if @ridden() is none or @percent() <= slipping_percent { return none }
   worst = copy try @all.filter(grip => grip.is_on_fan()).max_by(grip => grip.strain)
 
@@ -109,6 +126,21 @@ pub fn Grips.slip(edit self) -> Grip? {
   if @pull() > @limit() and @all.any(grip => grip.strain > worst.strain) { return none }
   @all.retain(grip => not grip.is_on_fan())
   worst
+}
+
+// The star holds both a fan and a manta, and the meter reads 71% or more.
+pub spec fn is_snagged(held: Grips) -> Bool {
+  held.all.any(grip => grip.hold is :twig(_, _))
+    and held.all.any(grip => grip.hold is :spot(_, _))
+    and held.all.sum(grip => Int(grip.strain)) >= 71 * held.all.size
+}
+
+// The pull is too great, and one of the manta's grips is more strained than any on a fan.
+pub spec fn must_manta_go_first(held: Grips) -> Bool {
+  held.all.sum(grip => Int(grip.strain)) > 100 * held.all.size
+    and (any worst in held.all {
+      every grip in held.all { grip.hold is :spot(_, _) or grip.strain < worst.strain }
+    })
 }
 
 // If the pull is too great, this tears the most strained grip loose and returns it. Of grips that

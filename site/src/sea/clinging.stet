@@ -1,6 +1,6 @@
 // How the star catches hold of sea fans and mantas, hangs from them and lets go.
 import ../rules/branches { Tip, branch_count }
-import ../rules/grips { Grip, Grips, Hold, Strain, most_grips }
+import ../rules/grips { Grip, Grips, Hold, Strain, is_snagged, most_grips, must_manta_go_first }
 import ../rules/rides { MantaNumber, Rides }
 import ./aim { Aim }
 import ./event { Event }
@@ -275,15 +275,84 @@ fn eased(strain: Strain, load: Strain) -> Strain {
   if load > strain { strain + step } else { strain - step }
 }
 
+// Loses whichever grips their strains call for. A slip comes first, so that a snag tears nothing.
+// One that had to wait for a tear on the manta follows it.
+pub fn Clinging.judge(edit self, reef: Reef, seconds: F64) -> List<Event> {
+  claim every event in result { event is :slipped(_) | :torn(_) }
+  claim if result.is_empty() { identical(self, old self) } else { @numb_for == numb_ticks }
+  claim result.is_empty()
+    == (not is_snagged(old @grips) and old @grips.pull() <= old @grips.limit())
+  claim every grip in @grips.all { (old @grips).has(grip.tip) }
+  claim identical(@rides, old @rides)
+
+  // A snag ends at once, and if the manta's grips can bear their own pull, that's all that happens.
+  spec on_manta = (old @grips.all).filter(grip => grip.hold is :spot(_, _))
+  claim if is_snagged(old @grips) and not must_manta_go_first(old @grips) {
+    result.first() is some(:slipped(_))
+      and (every grip in @grips.all { grip.hold is :spot(_, _) })
+      and (on_manta.sum(grip => Int(grip.strain)) > 100 * on_manta.size
+        or result.size == 1 and @grips.all == on_manta)
+  }
+
+  // Nothing slips without a snag, or ahead of a grip on the manta that has to go first.
+  claim if result.any(event => event is :slipped(_)) { is_snagged(old @grips) }
+  claim if must_manta_go_first(old @grips) { result.first() is some(:torn(_)) }
+
+  // The star is never left with too great a pull, or snagged, unless a grip has torn.
+  claim @grips.pull() <= @grips.limit() or result.any(event => event is :torn(_))
+  claim if is_snagged(@grips) {
+    must_manta_go_first(@grips) and result.any(event => event is :torn(_))
+  }
+
+  // Nothing else touches the grips before, between or after the three steps.
+  claim Clinging.slip.calls.size == 2 and Clinging.give_way.calls.size == 1
+  claim before Clinging.slip(judged) {
+    if Clinging.give_way never called {
+      identical(judged, old self)
+    } else {
+      any Clinging.give_way(left) returned _ { identical(judged, left) }
+    }
+  }
+
+  claim before Clinging.give_way(judged) {
+    any Clinging.slip(left) returned _ { identical(judged, left) }
+  }
+
+  claim last Clinging.slip(left) returned _ and identical(left, self)
+
+  // A tear is only reported for a grip that gave way, so a slip never is one.
+  claim every Clinging.give_way(_) returned tear {
+    result.count(event => event is :torn(_)) == if tear is none { 0 } else { 1 }
+  }
+
+  slipped = @slip(reef, seconds)
+  torn = @give_way(reef, seconds)
+  slipped_late = @slip(reef, seconds)
+  [slipped, torn, slipped_late].filter_map(event => event)
+}
+
 // Slips off any fan that has snagged a ride.
-pub fn Clinging.slip(edit self, reef: Reef, seconds: F64) -> Event? {
+fn Clinging.slip(edit self, reef: Reef, seconds: F64) -> Event? {
+  claim (result is not none) == (is_snagged(old @grips) and not must_manta_go_first(old @grips))
+  claim if result is none { identical(self, old self) }
+
+  // A slip opens every grip on a fan, and no other. It numbs the star, but isn't a tear.
+  claim if result is some(event) {
+    event is :slipped(_)
+      and @grips.all == (old @grips.all).filter(grip => grip.hold is :spot(_, _))
+      and @numb_for == numb_ticks
+  }
+
+  claim every grip in @grips.all { (old @grips).has(grip.tip) }
+  claim identical(@rides, old @rides)
+
   grip = try @grips.slip()
   @numb_for = numb_ticks
   :slipped(anchor(grip, reef, seconds))
 }
 
 // Tears one grip loose, if the pull is too great.
-pub fn Clinging.give_way(edit self, reef: Reef, seconds: F64) -> Event? {
+fn Clinging.give_way(edit self, reef: Reef, seconds: F64) -> Event? {
   claim (result is none) == (old @grips.pull() <= old @grips.limit())
   claim if result is none { identical(self, old self) } else { @numb_for == numb_ticks }
 

@@ -99,6 +99,11 @@ pub fn Night.advance(edit self, player_aim: Aim) -> List<Event> {
     @food.catches[branch] == old @food.catches[branch] + snared_by(result, branch)
   }
 
+  // Dawn's count of torn grips goes up for the star's tears, and for nothing else.
+  claim every Star.advance(_) returned happened {
+    @trail.tears.size == old @trail.tears.size + tears_in(happened)
+  }
+
   if @is_over() { return [] }
   var events = @star.advance(if @is_dark() { player_aim } else { aim.curled }, @reef, @seconds())
 
@@ -122,6 +127,8 @@ spec fn snared_by(events: [Event], branch: Branch) -> Int {
   events.count(event => event is :snared(_, catcher) and catcher == branch)
 }
 
+spec fn tears_in(events: [Event]) -> Int { events.count(event => event is :torn(_)) }
+
 fn Night.track_hunger(edit self, events: [Event], player_aim: Aim) {
   is_fed = events.any(event => event is :snared(_, _))
   if is_fed or @star.clinging.grips.is_empty() {
@@ -132,6 +139,9 @@ fn Night.track_hunger(edit self, events: [Event], player_aim: Aim) {
 }
 
 fn Night.extend_trail(edit self, events: [Event]) {
+  claim identical(self, Night { ..old self, trail: @trail })
+  claim @trail.tears.size == old @trail.tears.size + tears_in(events)
+
   held = @star.clinging.grips
   holding = if held.ridden() is none { Motion.swinging } else { :riding }
   @trail.extend(Step {
@@ -148,6 +158,7 @@ fn Night.extend_trail(edit self, events: [Event]) {
 fn Night.snare_morsels(edit self) -> List<Event> {
   proved require @ticks < night_ticks
   claim identical(self, Night { ..old self, food: @food })
+  claim tears_in(result) == 0
   claim @food.morsels.size == old @food.morsels.size
   claim every morsel, was in old @food.morsels {
     @food.morsels[morsel] == was or is_snared(was, @food.morsels[morsel], @star.arms)

@@ -101,18 +101,23 @@ pub fn Star.advance(edit self, aim: Aim, reef: Reef, seconds: F64) -> List<Event
   }
 
   // The grips are strained once and then judged once, on just those strains, and that's final.
-  claim Clinging.take_strain.calls.size == 1 and Clinging.give_way.calls.size == 1
-  claim before Clinging.give_way(judged) {
+  claim Clinging.take_strain.calls.size == 1 and Clinging.judge.calls.size == 1
+  claim before Clinging.judge(judged) {
     any Clinging.take_strain(strained) returned _ { identical(judged, strained) }
   }
 
-  claim every Clinging.give_way(left) returned _ { identical(left, @clinging) }
+  claim every Clinging.judge(left) returned _ { identical(left, @clinging) }
   claim before Clinging.take_strain(_, center, velocity) {
     identical(center, old @position) and identical(velocity, old @velocity)
   }
 
   // The star never ends a tick bearing too great a pull with nothing torn.
   claim @clinging.grips.pull() <= @clinging.grips.limit() or result.any(event => event is :torn(_))
+
+  // Only that judgment reports a tear.
+  claim every Clinging.judge(_) returned losses {
+    result.count(event => event is :torn(_)) == losses.count(event => event is :torn(_))
+  }
 
   // Losing a grip in any way starts 0.6 seconds of numbness, which takes all of that to wear off.
   claim every grip in old @clinging.grips.all {
@@ -135,14 +140,10 @@ pub fn Star.advance(edit self, aim: Aim, reef: Reef, seconds: F64) -> List<Event
   limbs = pose.limbs(@arms, @stance(reef, seconds))
   caught = @clinging.take_hold(curling, limbs, reef, seconds)
   tug = @clinging.take_strain(@position, @velocity, limbs, reef, seconds)
-
-  // A slip comes first, so that a snag tears nothing. One that had to wait for a tear follows it.
-  slipped = @clinging.slip(reef, seconds)
-  torn = @clinging.give_way(reef, seconds)
-  slipped_late = @clinging.slip(reef, seconds)
+  lost = @clinging.judge(reef, seconds)
 
   @move_body(tug, reef, seconds)
-  [shrug, caught, slipped, torn, slipped_late].filter_map(event => event)
+  [shrug, caught].filter_map(event => event) + lost
 }
 
 // Returns the tips that are curling.
