@@ -39,7 +39,7 @@ Escape or P pauses, and so does leaving the window. M mutes, in a night or a pau
 
 ## The rules, and what's proved
 
-The brief's rules, and the mantas' twelve seconds, are in site/src/rules, and site/src/sea applies them on each tick. `stet prove` proves the following for every reef and every way of playing. No rule is left to a check at run time. A proof says nothing about a tick that panics. The claims take the figures 100 and six from the code, so only tests would notice a change in those.
+The brief's rules, the slip and the mantas' twelve seconds are in site/src/rules, and site/src/sea applies them on each tick. `stet prove` proves the following for every reef and every way of playing. No rule is left to a check at run time. A proof says nothing about a tick that panics. The claims take the figures 100 and six from the code, so only tests would notice a change in those.
 
 **A branch opens only after its parent has opened** (arms.stet, aim.stet, star.stet, night.stet).
 - A branch opens one step in a tick at most, and only if its parent was already fully open. Nothing is ever open, even a little, beyond a branch that isn't fully open.
@@ -51,15 +51,23 @@ The brief's rules, and the mantas' twelve seconds, are in site/src/rules, and si
 The claims use the code's own formula for whether a tip faces the aim. That such tips really lie toward the pointer is only tested.
 
 **When the pull is too great, the most strained grip lets go first** (grips.stet, clinging.stet, star.stet).
-- On each tick, every grip takes the strain of its own line, and then the grips are judged once, on those strains.
+- On each tick, every grip takes the strain of its own line, and then the grips are judged on those strains: for a slip, once for a tear, and for a slip again.
 - A strain moves toward its line's load on every tick until it gets there, and never goes past it.
-- The star loses a grip that way exactly when the strains add up to more than 100 for each grip held. No tick ends with too great a pull and nothing torn.
-- It loses just one, whether that holds a fan or a manta. No other was more strained, no older one was as strained, and that one was itself strained past 100.
+- A grip tears exactly when the strains that a slip has left, or all of them if nothing slipped, add up to more than 100 for each grip held. No tick ends with too great a pull and nothing torn.
+- Just one tears, whether that holds a fan or a manta. No other was more strained, no older one was as strained, and that one was itself strained past 100.
+- Under too great a pull, a slip only comes first if it takes a grip that's as strained as any.
 - Letting go opens just the grips that the player's aim points at, and adds none. No tip holds two things, and the star has at most six grips.
-- After a grip is opened, torn or shrugged off, no tip takes hold for 0.6 seconds. Otherwise, if there's room for a grip and a free tip is curling on a twig, or on a manta that isn't tired, such a tip takes hold there. A manta comes before a twig. A drifting star's numbness wears off by a tick in each tick.
+- After a grip is opened, torn, slipped or shrugged off, no tip takes hold for 0.6 seconds. Otherwise, if there's room for a grip and a free tip is curling on a twig, or on a manta that isn't tired, such a tip takes hold there. A manta comes before a twig. A drifting star's numbness wears off by a tick in each tick.
 - A tip only counts as ready to catch if curling it there and then would bring a grip, and a tip that catches a manta did count as ready.
 
 The claims use the code's own formulas for a line's load, for whether a grip is pointed at, and for which twig or which spot of a manta a tip touches. Those are only tested, and so is where the tips lie. Nothing checks that the tips that are ready are the ones painted as lit.
+
+**A slip never opens a grip on a manta, and is never counted as a tear** (grips.stet, clinging.stet, star.stet, night.stet).
+- The star slips exactly when it holds both a fan and a manta and the pull is 71% of the limit or more, unless a grip on the manta has to tear first. No tick ends in that state, unless a grip has torn in it and another on the manta has to go next.
+- A slip opens every grip on a fan, and leaves those on a manta as they were. If those can bear their own pull, nothing tears in that tick, unless one had to tear first.
+- The night's list of tears grows by one when a grip tears, and at no other time.
+
+That the fan still counts as caught, and that dawn's figure and chart show that list, are only tested.
 
 **No manta carries the star for more than twelve seconds in a night, and no tip ever holds a tired one** (rides.stet, clinging.stet, star.stet).
 - Each tick that begins with any tip on a manta adds one to that manta's count, and nothing else changes it. The count never passes 720 ticks, at which the manta is tired.
@@ -93,13 +101,13 @@ That proof stops at the call to the canvas, and rests on Stet's experimental mod
 - The physics: how the water moves the star, where its branches lie, and the reef and its surges.
 - The mantas' circuits and clouds, the towing, and that a reef keeps its old fans, eddies and food.
 - That a full ride draws a tall loop, on reefs 1 to 20, with the star curled, half open and open. The loop may be closed by the way in or the way out. It isn't certain on every reef: of 428 such rides on reefs 1 to 60, one closed a loop that was shorter than the star.
-- That riding is worth it, for a scripted player who follows the hints with a pointer, and one with keys. Their median nights have three mantas and four loops, and about a sixth more food than with every manta tired. They eat about 4% more than if they rode but never stopped at a fan.
+- That riding is worth it, for a scripted player who follows the hints with a pointer, and one with keys. Their median nights have three mantas and at least four loops. They have 19% more food than with every manta tired with a pointer, and 11% with keys. They eat about 2% more than if they rode but never stopped at a fan.
 - That the page plays sixty ticks a second, and shows and saves the night's own figures.
 - The mouse, fingers, a stylus and the keys, mixes of which are compared with a plain model. Page tests cover all but the stylus.
 - Pausing, the shortcuts, most of the hints, and what's saved.
 - The trail, and the rest of dawn. A test plays a whole night in the page, and compares the figures, the table, the trail and the pearls with its own tally of that night's events. Others check how the chart opens on a desktop and a phone, and drag it to the trail's end.
 
-Nothing checks the sound, the scenery, the arrows or how a manta is painted.
+Nothing checks the sound, the ripples, the scenery, the arrows or how a manta is painted.
 
 ## Where the brief is silent
 
@@ -111,6 +119,7 @@ Nothing checks the sound, the scenery, the arrows or how a manta is painted.
 - The keys always open a side fully. Only a pointer can open it partway.
 - A rider is in the manta's slipstream, where the water moves three quarters of the way with the manta. Without that, a fully open star tore off within seconds in calm water, and keys can't open partway. A manta does nothing to a star that isn't holding it.
 - A slip goes by the meter's reading, which is rounded down, so a pull of 70.9% holds. If the manta's grips can't bear their own pull afterward, one tears in the same tick, as it would on any ride.
+- A slip makes a small blue ripple and a soft, low note, where a tear makes a wide red one and a sharp fall.
 - If some curling tips touch a manta and others a fan, the manta is taken first. Touch goes by where a tip would lie if the star held nothing, as it does for fans.
 - The time left is rounded up, and dawn's time riding to the nearest second. Any grip, however brief, makes a manta ridden.
 - On a fan, the hint to ease the pull also needs a surge or its warning. On a manta it doesn't. A hint is reworded at once if the player changes between the mouse, a finger and the keys.
