@@ -19,10 +19,10 @@ It's a web page with no server, written in Stet and drawn on a 2D canvas. Stet's
 - **Sail, spin or drop.** Opening downstream sails, opening up or down climbs or dives with a spin, and a ball sinks.
 - **Catch.** A tip that curls while it touches a sea fan takes hold. Point back at the fan to let go.
 - **Feed.** Fully open branches catch morsels. Most food streams past the tall fans, so stop there. Some circles in the eddies, which carry you round in loops.
-- **Ride.** A tip that curls while it touches a glowing manta grips that spot, and the manta tows you in loops through its cloud of food. Point back at it to let go. A rider slips off a fan when the pull meter is above 70%, and stays on the manta.
+- **Ride.** A tip that curls while it touches a glowing manta grips that spot, and the manta tows you in loops through its cloud of food. Point back at it to let go. A rider slips off a fan when the pull meter is above 70%, and stays on the manta if the grips there can bear the pull alone.
 - **Brace.** Open arms pull hard. A surge comes every 18 seconds, after two seconds' warning, and tears an open star loose.
 
-Held keys come before fingers, and fingers before the mouse. Of several fingers, the newest aims.
+A pressed mouse button always curls the star. Otherwise held keys come before fingers, and fingers before the mouse. Of several fingers, the newest aims.
 
 Escape or P pauses, and so does leaving the window. M mutes, in a night or a pause. `?reef=123` picks one of 9,999 reefs. The browser keeps your best score, which is one figure for all reefs, and whether the sound is off.
 
@@ -39,67 +39,71 @@ Escape or P pauses, and so does leaving the window. M mutes, in a night or a pau
 
 ## The rules, and what's proved
 
-The brief's rules, the slip and the mantas' twelve seconds are in site/src/rules, and site/src/sea applies them on each tick. `stet prove` proves the following for every reef and every way of playing. No rule is left to a check at run time. A proof says nothing about a tick that panics. The claims take the figures 100 and six from the code, so only tests would notice a change in those.
+`stet prove` proves the rules below for every reef and every way of playing. A night runs in ticks, sixty to a second. Each grip has a *strain*, and the *pull* is the total of those strains. It's *too great* when it's more than 100 for each grip held, which is a full meter.
+
+These gaps apply to all of the rules:
+- The proofs take the code's word for where things are and how hard they pull: which tips face the pointer, what a tip touches, which grips are pointed at, and the load on each grip. Those are only tested.
+- The proofs are about the game's own figures. That the screen shows them is only tested, from the meter, the hints and a ride's countdown to dawn's figures and chart.
+- They take the limit of six grips and the night's length from the code, so only tests would notice a change in those.
+- They say nothing about a tick that crashes.
 
 **A branch opens only after its parent has opened** (arms.stet, aim.stet, star.stet, night.stet).
 - A branch opens one step in a tick at most, and only if its parent was already fully open. Nothing is ever open, even a little, beyond a branch that isn't fully open.
-- A branch that's asked to open does, unless its parent isn't open or is asked to curl. One that's asked to curl does, once all beyond it is curled. Nothing moves unasked.
-- A tip that's gripping is never wound up tight, so its whole line of branches stays open.
-- Until sunrise, each tick asks just the free tips that face the player's aim to open, with the branches that lead to them or to a grip.
-- After sunrise, whatever the player does, nothing opens, and on each tick every outermost branch curls a step, unless it's a tip that's gripping.
-
-The claims use the code's own formula for whether a tip faces the aim. That such tips really lie toward the pointer is only tested.
+- Until sunrise, the free tips that face the player's aim are asked to open, and so are the branches that lead to them or to a grip. The other free tips and branches are asked to curl.
+- A branch that's asked to open does, once its parent is open. One that's asked to curl does, once everything beyond it has curled. Nothing moves unasked.
+- The branches that lead to a gripping tip stay open.
+- After sunrise nothing opens, whatever the player does. The star curls up from its tips inward, apart from the branches that lead to a grip.
 
 **When the pull is too great, the most strained grip lets go first** (grips.stet, clinging.stet, star.stet).
-- On each tick, every grip takes the strain of its own line, and then the grips are judged on those strains: for a slip, once for a tear, and for a slip again.
-- A strain moves toward its line's load on every tick until it gets there, and never goes past it.
-- A grip tears exactly when the strains that a slip has left, or all of them if nothing slipped, add up to more than 100 for each grip held. No tick ends with too great a pull and nothing torn.
-- Just one tears, whether that holds a fan or a manta. No other was more strained, no older one was as strained, and that one was itself strained past 100.
-- Under too great a pull, a slip only comes first if it takes a grip that's as strained as any.
-- Letting go opens just the grips that the player's aim points at, and adds none. No tip holds two things, and the star has at most six grips.
-- After a grip is opened, torn, slipped or shrugged off, no tip takes hold for 0.6 seconds. Otherwise, if there's room for a grip and a free tip is curling on a twig, or on a manta that isn't tired, such a tip takes hold there. A manta comes before a twig. A drifting star's numbness wears off by a tick in each tick.
-- A tip only counts as ready to catch if curling it there and then would bring a grip, and a tip that catches a manta did count as ready.
+- On each tick, every grip's strain moves toward the load on that grip, and never past it. Slips and tears go by those new strains.
+- A grip tears exactly when the pull is too great. If a fan has just slipped, that's the pull on the grips that are left.
+- Only one tears in a tick, whether it holds a fan or a manta. It's the most strained, or the oldest of those that tie, and its own strain is over 100.
+- Under too great a pull, a slip only comes before a tear if no grip is more strained than the worst one on a fan.
 
-The claims use the code's own formulas for a line's load, for whether a grip is pointed at, and for which twig or which spot of a manta a tip touches. Those are only tested, and so is where the tips lie. Nothing checks that the tips that are ready are the ones painted as lit.
+**Catching and letting go** (grips.stet, clinging.stet, star.stet).
+- No tip holds two things, and the star has at most six grips.
+- Letting go opens just the grips that the player points at.
+- After the star loses a grip in any way, it catches nothing for 0.6 seconds. A drifting star can then catch again.
+- Otherwise, if there's room for a grip and free tips are curling on a fan, or on a manta that isn't tired, one of them takes hold. A manta comes before a fan.
+
+That the star then keeps that grip, until it's let go, torn, slipped or shrugged off, is only tested.
+
+Tips light up by a rule that's proved for one instant: a tip that passes it would bring a grip if it curled just there, and no tip catches a manta without passing it. But the star moves on before the player can curl, so a lit tip can miss, and a dark one can catch. Nothing checks that the right tips are painted as lit.
 
 **A slip never opens a grip on a manta, and is never counted as a tear** (grips.stet, clinging.stet, star.stet, night.stet).
-- The star slips exactly when it holds both a fan and a manta and the pull is 71% of the limit or more, unless a grip on the manta has to tear first. No tick ends in that state, unless a grip has torn in it and another on the manta has to go next.
-- A slip opens every grip on a fan, and leaves those on a manta as they were. If those can bear their own pull, nothing tears in that tick, unless one had to tear first.
-- The night's list of tears grows by one when a grip tears, and at no other time.
+- The star slips exactly when it holds both a fan and a manta, and the pull is 71% of a full meter or more. The one exception is when the pull is too great, and a grip on the manta is more strained than any on a fan. That grip tears first, and the rule is then applied to the rest.
+- A slip opens every grip on a fan, and leaves those on the manta as they were.
+- If the manta's grips can bear the pull alone, no tear follows in that tick. If they can't, one tears at once, which counts as a tear and can end the ride.
+- The night's count of tears goes up by one when a grip tears, and at no other time.
 
-That the fan still counts as caught, and that dawn's figure and chart show that list, are only tested.
+That the fan still counts as caught is only tested.
 
 **No manta carries the star for more than twelve seconds in a night, and no tip ever holds a tired one** (rides.stet, clinging.stet, star.stet).
-- Each tick that begins with any tip on a manta adds one to that manta's count, and nothing else changes it. The count never passes 720 ticks, at which the manta is tired.
-- No grip is ever on a tired manta. Its shrug opens just the grips that are on it, and isn't reported as a tear.
+- Each tick that begins with any tip on a manta counts toward that manta's twelve seconds, and nothing else changes its count.
+- At twelve seconds the manta is tired, and shrugs. That opens every grip on it and no other, and isn't counted as a tear.
 
-The countdown, the warning, the dark markings and dawn's figures are only tested.
-
-**Food moves inward one fork at a time, and each morsel is counted exactly once** (food.stet, tally.stet, night.stet).
-- On each tick of a night, every morsel on an arm moves one step along its branch, or from the inner end of that to its parent. It's only eaten from a trunk, and then stays eaten.
+**Food moves inward one fork at a time, and each morsel is counted exactly once** (food.stet, tally.stet, night.stet). That includes the morsels in the mantas' clouds.
 - A morsel can only be caught while it's adrift, before sunrise, by a branch that's fully open. That adds one to that branch's catch.
+- On each tick, every morsel on an arm moves one step along its branch, or from the inner end of that to its parent. It's only eaten from one of the five innermost branches, and then stays eaten.
 - The score is the number of eaten morsels. The branches' catches add up to that, plus what's still on the arms.
 - When a night is over nothing is left on the arms, so the branches' catches equal the score.
 - The five arms' totals add up to the branches' catches.
-- A cloud's morsels are in the same list as the rest, so all of this holds for them too.
 
 A star that never caught anything would keep those rules too. That it catches what it touches is only tested, by comparing each tick's catches with a plain search.
 
 **Hints** (hint.stet, advice.stet).
-- A hint gives way to the latest advice once it's more than a second and a half old, and no sooner, unless that advice is sunrise's.
-- The advice to ease the pull is only given when the pull is over 70% of the limit. Like any hint, it then stays for its second and a half.
-
-That the page shows that hint is only tested.
+- A hint gives way to the latest advice once it's more than a second and a half old. Only sunrise replaces it sooner.
+- The advice to ease the pull is only given when the pull is over 70% of a full meter. Like any hint, it then stays for its second and a half.
 
 **Dawn shows the catch on every branch** (portrait.stet).
-- Given the catches, the portrait writes each one that isn't zero, at the place of that branch's pearl.
+- Given the catches, dawn's picture of the star writes each one that isn't zero on that branch's pearl.
 
-That proof stops at the call to the canvas, and rests on Stet's experimental model of pages. That each pearl is on its own branch is only tested. A page test reads a pearl for each number from 1 to 12 back from the pixels. It counts the digits and their loops, so as to work in any plain typeface, and can't tell a 2 from a 3.
+That proof stops at the call to the canvas, and rests on Stet's experimental model of pages. That each pearl is on its own branch is only tested. A page test reads the numbers from 1 to 12 back from the pixels, though it can't tell a 2 from a 3.
 
 ## What's only tested
 
 - The physics: how the water moves the star, where its branches lie, and the reef and its surges.
-- The mantas' circuits and clouds, the towing, and that a reef keeps its old fans, eddies and food.
+- The mantas' circuits and clouds, the towing, a tired manta's dark markings, and that a reef keeps its old fans, eddies and food.
 - That a full ride draws a tall loop, on reefs 1 to 20, with the star curled, half open and open. The loop may be closed by the way in or the way out. It isn't certain on every reef: of 428 such rides on reefs 1 to 60, one closed a loop that was shorter than the star.
 - That riding is worth it, for a scripted player who follows the hints with a pointer, and one with keys. Their median nights have three mantas and at least four loops. They have 19% more food than with every manta tired with a pointer, and 11% with keys. They eat about 2% more than if they rode but never stopped at a fan.
 - That the page plays sixty ticks a second, and shows and saves the night's own figures.
