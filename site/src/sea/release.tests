@@ -1,0 +1,75 @@
+import math { pi, tau }
+import random
+import ./aim { Aim }
+import ./autopilot
+import ./geometry { heading }
+import ./reef { Seed }
+
+// A sloppy pointer lands a fifth of the way to the star, or as far off in any other direction.
+type Steering = pointer | sloppy_pointer | keys
+
+fn aim_at(place: Vector, steering: Steering, ticks: Int) -> Aim {
+  match steering {
+    :pointer => aim.toward(place)
+    :sloppy_pointer => aim.toward(place + heading(F64(ticks)) * (place.length() / 5.0))
+    :keys => Aim { direction: (place.angle() * 4.0 / pi).round() * pi / 4.0, width: 1.0 }
+  }
+}
+
+// The player looks at the mark once in every `reaction` ticks.
+fn is_freed_in_a_second(start: Night, steering: Steering, reaction: Int) -> Bool {
+  var now = copy start
+  for _ in 0..60 / reaction {
+    chosen = aim_at(mark(now) else return false, steering, now.ticks)
+    for _ in 0..reaction {
+      _ = now.advance(chosen)
+      if now.star.clinging.grips.is_empty() { return true }
+    }
+  }
+
+  false
+}
+
+// Plays a night, on a third of reefs by the hints, on a third with Right held, and on the rest at
+// random.
+fn each_third_of_a_second(seed: Seed, look: fn(Night)) {
+  var now = Night(seed), rng = random.new(seed), held = Aim { direction: 0.0, width: 1.0 }
+  while now.seconds_left() > 1 {
+    if seed % 3 == 2 and now.ticks % 40 == 0 {
+      held = Aim { direction: tau * rng.float(), width: F64(rng.below(3)) / 2.0 }
+    }
+
+    _ = now.advance(if seed % 3 == 0 { autopilot.choose_aim(now) } else { held })
+    if now.ticks % 20 == 0 { look(now) }
+  }
+}
+
+test "wherever the star has caught hold, pointing at the mark frees it within a second" {
+  set_time_limit(5m)
+  var on_fan = 0, on_manta = 0, on_both = 0, stuck = List<Text>()
+  for seed in 1..=18 {
+    each_third_of_a_second(seed, now => {
+      held = now.star.clinging.grips
+      expect (mark(now) is none) == held.is_empty()
+      if held.is_empty() { return }
+      spots = held.all.count(grip => grip.hold is :spot(_, _))
+      if spots == 0 {
+        on_fan += 1
+      } else if spots == held.all.size {
+        on_manta += 1
+      } else {
+        on_both += 1
+      }
+
+      for steering in Steering.all {
+        for reaction in [1, 15] {
+          if is_freed_in_a_second(now, steering, reaction) { continue }
+          stuck.push("reef {seed} at tick {now.ticks}, by {steering.name} every {reaction} ticks")
+        }
+      }
+    })
+  }
+
+  expect stuck == []
+  expect on_fan > 500 and on_manta > 200 and on_both > 50
+}
