@@ -17,14 +17,22 @@ It's a web page with no server, written in Stet and drawn on a 2D canvas. Stet's
 | Curl right up | Press and hold | Lift the finger | Release the keys |
 
 - **Sail, spin or drop.** Opening downstream sails, opening up or down climbs or dives with a spin, and a ball sinks.
-- **Catch.** A tip that curls while it touches a sea fan takes hold. Point back at the fan to let go.
+- **Catch.** A tip that curls while it touches a sea fan takes hold.
+- **Let go.** Point at the yellow mark, hold a finger on it, or hold the keys that point nearest to it.
 - **Feed.** Fully open branches catch morsels. Most food streams past the tall fans, so stop there. Some circles in the eddies, which carry you round in loops.
-- **Ride.** A tip that curls while it touches a glowing manta grips that spot, and the manta tows you in loops through its cloud of food. Point back at it to let go. A rider slips off a fan when the pull meter is above 70%, and stays on the manta if the grips there can bear the pull alone.
+- **Ride.** A tip that curls while it touches a glowing manta grips that spot, and the manta tows you in loops through its cloud of food. Let go by the yellow mark, as on a fan. A rider slips off a fan when the pull meter is above 70%, and stays on the manta if the grips there can bear the pull alone.
 - **Brace.** Open arms pull hard. A surge comes every 18 seconds, after two seconds' warning, and tears an open star loose.
 
 A pressed mouse button always curls the star. Otherwise held keys come before fingers, and fingers before the mouse. Of several fingers, the newest aims.
 
 Escape or P pauses, and so does leaving the window. M mutes, in a night or a pause. `?reef=123` picks one of 9,999 reefs. The browser keeps your best score, which is one figure for all reefs, and whether the sound is off.
+
+## Letting go
+
+- Whenever the star holds anything before sunrise, the sea shows one yellow mark, labeled "Let go". Keeping the mouse or a finger on it, or holding the keys that point nearest to it, frees the star within a second, from a fan, a manta or both.
+- A grip only opens for an aim toward that grip, so a star can feed by opening across its fan. The mark lies toward the largest bunch of grips, and moves on to any that are left.
+- A star that stays open as it drifts on through a fan can catch it again after 0.6 seconds, and the mark then comes back. One that curls as soon as it's free drops clear.
+- The title, the pause and the hints say how to let go in terms of what the player last steered with. For a mouse, the title and the pause name the keys too.
 
 ## Mantas, hints and dawn
 
@@ -60,9 +68,10 @@ These gaps apply to all of the rules:
 - Only one tears in a tick, whether it holds a fan or a manta. It's the most strained, or the oldest of those that tie, and its own strain is over 100.
 - Under too great a pull, a slip only comes before a tear if no grip is more strained than the worst one on a fan.
 
-**Catching and letting go** (grips.stet, clinging.stet, star.stet).
+**Catching and letting go** (grips.stet, clinging.stet, star.stet, release.stet).
 - No tip holds two things, and the star has at most six grips.
 - Letting go opens just the grips that the player points at.
+- The game has a place for the mark exactly when the star holds something before sunrise. That pointing there frees the star is only tested.
 - After the star loses a grip in any way, it catches nothing for 0.6 seconds. A drifting star can then catch again.
 - Otherwise, if there's room for a grip and free tips are curling on a fan, or on a manta that isn't tired, one of them takes hold. A manta comes before a fan.
 
@@ -105,7 +114,8 @@ That proof stops at the call to the canvas, and rests on Stet's experimental mod
 - The physics: how the water moves the star, where its branches lie, and the reef and its surges.
 - The mantas' circuits and clouds, the towing, a tired manta's dark markings, and that a reef keeps its old fans, eddies and food.
 - That a full ride draws a tall loop, on reefs 1 to 20, with the star curled, half open and open. The loop may be closed by the way in or the way out. It isn't certain on every reef: of 428 such rides on reefs 1 to 60, one closed a loop that was shorter than the star.
-- That riding is worth it, for a scripted player who follows the hints with a pointer, and one with keys. Their median nights have three mantas and at least four loops. They have 19% more food than with every manta tired with a pointer, and 11% with keys. They eat about 2% more than if they rode but never stopped at a fan.
+- That riding is worth it, for a scripted player who follows the hints with a pointer, and one with keys. Their median nights have three mantas and at least four loops. They have 23% more food than with every manta tired with a pointer, and 14% with keys. They eat 7% and 3% more than if they rode but never stopped at a fan.
+- That the mark frees the star within a second. That's tried from three moments in each second of 18 nights, with a pointer, a sloppy pointer and the keys, at once and with a quarter of a second's delay. Page tests find the mark by its pixels, and steer for it.
 - That the page plays sixty ticks a second, and shows and saves the night's own figures.
 - The mouse, fingers, a stylus and the keys, mixes of which are compared with a plain model. Page tests cover all but the stylus.
 - Pausing, the shortcuts, most of the hints, and what's saved.

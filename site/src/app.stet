@@ -84,7 +84,9 @@ view HowToPlay() {
       <Icon name={icons.anchor}/>
       <p>
         <b>"Curl to catch. "</b>
-        "Reach into a sea fan, then {controls.device.to_curl}. Point back at it to let go."
+        "Reach into a sea fan, then {controls.device.to_curl}. To let go, {controls.device.to_let_go}"
+        // Until someone has steered, a player on the keys looks like one with a mouse.
+        if controls.device == :mouse { ", or hold the keys that point to it." } else { "." }
       </p>
     </li>
     <li>

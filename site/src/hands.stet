@@ -4,10 +4,10 @@ import ./sea/aim { Aim }
 import ./sea/geometry { Vector, at }
 
 // What the player last steered with, so that advice can name the right gesture.
-pub table Device | to_curl: Str {
-  mouse          | "press and hold"
-  touch          | "lift your finger"
-  keys           | "release the keys"
+pub table Device | to_curl: Str | to_let_go: Str {
+  mouse          | "press and hold" | "point at the yellow mark"
+  touch          | "lift your finger" | "hold a finger on the yellow mark"
+  keys           | "release the keys" | "hold the keys that point to the yellow mark"
 }
 
 data Finger { id: Int, pixel: Vector }

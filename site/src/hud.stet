@@ -82,9 +82,9 @@ table wording(hint: Advice, device: Device) -> Text {
   :curl    | _      => "When your tips light up, {device.to_curl} to catch the fan."
   :feed    | _      => "Open downstream to feed, and swing up and down for more."
   :brace   | _      => "To ease the pull, {device.to_curl} until the meter falls."
-  :move_on | _      => "The food is thinning here. Point back at the fan to let go."
+  :move_on | _      => "The food is thinning here. To let go, {device.to_let_go}."
   :chase   | _      => "A manta! Reach for it, and when your tips light up on it, {device.to_curl}."
-  :ride    | _      => "Open away from the manta to feed as it loops. Point at it to let go."
-  :hop     | _      => "A manta is coming. Point back at the fan to let go, and catch a ride."
+  :ride    | _      => "Open away from the manta to feed. To let go, {device.to_let_go}."
+  :hop     | _      => "A manta is coming. To let go for a ride, {device.to_let_go}."
   :rest    | _      => "The sun is rising. Time to curl up."
 }

@@ -1,5 +1,5 @@
-// Marks that guide the player: the side that is opening, how the grips are faring, and the way
-// ahead.
+// Marks that guide the player: the side that is opening, how the grips are faring, where to point
+// to let go, and the way ahead.
 import browser
 import ../rules/grips { Grips, grip_strength }
 import ../sea/advice
@@ -7,12 +7,15 @@ import ../sea/aim { Aim }
 import ../sea/geometry { Vector, at, heading, ramp }
 import ../sea/night { Night }
 import ../sea/pose { Limb }
+import ../sea/release
 import ./camera { Camera }
 import ./drawing { Color, Pen, add_circle, add_line, fill, glow, rgb, stroke }
 import ./mantas { marking_color }
 
 pub const easy_color = rgb(255, 244, 200)
 pub const strained_color = rgb(255, 72, 84)
+const release_color = rgb(255, 228, 40)
+const outline_color = "rgb(5 16 38 / 0.8)"
 
 // A dotted arc round the open side, with a bead in the direction of the aim.
 pub fn paint_aim(pen: Pen, center: Vector, aim: Aim) {
@@ -49,6 +52,28 @@ pub fn paint_grips(pen: Pen, grips: Grips, limbs: [Limb]) {
     add_circle(pen, knot, 4.5)
     stroke(pen, color.css(), 2.6)
   }
+}
+
+// The place to point to let go is a target, which stays big enough for a finger on a small screen.
+// The knots show through it.
+pub fn paint_release(pen: Pen, camera: Camera, night: Night, center: Vector) {
+  offset = release.mark(night) else return
+  place = center + offset
+  radius = max(20.0, 14.0 / camera.scale)
+  pen.begin_path()
+  add_circle(pen, place, radius)
+  stroke(pen, outline_color, 0.36 * radius)
+  stroke(pen, release_color.css(), 0.18 * radius)
+  pen.begin_path()
+  add_circle(pen, place, 0.4 * radius)
+  fill(pen, release_color.css())
+
+  pen.font = "600 {(0.9 * radius).round()}px system-ui, sans-serif"
+  pen.text_align = :center
+  pen.stroke_style = outline_color
+  pen.stroke_text("Let go", place.x, place.y - 1.45 * radius)
+  pen.fill_style = "white"
+  pen.fill_text("Let go", place.x, place.y - 1.45 * radius)
 }
 
 // While the next fan or a nearby manta is out of sight, an arrow at the view's edge points to it.

@@ -53,4 +53,5 @@ pub fn paint(pen: Pen, camera: Camera, night: Night, ahead: F64, aim: Aim, effec
   effects.paint_ripples(pen, stance.position)
   scenery.paint_seabed(pen, camera, reef, seconds, daylight)
   if night.is_dark() { marks.paint_way_ahead(pen, camera, night) }
+  marks.paint_release(pen, camera, night, stance.position)
 }

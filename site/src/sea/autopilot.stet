@@ -4,6 +4,7 @@ import ./aim { Aim }
 import ./clinging
 import ./geometry { Vector, at }
 import ./night { Night }
+import ./release
 
 pub fn choose_aim(now: Night) -> Aim { follow(advice.for_night(now), now) }
 
@@ -32,7 +33,7 @@ fn swing(now: Night, width: F64) -> Aim {
   Aim { direction: 1.1 * (1.1 * now.seconds()).sin() - 0.2, width }
 }
 
-fn let_go(now: Night) -> Aim { Aim { direction: toward_grip(now).angle(), width: 0.7 } }
+fn let_go(now: Night) -> Aim { release.mark(now).map(aim.toward) else aim.curled }
 
 fn open_away(now: Night, width: F64) -> Aim {
   Aim { direction: (-toward_grip(now)).angle(), width }

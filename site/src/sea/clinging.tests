@@ -66,7 +66,7 @@ test "a surge tears an open star off one grip at a time, and leaves a curled one
   expect curled.grip_count() == 5 and curled.tears() == 0
 }
 
-test "pointing back at the fan lets go without tearing" {
+test "pointing back at the grips lets go without tearing" {
   var trial = hanging()
   trial.play(200, open_toward(0.0), calm)
   trial.play(90, open_toward(pi), calm)
@@ -327,7 +327,7 @@ fn Trial.ride(edit self, from: Int, to: Int, choose: fn(F64) -> Aim) {
   }
 }
 
-test "a manta tows the star, whose open arms pull harder, and pointing at it lets go" {
+test "a manta tows the star, whose open arms pull harder, and pointing at the grips lets go" {
   var curled = riding(), open = riding(), curled_pull = 0, open_pull = 0
   for tick in 90..190 {
     curled.ride(tick, tick + 1, _ => Aim {})

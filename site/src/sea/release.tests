@@ -73,3 +73,49 @@ test "wherever the star has caught hold, pointing at the mark frees it within a 
   expect stuck == []
   expect on_fan > 500 and on_manta > 200 and on_both > 50
 }
+
+fn hold(edit now: Night, ticks: Int, held: Aim) {
+  for _ in 0..ticks { _ = now.advance(held) }
+}
+
+// The aim stays where it was once the mark has gone.
+fn keep_on_mark_for_a_second(edit now: Night, steering: Steering) {
+  var held = aim.curled
+  for _ in 0..60 {
+    if mark(now) is some(place) { held = aim_at(place, steering, now.ticks) }
+    _ = now.advance(held)
+  }
+}
+
+test "from the upstream edge of reef 31's first fan, the mark frees the star with nothing torn" {
+  var now = Night(31)
+  hold(edit now, 4 * 60, Aim { direction: 0.0, width: 1.0 })
+  hold(edit now, 2 * 60, aim.curled)
+  expect mark(now) is not none and now.star.position.x < now.reef.tall_fan(0).heart().x
+  steering = each(Steering.pointer, :keys)
+  keep_on_mark_for_a_second(edit now, steering)
+  expect now.star.clinging.grips.is_empty() and now.trail.tears.is_empty() and mark(now) is none
+
+  // It drifts through the fan with its arms open, and lets go of whatever they catch on the way.
+  for _ in 0..5 { keep_on_mark_for_a_second(edit now, steering) }
+  expect now.star.position.x > now.reef.tall_fan(0).heart().x + 300.0
+}
+
+test "on reef 38, the mark ends a ride that has six seconds left, and the manta isn't tired" {
+  var now = Night(38)
+  while now.star.clinging.rides.ticks_left(0) > 6 * 60 {
+    hold(edit now, 1, Aim { direction: 0.0, width: 1.0 })
+  }
+
+  keep_on_mark_for_a_second(edit now, :pointer)
+  expect now.star.clinging.grips.is_empty() and now.star.clinging.rides.ticks_left(0) > 5 * 60
+}
+
+test "the mark goes at sunrise, though the star hangs on" {
+  var now = Night(31)
+  hold(edit now, 4 * 60, Aim { direction: 0.0, width: 1.0 })
+  hold(edit now, 86 * 60 - 1, aim.curled)
+  expect mark(now) is not none
+  hold(edit now, 1, aim.curled)
+  expect mark(now) is none and not now.star.clinging.grips.is_empty()
+}
