@@ -6,6 +6,8 @@
   place-content: safe center;
   padding: clamp(0.75rem, 2vw, 2rem);
   overflow-y: auto;
+  /* On a phone, a late downward drag would otherwise reload the page. */
+  overscroll-behavior: contain;
   outline: none;
   background: linear-gradient(rgb(58 56 96 / 0.94), rgb(16 44 78 / 0.96) 40%, rgb(8 26 54 / 0.98));
   animation: rise 0.9s ease-out;

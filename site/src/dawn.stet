@@ -2,6 +2,7 @@
 import browser
 import extra/zoomable { Zoom, Zoomable }
 import widgets/toasts
+import ./early_clicks
 import ./game
 import ./haul
 import ./paint/chart
@@ -16,7 +17,7 @@ pub view Dawn() {
   live rides = game.tonight.star.clinging.rides
   live catches = game.tonight.food.catches
 
-  <section class="dawn" tabindex="-1" autofocus aria-label="Dawn">
+  <section class="dawn" tabindex="-1" autofocus aria-label="Dawn" on.mount={await early_clicks.ignore(element)}>
     <div class="sheet">
       <TrailChart/>
       <haul.Portrait catches={@catches}/>
