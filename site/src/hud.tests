@@ -1,0 +1,54 @@
+import test_tabs { BoundingBox, BrowserTab, css, open_tab, wait }
+
+with test_tabs
+
+// A night passes far sooner in a small window with few frames.
+fn begin_reef_38() -> BrowserTab {
+  tab = open_tab("/?reef=38")
+  tab.resize(320, 200)
+  tab.set_frame_rate(4)
+  tab.press("enter")
+  tab
+}
+
+// A box round the star's orange. The camera keeps the star a little left of the window's middle.
+fn find_star(tab: BrowserTab, width: Int, height: Int) -> BoundingBox {
+  step = max(width, height) / 110
+  var left = width, right = 0, top = height, bottom = 0
+  for y in height / 5..height by step {
+    for x in width / 4..width * 11 / 20 by step {
+      color = tab.color_at(css(".sea"), F64(x), F64(y))
+      if color.r < 200 or color.g > 200 or color.r < color.b + 100 { continue }
+      left = min(left, x - step)
+      right = max(right, x + step)
+      top = min(top, y - step)
+      bottom = max(bottom, y + step)
+    }
+  }
+
+  expect left < right
+  BoundingBox { x: F64(left), y: F64(top), width: F64(right - left), height: F64(bottom - top) }
+}
+
+// Each label is wholly in the window, and clear of the star and of the others.
+fn expect_all_in_sight(tab: BrowserTab, width: Int, height: Int) {
+  star = find_star(tab, width, height)
+  labels = tab.bounding_boxes(css(".surge, .ride, .pull, .hint"))
+  for label in labels {
+    expect not label.overlaps(star)
+    expect label.x >= 0.0 and label.x + label.width <= F64(width)
+    expect label.y >= 0.0 and label.y + label.height <= F64(height)
+    expect labels.count(other => other.overlaps(label)) == 1
+  }
+}
+
+test "on reef 38 at 1:14, a star on the sand is clear of Surge and the hint, either way up" {
+  set_time_limit(120s)
+  tab = begin_reef_38()
+  (width, height) = each((390, 664), (664, 390))
+  tab.resize(width, height)
+  wait(16500ms)
+  expect tab.is_visible("1:14") and tab.is_visible("Surge")
+  expect tab.has_text(css(".hint"), "A manta! Reach for it")
+  expect_all_in_sight(tab, width, height)
+}
