@@ -75,6 +75,9 @@ view Title() {
 }
 
 view HowToPlay() {
+  // New wording could move the buttons below just as the mouse reached for one.
+  var device = controls.device
+
   <ul class="how">
     <li>
       <Icon name={icons.wind}/>
@@ -84,9 +87,9 @@ view HowToPlay() {
       <Icon name={icons.anchor}/>
       <p>
         <b>"Curl to catch. "</b>
-        "Reach into a sea fan, then {controls.device.to_curl}. To let go, {controls.device.to_let_go}"
+        "Reach into a sea fan, then {@device.to_curl}. To let go, {@device.to_let_go}"
         // Until someone has steered, a player on the keys looks like one with a mouse.
-        if controls.device == :mouse { ", or hold the keys that point to it." } else { "." }
+        if @device == :mouse { ", or hold the keys that point to it." } else { "." }
       </p>
     </li>
     <li>
