@@ -43,6 +43,7 @@ Escape or P pauses, and so does leaving the window. M mutes, in a night or a pau
 - A manta carries the star for twelve seconds in a night, over any number of rides, sunrise included. The time left is shown, with a warning for the last two seconds. Then it shrugs off every grip, which isn't a tear, and nothing is caught for 0.6 seconds. It goes dark, and can't be caught again that night.
 - A full ride draws a loop that's taller than the open star. On reefs 1 to 20, the median night of a player who follows the hints has at least two mantas, four loops, and a tenth more food than without riding. Stopping at fans still pays.
 - A hint stays for at least a second and a half, unless sunrise replaces it. Curling to ease the pull is only advised when the meter is above 70%.
+- In a window of at least 360 by 640, either way up, "Surge", the ride's time, the meter and the hint never cover a curled star, or the disc of an open one. Each has a fixed place at the foot of the window. The camera keeps the star and the mark above them, and looks further into the sand if it has to.
 - Dawn's buttons ignore any tap or click that begins before dawn has been on show for a second, however late it's released, and with reduced motion too. The keyboard works them at once.
 - Dawn draws rides in a third color, and counts the mantas ridden and the seconds of riding. Its chart opens on the trail's start, with the sea filling at least two thirds of its height.
 
@@ -119,6 +120,7 @@ That proof stops at the call to the canvas, and rests on Stet's experimental mod
 - That the mark frees the star within a second. That's tried from three moments in each second of 18 nights, with a pointer, a sloppy pointer and the keys, at once and with a quarter of a second's delay. Page tests find the mark by its pixels, and steer for it.
 - That the page plays sixty ticks a second, and shows and saves the night's own figures.
 - The mouse, fingers, a stylus and the keys, mixes of which are compared with a plain model. Page tests cover all but the stylus.
+- That the labels keep their places, and stay clear of the star. Page tests compare their boxes with a curled star's pixels, in seven windows. Another test checks the camera on every tick of six nights, for the open star and the mark too.
 - That dawn ignores early presses, by a finger and by the mouse.
 - Pausing, the shortcuts, most of the hints, and what's saved.
 - The trail, and the rest of dawn. A test plays a whole night in the page, and compares the figures, the table, the trail and the pearls with its own tally of that night's events. Others check how the chart opens on a desktop and a phone, and drag it to the trail's end.

@@ -1,4 +1,5 @@
 import test_tabs { BrowserTab, becomes_true, css, open_tab, role, wait }
+import ./letting_go
 import ./sea/aim { Aim }
 import ./sea/night { Night }
 
@@ -152,9 +153,8 @@ test "starting over from a pause begins a whole night" {
 
 fn hint(tab: BrowserTab) -> Text { tab.texts(css(".hint")).join("") }
 
-// The star stays a little left of the middle of the window, so these are all well clear of it.
-fn point_downstream(tab: BrowserTab) { tab.point_at(css(".sea"), 620.0, 170.0) }
-fn point_upstream(tab: BrowserTab) { tab.point_at(css(".sea"), 10.0, 150.0) }
+// The star stays a little left of the middle of the window, so this is well clear of it.
+fn point_downstream(tab: BrowserTab) { tab.point_at(css(".sea"), 620.0, 160.0) }
 
 fn pull_percent(tab: BrowserTab) -> Int {
   tab.value(css("meter")).to_int() else panic("the meter has no value")
@@ -191,8 +191,7 @@ test "with a mouse, a player who follows the hints catches a fan, feeds and lets
   expect 0 < pull_percent(tab) < 40
   tab.pointer_up()
 
-  point_upstream(tab)
-  wait(2s)
+  letting_go.keep_on_mark(tab)
   expect tab.count(css(".pull")) == 0
 }
 

@@ -50,13 +50,24 @@
   color: var(--ink);
 }
 
+/* Each label has a place of its own, so none moves when another comes or goes. The camera keeps the
+   star above all of this box, whichever of them are on show. */
 .advice {
+  --hint-lines: 3;
+  --hint-row: minmax(calc(var(--hint-lines) * 1.45em + 0.8rem), auto);
+  --row: minmax(calc(1.45em + 0.8rem), auto);
   bottom: 0;
+  grid-template: "surge" var(--row) "ride" var(--row) "pull" var(--row) "hint" var(--hint-row);
   justify-items: center;
-  gap: 0.5rem;
+  align-items: center;
+  gap: 0.4rem;
+  font-size: 1rem;
 }
 
 .pull {
+  grid-area: pull;
+  max-width: 100%;
+  white-space: nowrap;
   display: flex;
   align-items: center;
   gap: 0.75rem;
@@ -67,19 +78,27 @@
 
 .pull meter {
   width: 9rem;
+  min-width: 0;
 }
 
 .hint, .surge, .ride {
+  grid-area: ride;
   margin: 0;
   padding: 0.4rem 1.1rem;
   border-radius: 1.2rem;
   background: var(--glass);
-  font-size: 1rem;
+  font-size: inherit;
   text-align: center;
   text-wrap: balance;
 }
 
+.hint {
+  grid-area: hint;
+  align-self: start;
+}
+
 .surge {
+  grid-area: surge;
   display: flex;
   align-items: center;
   gap: 0.5rem;
@@ -89,6 +108,7 @@
 }
 
 .ride {
+  grid-area: ride;
   color: var(--manta);
   font-weight: 600;
 }
@@ -96,6 +116,38 @@
 .ride.tiring {
   background: var(--manta);
   color: #04182c;
+}
+
+@media (min-width: 35rem) {
+  .advice {
+    --hint-lines: 2;
+    grid-template:
+      "surge pull ride" var(--row)
+      "hint hint hint" var(--hint-row)
+      / minmax(7em, 1fr) minmax(0, 17.5rem) minmax(15em, 1fr);
+  }
+
+  .surge {
+    justify-self: end;
+  }
+
+  .ride {
+    justify-self: start;
+    width: 15em;
+    padding-inline: 0.4rem;
+  }
+}
+
+@media (min-width: 56rem) {
+  .advice {
+    --hint-lines: 1;
+  }
+}
+
+@media (max-height: 480px) {
+  .advice {
+    font-size: 0.9rem;
+  }
 }
 
 @media (max-width: 480px) {

@@ -7,7 +7,7 @@ import ./sea/geometry { Vector, at }
 with test_tabs
 
 // A place on the mark, which is the only thing in the sea that's bright yellow. In this window the
-// star stays near (245, 195).
+// star stays near (245, 185).
 fn find_mark(tab: BrowserTab) -> Vector? {
   for y in 80..310 by 8 {
     for x in 130..360 by 8 {
@@ -41,7 +41,7 @@ fn hang_on_reef_31() -> BrowserTab {
 }
 
 // Moves the mouse to the mark in each frame, until the mark has gone.
-fn keep_on_mark(tab: BrowserTab) {
+pub fn keep_on_mark(tab: BrowserTab) {
   expect find_mark(tab) is not none
   for _ in 0..10 {
     steer(tab, :mouse, find_mark(tab) else return)
@@ -59,7 +59,7 @@ fn steer(tab: BrowserTab, device: Device, place: Vector) {
     :mouse => tab.point_at(css(".sea"), place.x, place.y)
     :touch => tab.finger_down(css(".sea"), place.x, place.y)
     :keys => {
-      way = (place - at(245.0, 195.0)).unit()
+      way = (place - at(245.0, 185.0)).unit()
       for (key, share) in [("left", -way.x), ("right", way.x), ("up", -way.y), ("down", way.y)] {
         if share > (pi / 8.0).sin() { tab.key_down(key) }
       }

@@ -1,10 +1,12 @@
 // The canvas that the night is played on, and the loop that runs it.
 import browser
+import page
 import ./controls
 import ./game
 import ./paint/camera { Camera }
 import ./paint/drawing { Pen }
 import ./paint/effects { Effects }
+import ./paint/framing { Framing }
 import ./paint/scene
 import ./sea/aim { Aim }
 import ./sea/autopilot
@@ -13,10 +15,7 @@ import ./sea/geometry { Vector, at }
 // A frame that takes longer than this slows the night, so that a stutter can't skip part of it.
 const longest_frame = 0.25
 
-// The camera closes on the star at this rate for each second.
-const camera_rate = 5.0
-
-data Stage { focus: Vector = Vector {}, effects: Effects = Effects(), ticks_shown: Int? = none }
+data Stage { framing: Framing = Framing(), effects: Effects = Effects(), ticks_shown: Int? = none }
 
 pub view Sea() {
   <canvas
@@ -65,14 +64,15 @@ fn is_moving() -> Bool {
 fn Stage.play(edit self, pen: Pen, size: Vector, seconds: F64) {
   // When a new night begins, the camera cuts to it.
   is_new_night = game.tonight.ticks < (@ticks_shown else Int.max_value())
-  if is_new_night { self = Stage { focus: wanted_focus(size) } }
+  if is_new_night { self = Stage { framing: framing.cut_to(wanted_focus(size), game.tonight) } }
 
-  aim = choose_aim(camera.looking_at(@focus, size))
+  labels_top = page.rect(".advice")?.y else size.y
+  aim = choose_aim(@framing.camera(game.tonight.star.position, size, labels_top))
   for event in game.advance(seconds, aim) { @effects.show(event) }
   @ticks_shown = game.tonight.ticks
-  @focus = wanted_focus(size).toward(@focus, (-camera_rate * seconds).exp())
+  @framing.follow(wanted_focus(size), game.tonight, seconds)
 
-  lens = camera.looking_at(@focus, size)
+  lens = @framing.camera(game.tonight.star.position, size, labels_top)
   @effects.advance(game.tonight, lens, seconds)
   scene.paint(pen, lens, game.tonight, game.spare_seconds, aim, @effects)
 }

@@ -14,7 +14,7 @@ pub fn scale_for(size: Vector) -> F64 {
   max((size.x * size.y).sqrt() / 1080.0, size.y / (lowest - highest))
 }
 
-// The camera never looks past the top or the bottom of the sea.
+// This stops at the top and the bottom of the sea.
 pub fn looking_at(focus: Vector, size: Vector) -> Camera {
   scale = scale_for(size)
   half_height = size.y / scale / 2.0
