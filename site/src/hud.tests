@@ -89,3 +89,44 @@ test "each label keeps its place while the others come and go" {
 
   expect places.size == 4
 }
+
+// A finger holds the star open downstream, where it catches the first of the food.
+fn steer_by_finger() -> BrowserTab {
+  tab = open_tab("/?reef=31")
+  tab.resize(390, 664)
+  tab.set_frame_rate(4)
+  tab.press("enter")
+  tab.finger_down(css(".sea"), 380.0, 330.0)
+  wait(1s)
+  tab
+}
+
+fn tap_with_second_finger(tab: BrowserTab, button: Str) {
+  tab.finger_down(button, 20.0, 20.0, finger: 2)
+  wait(250ms)
+  tab.finger_up(finger: 2)
+}
+
+test "a second finger switches the sound and pauses, and the first goes on steering" {
+  set_time_limit(120s)
+  undisturbed = steer_by_finger()
+  wait(6250ms)
+  eaten = undisturbed.texts(css(".eaten"))
+  expect eaten != ["0 eaten"]
+  undisturbed.close()
+
+  tab = steer_by_finger()
+  tap_with_second_finger(tab, "Turn sound off")
+  expect tab.is_visible("Turn sound on")
+  wait(6s)
+  expect tab.texts(css(".eaten")) == eaten
+  tap_with_second_finger(tab, "Pause")
+  tab.finger_up()
+  wait(1s)
+  expect tab.is_visible("Slack water")
+
+  tab.tap("Drift on")
+  tab.tap("Turn sound on")
+  wait(1s)
+  expect tab.is_visible("Turn sound off")
+}
