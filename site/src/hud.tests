@@ -130,3 +130,49 @@ test "a second finger switches the sound and pauses, and the first goes on steer
   wait(1s)
   expect tab.is_visible("Turn sound off")
 }
+
+type Press = tap | wobbly_tap | tap_as_another_lands | click | enter | slide_off | slide_on
+
+fn press(tab: BrowserTab, way: Press, button: Str) {
+  match way {
+    :click => return tab.click(button)
+    :enter => return tab.press_in(button, "enter")
+    :slide_on => tab.finger_down(css(".sea"), 200.0, 200.0, finger: 5)
+    else => tab.finger_down(button, 20.0, 20.0, finger: 5)
+  }
+
+  match way {
+    :wobbly_tap | :slide_on => tab.finger_move(button, 24.0, 26.0, finger: 5)
+    :slide_off => tab.finger_move(button, 20.0, 200.0, finger: 5)
+    :tap_as_another_lands => tab.finger_down(css(".sea"), 200.0, 200.0, finger: 6)
+    else => {}
+  }
+
+  tab.finger_up(finger: 5)
+  if way == :tap_as_another_lands { tab.finger_up(finger: 6) }
+}
+
+test "each button acts just once for a press that's on it, however many fingers are down" {
+  set_time_limit(120s)
+  tab = begin_reef_38()
+  tab.resize(390, 664)
+  others = each(0, 1, 2)
+  for way in Press.all {
+    acts = way is not (:slide_off | :slide_on)
+    for finger in 1..=others {
+      tab.finger_down(css(".sea"), 100.0 * F64(finger), 300.0, finger: finger)
+    }
+
+    sound = css(".tools button:first-child")
+    was_named = tab.name_of(sound)
+    press(tab, way, sound)
+    wait(500ms)
+    expect (way, tab.name_of(sound) != was_named) == (way, acts)
+
+    press(tab, way, "Pause")
+    for finger in 1..=others { tab.finger_up(finger: finger) }
+    wait(500ms)
+    expect (way, tab.is_visible("Slack water")) == (way, acts)
+    if acts { tab.tap("Drift on") }
+  }
+}
