@@ -23,7 +23,7 @@ It's a web page with no server, written in Stet and drawn on a 2D canvas. Stet's
 - **Ride.** A tip that curls while it touches a glowing manta grips that spot, and the manta tows you in loops through its cloud of food. Let go by the yellow mark, as on a fan. A rider slips off a fan when the pull meter is above 70%, and stays on the manta if the grips there can bear the pull alone.
 - **Brace.** Open arms pull hard. A surge comes every 18 seconds, after two seconds' warning, and tears an open star loose.
 
-A pressed mouse button always curls the star. Otherwise held keys come before fingers, and fingers before the mouse. Of several fingers, the newest aims.
+A pressed mouse button always curls the star. Otherwise held keys come before fingers, and fingers before the mouse. Of several fingers, the newest aims. Pause and the sound button act once for a tap, whatever other fingers are down, and that tap doesn't steer.
 
 Escape or P pauses, and so does leaving the window. M mutes, in a night or a pause. `?reef=123` picks one of 9,999 reefs. The browser keeps your best score, which is one figure for all reefs, and whether the sound is off.
 
@@ -122,7 +122,7 @@ That proof stops at the call to the canvas, and rests on Stet's experimental mod
 - The mouse, fingers, a stylus and the keys, mixes of which are compared with a plain model. Page tests cover all but the stylus.
 - That the labels keep their places, and stay clear of the star. Page tests compare their boxes with a curled star's pixels, in seven windows. Another test checks the camera on every tick of six nights, for the open star and the mark too.
 - That dawn ignores early presses, by a finger and by the mouse.
-- Pausing, the shortcuts, most of the hints, and what's saved.
+- Pausing, the two buttons with other fingers down, the shortcuts, most of the hints, and what's saved.
 - The trail, and the rest of dawn. A test plays a whole night in the page, and compares the figures, the table, the trail and the pearls with its own tally of that night's events. Others check how the chart opens on a desktop and a phone, and drag it to the trail's end.
 
 Nothing checks the sound, the ripples, the scenery, the arrows or how a manta is painted.

@@ -97,6 +97,6 @@ pub fn Hands.release_all(edit self) {
 }
 
 // A stylus may not be able to hover, so it steers as a finger does.
-fn is_finger(event: PointerEvent) -> Bool { event.touch or event.pen }
+pub fn is_finger(event: PointerEvent) -> Bool { event.touch or event.pen }
 
 fn pixel_of(event: PointerEvent) -> Vector { at(event.client_x, event.client_y) }

@@ -48,6 +48,13 @@
   width: 2.6rem;
   height: 2.6rem;
   color: var(--ink);
+  /* The browser would otherwise take this finger and the steering one for a pinch. */
+  touch-action: none;
+}
+
+/* A touch has to end on the button, since the icon that it began on may have been replaced. */
+.tools :global(svg) {
+  pointer-events: none;
 }
 
 /* Each label has a place of its own, so none moves when another comes or goes. The camera keeps the

@@ -2,7 +2,7 @@
 import icons { Icon }
 import ./controls
 import ./game
-import ./hands { Device }
+import ./hands { Device, is_finger }
 import ./saved
 import ./sea/advice { Advice }
 import ./sea/night { night_seconds }
@@ -27,16 +27,13 @@ pub view Hud() {
       <p role="timer">"{@seconds_left / 60}:{(@seconds_left % 60).zero_pad(2)}"</p>
     </div>
     <div class="tools">
-      <button
-        class="icon ghost"
-        aria-label={if saved.is_muted { "Turn sound on" } else { "Turn sound off" }}
-        on.click={saved.set_muted(not saved.is_muted)}
+      <Tool
+        label={if saved.is_muted { "Turn sound on" } else { "Turn sound off" }}
+        on.use={saved.set_muted(not saved.is_muted)}
       >
         <Icon name={if saved.is_muted { icons.volume_x } else { icons.volume_2 }}/>
-      </button>
-      <button class="icon ghost" aria-label="Pause" on.click={game.pause()}>
-        <Icon name={icons.pause}/>
-      </button>
+      </Tool>
+      <Tool label="Pause" on.use={game.pause()}><Icon name={icons.pause}/></Tool>
     </div>
   </header>
   <footer class="advice">
@@ -45,6 +42,23 @@ pub view Hud() {
     <Pull/>
     <p class="hint" role="status">{wording(game.shown_hint.advice, controls.device)}</p>
   </footer>
+}
+
+// A browser sends no click for a tap while another finger is down, so this acts as a finger lifts.
+// A lone tap's click is canceled, or it could land on whatever the button has just opened.
+view Tool(label: Str, children: view(), on.use) {
+  <button
+    class="icon ghost"
+    aria-label={label}
+    on.click={if not is_finger(event) { on.use() }}
+    on.pointerup={
+      is_inside = 0.0 <= event.x <= event.width and 0.0 <= event.y <= event.height
+      if is_finger(event) and is_inside { on.use() }
+    }
+    on.touchend={event.prevent_default()}
+  >
+    children()
+  </button>
 }
 
 // How much longer the manta will carry the star, in seconds that are rounded up.
