@@ -128,6 +128,25 @@ try {
   }
 
   assert.deepEqual(seen, ["open", "curled", "curled", "curled", "open", "open"]);
+
+  // Every button is pressed and released with every mix of the others held. They're pressed on the
+  // sea, and released there, over Pause or outside the window.
+  const names = Object.keys(bits);
+  const orders = names.flatMap((_, first) => {
+    const order = [...names.slice(first), ...names.slice(0, first)];
+    return [order, order.toReversed()];
+  });
+  for (const order of orders) {
+    for (const [x, y] of [[20, 90], [605, 30], [-40, 90]]) {
+      await beginNight();
+      for (const [step, button] of [...order, ...order].entries()) {
+        if (step === order.length) await moveTo(x, y);
+        await toggle(button);
+        const story = `step ${step + 1} of ${order} twice, released at ${x}, ${y}`;
+        assert.equal(await starIs(), buttons & bits.left ? "curled" : "open", story);
+      }
+    }
+  }
 } finally {
   sessionId = undefined;
   await send("Browser.close").catch(() => {});
