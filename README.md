@@ -5,7 +5,7 @@ Tumble a basket star down a current for one ninety-second night. Unfurl its bran
 It's a web page with no server, written in Stet and drawn on a 2D canvas. Stet's pages are experimental, and this one has only been tried in Chromium.
 
     stet run --watch    # serves it at http://127.0.0.1:8080, and needs Node 22.15 or later
-    stet test           # the page tests need Chromium
+    stet test --scripts # the page tests and the script need Chromium
     stet prove
     stet release        # writes the site to site/dist
 
@@ -23,7 +23,7 @@ It's a web page with no server, written in Stet and drawn on a 2D canvas. Stet's
 - **Ride.** A tip that curls while it touches a glowing manta grips that spot, and the manta tows you in loops through its cloud of food. Let go by the yellow mark, as on a fan. A rider slips off a fan when the pull meter is above 70%, and stays on the manta if the grips there can bear the pull alone.
 - **Brace.** Open arms pull hard. A surge comes every 18 seconds, after two seconds' warning, and tears an open star loose.
 
-A pressed mouse button always curls the star. Otherwise held keys come before fingers, and fingers before the mouse. Of several fingers, the newest aims. Pause and the sound button act once for a tap, whatever other fingers are down, and that tap doesn't steer.
+The mouse curls the star for as long as its left button is held on the sea, whatever its other buttons do, and that outranks the keys. Otherwise held keys come before fingers, and fingers before the mouse. Of several fingers, the newest aims. Pause and the sound button act once for a tap, whatever other fingers are down, and that tap doesn't steer.
 
 Escape or P pauses, and so does leaving the window. M mutes, in a night or a pause. `?reef=123` picks one of 9,999 reefs. The browser keeps your best score, which is one figure for all reefs, and whether the sound is off.
 
@@ -119,7 +119,7 @@ That proof stops at the call to the canvas, and rests on Stet's experimental mod
 - That riding is worth it, for a scripted player who follows the hints with a pointer, and one with keys. Their median nights have three mantas and at least four loops. They have 23% more food than with every manta tired with a pointer, and 14% with keys. They eat 7% and 3% more than if they rode but never stopped at a fan.
 - That the mark frees the star within a second. That's tried from three moments in each second of 18 nights, with a pointer, a sloppy pointer and the keys, at once and with a quarter of a second's delay. Page tests find the mark by its pixels, and steer for it.
 - That the page plays sixty ticks a second, and shows and saves the night's own figures.
-- The mouse, fingers, a stylus and the keys, mixes of which are compared with a plain model. Page tests cover all but the stylus.
+- The mouse, fingers, a stylus and the keys, mixes of which are compared with a plain model. Page tests cover all but the stylus, and a script in test/ presses the mouse's three buttons in every order.
 - That the labels keep their places, and stay clear of the star. Page tests compare their boxes with a curled star's pixels, in seven windows. Another test checks the camera on every tick of six nights, for the open star and the mark too.
 - That dawn ignores early presses, by a finger and by the mouse.
 - Pausing, the two buttons with other fingers down, the shortcuts, most of the hints, and what's saved.

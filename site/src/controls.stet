@@ -1,4 +1,5 @@
 // Follows the page's pointer and key events.
+import browser
 import ./hands { Device, Hands }
 import ./sea/aim { Aim }
 import ./sea/geometry { Vector }
@@ -13,6 +14,11 @@ pub fn aim_from(star: Vector, scale: F64) -> Aim { @player.aim_from(star, scale)
 pub fn move_pointer(event: PointerEvent) { @player.move_pointer(event) }
 pub fn press(event: PointerEvent) { @player.press(event) }
 pub fn lift(event: PointerEvent) { @player.lift(event) }
+
+pub fn drag(event: PointerEvent) {
+  mouse = browser.event_of(event.handle)?.as<MouseEvent>() else return
+  @player.drag(event, mouse.buttons % 2 == 1)
+}
 
 pub fn key_down(event: KeyEvent) {
   if event.ctrl or event.meta or event.alt { return }

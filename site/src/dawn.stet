@@ -17,7 +17,13 @@ pub view Dawn() {
   live rides = game.tonight.star.clinging.rides
   live catches = game.tonight.food.catches
 
-  <section class="dawn" tabindex="-1" autofocus aria-label="Dawn" on.mount={await early_clicks.ignore(element)}>
+  <section
+    class="dawn"
+    tabindex="-1"
+    autofocus
+    aria-label="Dawn"
+    on.mount={await early_clicks.ignore(element)}
+  >
     <div class="sheet">
       <TrailChart/>
       <haul.Portrait catches={@catches}/>

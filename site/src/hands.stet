@@ -4,8 +4,8 @@ import ./sea/aim { Aim }
 import ./sea/geometry { Vector, at }
 
 // What the player last steered with, so that advice can name the right gesture.
-pub table Device | to_curl: Str | to_let_go: Str {
-  mouse          | "press and hold" | "point at the yellow mark"
+pub table Device | to_curl: Str       | to_let_go: Str {
+  mouse          | "press and hold"   | "point at the yellow mark"
   touch          | "lift your finger" | "hold a finger on the yellow mark"
   keys           | "release the keys" | "hold the keys that point to the yellow mark"
 }
@@ -69,6 +69,13 @@ pub fn Hands.press(edit self, event: PointerEvent) {
     if event.button == 0 { @is_pressed = true }
     @move_pointer(event)
   }
+}
+
+// A browser only reports a press for the mouse's first button down, and a lift for its last one up.
+// Any change in between comes as a move that names its button.
+pub fn Hands.drag(edit self, event: PointerEvent, is_left_down: Bool) {
+  if event.button == 0 and not is_finger(event) { @is_pressed = is_left_down }
+  @move_pointer(event)
 }
 
 pub fn Hands.lift(edit self, event: PointerEvent) {

@@ -9,13 +9,16 @@ type Gesture =
   | move_mouse(x: i8)
   | press_button
   | release_button
+  | toggle_right_button
   | press_up
   | release_up
 
 // The star is at the origin, and every place here is well below it.
 fn place(x: i8) -> Vector { at(F64(x), 300.0) }
 
-fn mouse_at(x: i8) -> PointerEvent { PointerEvent { client_x: F64(x), client_y: 300.0, id: 1 } }
+fn mouse_at(x: i8, button: Int = 0) -> PointerEvent {
+  PointerEvent { client_x: F64(x), client_y: 300.0, id: 1, button }
+}
 
 fn touch_at(toucher: Toucher, x: i8) -> PointerEvent {
   is_stylus = toucher == :stylus
@@ -27,6 +30,7 @@ test "whatever else comes and goes, the star obeys what the player is still hold
 ) {
   var hands = Hands(:mouse), down = List<(Toucher, i8)>()
   var mouse_x: i8 = 0, is_button_held = false, is_up_held = false, is_mouse_aiming = false
+  var is_right_held = false
   for gesture in gestures {
     is_mouse_free = down.is_empty() and not is_up_held
     match gesture {
@@ -38,7 +42,7 @@ test "whatever else comes and goes, the star obeys what the player is still hold
       }
       // A stylus also slides while it's hovering.
       :slide(toucher, x) => {
-        hands.move_pointer(touch_at(toucher, x))
+        hands.drag(touch_at(toucher, x), down.any(it => it.0 == toucher))
         down = down.map(it => if it.0 == toucher { (toucher, x) } else { it })
       }
       :lift(toucher) => {
@@ -46,18 +50,42 @@ test "whatever else comes and goes, the star obeys what the player is still hold
         down.retain(it => it.0 != toucher)
       }
       :move_mouse(x) => {
-        hands.move_pointer(mouse_at(x))
+        hands.drag(mouse_at(x, button: -1), is_button_held)
         mouse_x = x
         is_mouse_aiming = is_mouse_free
       }
       :press_button => {
-        hands.press(mouse_at(mouse_x))
+        if is_right_held {
+          hands.drag(mouse_at(mouse_x), true)
+        } else {
+          hands.press(mouse_at(mouse_x))
+        }
+
         is_button_held = true
         is_mouse_aiming = is_mouse_free
       }
       :release_button => {
-        hands.lift(mouse_at(mouse_x))
+        if is_right_held {
+          hands.drag(mouse_at(mouse_x), false)
+          is_mouse_aiming = is_mouse_free
+        } else {
+          hands.lift(mouse_at(mouse_x))
+        }
+
         is_button_held = false
+      }
+      :toggle_right_button => {
+        event = mouse_at(mouse_x, button: 2)
+        is_right_held = not is_right_held
+        if is_button_held {
+          hands.drag(event, true)
+        } else if is_right_held {
+          hands.press(event)
+        } else {
+          hands.lift(event)
+        }
+
+        if is_button_held or is_right_held { is_mouse_aiming = is_mouse_free }
       }
       :press_up => {
         expect hands.key_down("ArrowUp")

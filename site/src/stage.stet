@@ -25,7 +25,7 @@ pub view Sea() {
     aria-label="A basket star adrift over a reef at night"
     on.mount={await animate(element)}
     on.pointerdown={controls.press(event)}
-    on.pointermove={controls.move_pointer(event)}
+    on.pointermove={controls.drag(event)}
     on.pointerup={controls.lift(event)}
     on.contextmenu={event.prevent_default()}
     on.pointercancel={controls.lift(event)}
@@ -64,7 +64,9 @@ fn is_moving() -> Bool {
 fn Stage.play(edit self, pen: Pen, size: Vector, seconds: F64) {
   // When a new night begins, the camera cuts to it.
   is_new_night = game.tonight.ticks < (@ticks_shown else Int.max_value())
-  if is_new_night { self = Stage { framing: framing.cut_to(wanted_focus(size), game.tonight) } }
+  if is_new_night {
+    self = Stage { framing: framing.cut_to(wanted_focus(size), game.tonight) }
+  }
 
   labels_top = page.rect(".advice")?.y else size.y
   aim = choose_aim(@framing.camera(game.tonight.star.position, size, labels_top))
