@@ -27,6 +27,10 @@ The mouse curls the star for as long as its left button is held on the sea, what
 
 Escape or P pauses, and so does leaving the window. M mutes, in a night or a pause. `?reef=123` picks one of 9,999 reefs. The browser keeps your best score, which is one figure for all reefs, and whether the sound is off.
 
+There are two known limits:
+- P and M go by their letters and not their places, so they do nothing on a layout without those letters, such as Russian. Escape and the buttons still work.
+- Dawn isn't made for forced colors, in which it loses its background, its bars and its key's colors.
+
 ## Letting go
 
 - Whenever the star holds anything before sunrise, the sea shows one yellow mark, labeled "Let go". Keeping the mouse or a finger on it, or holding the keys that point nearest to it, frees the star within a second, from a fan, a manta or both.
@@ -34,7 +38,7 @@ Escape or P pauses, and so does leaving the window. M mutes, in a night or a pau
 - A star that stays open as it drifts on through a fan can catch it again after 0.6 seconds, and the mark then comes back. One that curls as soon as it's free drops clear.
 - The title, the pause and the hints say how to let go in terms of what the player last steered with. For a mouse, the title and the pause name the keys too.
 
-## Mantas, hints and dawn
+## Mantas, labels and dawn
 
 - A reef has a manta for every three tall fans, and the first comes before the third fan. Each swims its own circuit, near a tall fan and through its own cloud of ordinary morsels. Where it is depends only on the reef's number and the night's time. It stays in the water, and never pushes the star.
 - Grips on a manta are like any others. They count toward the six, share the pull, tear, and open when pointed at. The star may hold a fan and a manta together, and a tip that touches both takes the manta. Tips light up whenever curling would catch a manta.

@@ -239,6 +239,9 @@ test "dawn neither counts nor marks a slip as a tear" {
   expected = night_with_right_held(7)
   tab = play_with_right_held(expected)
   expect_figures(tab, expected)
+  expect tab.texts(css("h1")) == ["741 morsels eaten"]
+  figures = tab.texts(css(".figures dd"))
+  expect figures[0] == "51.9 m" and figures[4] == "7"
   expect expected.night.trail.tears.all(point => is_marked_torn(tab, expected.night, point))
   expect expected.slips.map(point => is_marked_torn(tab, expected.night, point)) == [false, false]
 }
