@@ -1,20 +1,12 @@
 import test_tabs { BrowserTab, becomes_true, css, open_tab, role, wait }
-import ./letting_go
+import ./page_tools {
+  Area, begin_night, begin_with_right_held, curl_into_first_fan, find_star, hint, hurry_to_dawn,
+  keep_on_mark, open_title, point_downstream, pull_percent, time_left, wait_for_hint,
+}
 import ./sea/aim { Aim }
 import ./sea/night { Night }
 
 with test_tabs
-
-// A small window and few frames keep a test quick, and change nothing about the night.
-fn begin_night() -> BrowserTab {
-  tab = open_tab("/?reef=1")
-  tab.resize(640, 400)
-  tab.set_frame_rate(10)
-  tab.click("Begin the night")
-  tab
-}
-
-fn time_left(tab: BrowserTab) -> Text { tab.texts(role(:timer)).join("") }
 
 test "the page opens on dark blue water, and the night waits for the player" {
   set_time_limit(120s)
@@ -30,19 +22,9 @@ test "the page opens on dark blue water, and the night waits for the player" {
   expect time_left(tab) == "1:28"
 }
 
-// Looks for the star's orange along an upright line, where the camera puts it in a 640 by 400
-// window.
-fn is_star_at(tab: BrowserTab, x: F64) -> Bool {
-  List.filled_by(25, step => 150.0 + 4.0 * F64(step)).any(y => {
-    color = tab.color_at(css(".sea"), x, y)
-    color.r > 200 and color.r > color.b + 100
-  })
-}
-
 test "however a night begins, the star is in sight from its first frames" {
   set_time_limit(5m)
-  tab = open_tab("/")
-  tab.resize(640, 400)
+  tab = open_title("/", :small)
   tab.set_frame_rate(4)
   way = each("begun", "started over", "replayed behind the title")
   if way == "replayed behind the title" { wait(67750ms) } else { tab.press("enter") }
@@ -53,15 +35,17 @@ test "however a night begins, the star is in sight from its first frames" {
     tab.click("Start over")
   }
 
+  // This looks along an upright line, where the camera should have put the star.
+  x = if way == "replayed behind the title" { 461 } else { 245 }
   for _ in 0..2 {
     wait(250ms)
-    expect is_star_at(tab, if way == "replayed behind the title" { 461.0 } else { 245.0 })
+    expect find_star(tab, Area { left: x, right: x + 1, top: 150, bottom: 250 }, 4) is not none
   }
 }
 
 test "a pause stops the clock until the player drifts on" {
   set_time_limit(120s)
-  tab = begin_night()
+  tab = begin_night(1, :small)
   wait(1500ms)
   match each("button", "escape", "p", "hidden") {
     "button" => tab.click("Pause")
@@ -81,7 +65,7 @@ test "a pause stops the clock until the player drifts on" {
 
 test "holding Escape pauses the night, and leaves it paused" {
   set_time_limit(120s)
-  tab = begin_night()
+  tab = begin_night(1, :small)
   tab.key_down("escape")
   tab.key_repeat("escape")
   expect tab.is_visible("Slack water")
@@ -94,7 +78,7 @@ fn switches(tab: BrowserTab) -> (Bool, Bool) {
 
 test "each shortcut does its job once, however long it's held, in a night and in a pause" {
   set_time_limit(120s)
-  tab = begin_night()
+  tab = begin_night(1, :small)
   for (key, expected) in [
     ("m", (false, true)),
     ("p", (true, true)),
@@ -115,7 +99,7 @@ test "each shortcut does its job once, however long it's held, in a night and in
 
 test "a paused sea is still there after the window moves to a sharper screen" {
   set_time_limit(120s)
-  tab = begin_night()
+  tab = begin_night(1, :small)
   wait(1s)
   tab.press("p")
   tab.resize(640, 400, pixel_ratio: 2.0)
@@ -144,40 +128,17 @@ test "a sea that's standing still fills the window, however its size or sharpnes
 
 test "starting over from a pause begins a whole night" {
   set_time_limit(120s)
-  tab = begin_night()
+  tab = begin_night(1, :small)
   wait(3s)
   tab.click("Pause")
   tab.click("Start over")
   expect time_left(tab) == "1:30" and not tab.is_visible("Slack water")
 }
 
-fn hint(tab: BrowserTab) -> Text { tab.texts(css(".hint")).join("") }
-
-// The star stays a little left of the middle of the window, so this is well clear of it.
-fn point_downstream(tab: BrowserTab) { tab.point_at(css(".sea"), 620.0, 160.0) }
-
-fn pull_percent(tab: BrowserTab) -> Int {
-  tab.value(css("meter")).to_int() else panic("the meter has no value")
-}
-
-fn wait_for_hint(tab: BrowserTab, start: Str) {
-  expect becomes_true(12s, () => hint(tab).starts_with(start))
-}
-
-// This leaves the window as narrow as a phone's, which makes the night pass sooner.
-fn wait_for_dawn(tab: BrowserTab) {
-  tab.resize(320, 200)
-  tab.set_frame_rate(4)
-  wait(96s)
-}
-
 test "with a mouse, a player who follows the hints catches a fan, feeds and lets go" {
   set_time_limit(120s)
-  tab = begin_night()
-  point_downstream(tab)
-  wait_for_hint(tab, "When your tips light up, press and hold")
-  wait(1500ms)
-  tab.pointer_down()
+  tab = begin_night(1, :small)
+  curl_into_first_fan(tab)
   wait(1s)
   tab.pointer_up()
   wait(3s)
@@ -191,19 +152,16 @@ test "with a mouse, a player who follows the hints catches a fan, feeds and lets
   expect 0 < pull_percent(tab) < 40
   tab.pointer_up()
 
-  letting_go.keep_on_mark(tab)
+  keep_on_mark(tab)
   expect tab.count(css(".pull")) == 0
 }
 
 test "on a phone, dawn shows the trail of a star that never left its first fan" {
   set_time_limit(5m)
-  tab = begin_night()
-  point_downstream(tab)
-  wait_for_hint(tab, "When your tips light up")
-  wait(1500ms)
-  tab.pointer_down()
+  tab = begin_night(1, :small)
+  curl_into_first_fan(tab)
   wait(1s)
-  wait_for_dawn(tab)
+  hurry_to_dawn(tab)
   tab.pointer_up()
 
   // So short a trail is drawn in the middle of the chart, and may be at any depth.
@@ -220,7 +178,8 @@ test "on a phone, dawn shows the trail of a star that never left its first fan" 
 
 test "with a finger, lifting it catches the fan, and so does an interrupted touch" {
   set_time_limit(120s)
-  tab = begin_night()
+  tab = begin_night(1, :small)
+  point_downstream(tab)  // The finger has to take over from a resting mouse.
   tab.finger_down(css(".sea"), 620.0, 170.0)
   wait_for_hint(tab, "When your tips light up, lift your finger")
   wait(1500ms)
@@ -231,7 +190,7 @@ test "with a finger, lifting it catches the fan, and so does an interrupted touc
 
 test "a finger goes on steering after a second one has brushed the screen" {
   set_time_limit(120s)
-  tab = begin_night()
+  tab = begin_night(1, :small)
   tab.finger_down(css(".sea"), 300.0, 70.0)
   tab.finger_down(css(".sea"), 500.0, 200.0, finger: 2)
   tab.finger_up(finger: 2)
@@ -241,7 +200,8 @@ test "a finger goes on steering after a second one has brushed the screen" {
 
 test "with keys, a star sinks while none is held, and climbs while Up is" {
   set_time_limit(120s)
-  tab = begin_night()
+  tab = begin_night(1, :small)
+  point_downstream(tab)  // The keys have to take over from a resting mouse.
   tab.press("left")
   expect hint(tab) == "Hold an arrow key, and that side opens."
   wait_for_hint(tab, "Open upward to climb")
@@ -252,7 +212,7 @@ test "with keys, a star sinks while none is held, and climbs while Up is" {
 
 test "a key that's let go during a pause doesn't stay held" {
   set_time_limit(120s)
-  tab = begin_night()
+  tab = begin_night(1, :small)
   tab.key_down("up")
   tab.hide()
   tab.show()
@@ -262,9 +222,9 @@ test "a key that's let go during a pause doesn't stay held" {
 
 test "a key that's let go in another window at dawn doesn't steer the next night" {
   set_time_limit(5m)
-  tab = begin_night()
+  tab = begin_night(1, :small)
   tab.key_down("down")
-  wait_for_dawn(tab)
+  hurry_to_dawn(tab)
   tab.hide()
   tab.show()
   tab.resize(640, 400)
@@ -275,8 +235,7 @@ test "a key that's let go in another window at dawn doesn't steer the next night
 
 test "whatever is held when the window is left is let go, on any screen" {
   set_time_limit(5m)
-  tab = open_tab("/?reef=1")
-  tab.resize(640, 400)
+  tab = open_title("/?reef=1", :small)
   tab.set_frame_rate(4)
   screen = each("title", "night", "pause", "dawn")
   if screen != "title" {
@@ -288,7 +247,7 @@ test "whatever is held when the window is left is let go, on any screen" {
   tab.pointer_down()
   tab.key_down("down")
   if screen == "pause" { tab.press("p") }
-  if screen == "dawn" { wait_for_dawn(tab) }
+  if screen == "dawn" { hurry_to_dawn(tab) }
   tab.hide()
   tab.show()
   tab.resize(640, 400)
@@ -302,7 +261,7 @@ test "whatever is held when the window is left is let go, on any screen" {
 
 test "the sound stays off after a reload, until M turns it on" {
   set_time_limit(120s)
-  tab = begin_night()
+  tab = begin_night(1, :small)
   tab.click("Turn sound off")
   tab.reload()
   tab.click("Begin the night")
@@ -313,12 +272,12 @@ test "the sound stays off after a reload, until M turns it on" {
 
 test "the page survives whatever is clicked and pressed" {
   set_time_limit(120s)
-  begin_night().run_random_steps(25)
+  begin_night(1, :small).run_random_steps(25)
 }
 
 test "a surge is announced, and then passes" {
   set_time_limit(120s)
-  tab = begin_night()
+  tab = begin_night(1, :small)
   tab.set_frame_rate(4)
   wait(11s)
   expect not tab.is_visible("Surge")
@@ -330,11 +289,8 @@ test "a surge is announced, and then passes" {
 
 test "the hint to ease the pull is gone two seconds after the meter falls, though the surge isn't" {
   set_time_limit(120s)
-  tab = begin_night()
-  point_downstream(tab)
-  wait_for_hint(tab, "When your tips light up")
-  wait(1500ms)
-  tab.pointer_down()
+  tab = begin_night(1, :small)
+  curl_into_first_fan(tab)
   wait(7s)
   tab.pointer_up()
   wait_for_hint(tab, "To ease the pull, press and hold")
@@ -348,10 +304,7 @@ test "the hint to ease the pull is gone two seconds after the meter falls, thoug
 
 test "over a whole night, only sunrise cuts a hint shorter than a second and a half" {
   set_time_limit(5m)
-  tab = begin_night()
-  tab.resize(320, 200)
-  tab.set_frame_rate(4)
-  tab.key_down("right")
+  tab = begin_with_right_held(1, :tiny)
   var shown = hint(tab), frames = 0, changes = 0
   while not shown.starts_with("The sun is rising") {
     wait(250ms)
@@ -371,9 +324,7 @@ test "over a whole night, only sunrise cuts a hint shorter than a second and a h
 test "a ride shows its time left, and warns for the last two seconds, whatever pauses it has" {
   set_time_limit(5m)
   var model = Night(38), shown = List<Text>()
-  tab = open_tab("/?reef=38")
-  tab.resize(320, 200)
-  tab.set_frame_rate(4)
+  tab = open_title("/?reef=38", :tiny)
   expect tab.has_text(css(".how"), "Ride a manta.")
   tab.press("enter")
   tab.key_down("right")
@@ -414,11 +365,7 @@ test "when a rider slips off a fan, the meter is left with the manta's grips, an
 
   on_manta = held.all.count(grip => grip.hold is :spot(_, _))
   expect 1 < on_manta < held.all.size
-  tab = open_tab("/?reef=7")
-  tab.resize(320, 200)
-  tab.set_frame_rate(4)
-  tab.press("enter")
-  tab.key_down("right")
+  tab = begin_with_right_held(7, :tiny)
   wait(Duration.from_ms(model.ticks * 1000 / 60 - 1000))
   tab.set_frame_rate(60)
   expect becomes_true(2s, () => tab.texts(css(".pull")) == ["Pull on {held.all.size} grips"])

@@ -1,5 +1,6 @@
-import test_tabs { BrowserTab, css, open_tab, role, wait }
+import test_tabs { BrowserTab, css, role, wait }
 import ./numerals
+import ./page_tools { begin_with_right_held, open_title, time_left }
 import ./paint/portrait
 import ./rules/branches { arm_of, name_of }
 import ./sea/aim { Aim }
@@ -53,18 +54,8 @@ fn night_with_right_held(seed: Seed) -> Expected {
   expected
 }
 
-// A whole night passes far sooner in a small window with few frames.
-fn open_small_tab(address: Str) -> BrowserTab {
-  tab = open_tab(address)
-  tab.resize(320, 200)
-  tab.set_frame_rate(4)
-  tab
-}
-
 fn play_with_right_held(expected: Expected) -> BrowserTab {
-  tab = open_small_tab("/?reef={expected.night.reef.seed}")
-  tab.press("enter")
-  tab.key_down("right")
+  tab = begin_with_right_held(expected.night.reef.seed, :tiny)
   wait(93s)
   expect tab.texts(css(".eaten")) == ["{expected.catches.sum()} eaten"]
   wait(2s)
@@ -217,7 +208,7 @@ test "dawn shows the night that was played, and the next night starts afresh" {
   expect tab.is_visible("Link copied.") and (tab.copied() else "").ends_with("/?reef=216")
 
   tab.click("Same reef again")
-  expect tab.texts(role(:timer)) == ["1:30"] and tab.texts(css(".eaten")) == ["0 eaten"]
+  expect time_left(tab) == "1:30" and tab.texts(css(".eaten")) == ["0 eaten"]
   tab.reload()
   expect tab.is_visible("Your best night: {expected.catches.sum()} morsels")
 }
@@ -248,7 +239,7 @@ test "dawn neither counts nor marks a slip as a tear" {
 
 test "a night with nothing caught still has its dawn, which leaves the best score alone" {
   set_time_limit(5m)
-  tab = open_small_tab("/?reef=nonsense")
+  tab = open_title("/?reef=nonsense", :tiny)
   tab.store(:local, "basket-star", `{"best": 12}`)
   tab.press("enter")
   wait(97s)
@@ -259,7 +250,7 @@ test "a night with nothing caught still has its dawn, which leaves the best scor
   expect not tab.overflows_horizontally(css(".dawn"))
 
   tab.click("Drift a new reef")
-  expect tab.texts(role(:timer)) == ["1:30"]
+  expect time_left(tab) == "1:30"
 }
 
 fn is_in_frame(tab: BrowserTab, night: Night, point: Vector) -> Bool {
@@ -272,10 +263,7 @@ fn is_in_frame(tab: BrowserTab, night: Night, point: Vector) -> Bool {
 test "a long night's chart opens on its start, is mostly sea, and can be dragged to its end" {
   set_time_limit(5m)
   night = night_with_right_held(7).night
-  tab = open_small_tab("/?reef=7")
-  tab.store(:local, "basket-star", `{"best": 800, "is_muted": false}`)
-  tab.press("enter")
-  tab.key_down("right")
+  tab = begin_with_right_held(7, :tiny, saved: `{"best": 800, "is_muted": false}`)
   wait(93s)
   tab.key_up("right")
   (width, height) = each((1280, 720), (390, 800))

@@ -1,17 +1,14 @@
 // A press that was meant to steer mustn't close dawn.
-import test_tabs { BoundingBox, BrowserTab, css, open_tab, wait }
+import test_tabs { BoundingBox, BrowserTab, css, wait }
+import ./page_tools { begin_night, time_left, use_screen }
 
 with test_tabs
 
-// Plays reef 38 on a phone until half a second before dawn. A whole night passes far sooner in a
-// small window with few frames.
+// Plays reef 38 until half a second before dawn, and then goes on in short frames, on a phone.
 fn just_before_dawn() -> BrowserTab {
-  tab = open_tab("/?reef=38")
-  tab.resize(320, 200)
-  tab.set_frame_rate(4)
-  tab.press("enter")
+  tab = begin_night(38, :tiny)
   wait(93500ms)
-  tab.resize(390, 664)
+  use_screen(tab, :phone)
   tab.set_frame_rate(50)
   expect not is_dawn(tab)
   tab
@@ -19,7 +16,7 @@ fn just_before_dawn() -> BrowserTab {
 
 fn is_dawn(tab: BrowserTab) -> Bool { tab.count(css(".dawn")) == 1 }
 
-fn wait_for_dawn(tab: BrowserTab) {
+fn wait_for_dawns_first_frame(tab: BrowserTab) {
   for _ in 0..100 {
     if is_dawn(tab) { return }
     wait(20ms)
@@ -31,7 +28,7 @@ fn wait_for_dawn(tab: BrowserTab) {
 test "dawn stays for a tap at 0.2 seconds and a touch from 0.8 to 1.2, but not a tap at 1.5" {
   set_time_limit(5m)
   tab = just_before_dawn()
-  wait_for_dawn(tab)
+  wait_for_dawns_first_frame(tab)
   wait(200ms)
   tab.tap("Drift a new reef")
   expect is_dawn(tab)
@@ -42,7 +39,7 @@ test "dawn stays for a tap at 0.2 seconds and a touch from 0.8 to 1.2, but not a
   expect is_dawn(tab)
   wait(300ms)
   tab.tap("Drift a new reef")
-  expect tab.texts(css("[role=timer]")) == ["1:30"]
+  expect time_left(tab) == "1:30"
 }
 
 type Presser = finger | mouse
@@ -62,7 +59,7 @@ test "no press that begins in dawn's first second does anything, on any button" 
   tab = just_before_dawn()
   presser = each(Presser.finger, :mouse)
   tab.set_reduced_motion(each(false, true))
-  wait_for_dawn(tab)
+  wait_for_dawns_first_frame(tab)
   shown = tab.screen()
   for _ in 0..3 {
     for button in tab.texts(css(".summary button")) {
@@ -90,7 +87,7 @@ test "a press on the sea that's held into dawn does nothing, and the keys still 
   tab = just_before_dawn()
   presser = each(Presser.finger, :mouse)
   press(tab, presser, css(".sea"), 100.0, 430.0)
-  wait_for_dawn(tab)
+  wait_for_dawns_first_frame(tab)
   button = tab.bounding_box("Drift a new reef")
   expect button.overlaps(BoundingBox { x: 100.0, y: 430.0, width: 1.0, height: 1.0 })
   wait(1500ms)

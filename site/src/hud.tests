@@ -1,38 +1,13 @@
-import test_tabs { BoundingBox, BrowserTab, css, open_tab, wait }
+import test_tabs { BrowserTab, css, wait }
+import ./page_tools { Area, begin_night, find_star }
 
 with test_tabs
 
-// A night passes far sooner in a small window with few frames.
-fn begin_reef_38() -> BrowserTab {
-  tab = open_tab("/?reef=38")
-  tab.resize(320, 200)
-  tab.set_frame_rate(4)
-  tab.press("enter")
-  tab
-}
-
-// A box round the star's orange. The camera keeps the star a little left of the window's middle.
-fn find_star(tab: BrowserTab, width: Int, height: Int) -> BoundingBox {
-  step = max(width, height) / 110
-  var left = width, right = 0, top = height, bottom = 0
-  for y in height / 5..height by step {
-    for x in width / 4..width * 11 / 20 by step {
-      color = tab.color_at(css(".sea"), F64(x), F64(y))
-      if color.r < 200 or color.g > 200 or color.r < color.b + 100 { continue }
-      left = min(left, x - step)
-      right = max(right, x + step)
-      top = min(top, y - step)
-      bottom = max(bottom, y + step)
-    }
-  }
-
-  expect left < right
-  BoundingBox { x: F64(left), y: F64(top), width: F64(right - left), height: F64(bottom - top) }
-}
-
 // Each label is wholly in the window, and clear of the star and of the others.
 fn expect_all_in_sight(tab: BrowserTab, width: Int, height: Int) {
-  star = find_star(tab, width, height)
+  // The camera keeps the star a little left of the window's middle.
+  area = Area { left: width / 4, right: width * 11 / 20, top: height / 5, bottom: height }
+  star = find_star(tab, area, max(width, height) / 110) else panic("the star isn't in sight")
   labels = tab.bounding_boxes(css(".surge, .ride, .pull, .hint"))
   for label in labels {
     expect not label.overlaps(star)
@@ -44,7 +19,7 @@ fn expect_all_in_sight(tab: BrowserTab, width: Int, height: Int) {
 
 test "on reef 38 at 1:14, a star on the sand is clear of Surge and the hint, either way up" {
   set_time_limit(120s)
-  tab = begin_reef_38()
+  tab = begin_night(38, :tiny)
   (width, height) = each((390, 664), (664, 390))
   tab.resize(width, height)
   wait(16500ms)
@@ -56,7 +31,7 @@ test "on reef 38 at 1:14, a star on the sand is clear of Surge and the hint, eit
 // The player dives, curls, and climbs off the sand again, which takes the star past low fans.
 test "in windows of every shape, no label covers a curled star, however low it goes" {
   set_time_limit(5m)
-  tab = begin_reef_38()
+  tab = begin_night(38, :tiny)
   (width, height) = each((360, 640), (640, 360), (360, 1200), (1600, 360), (1280, 720))
   tab.resize(width, height)
   for key in ["down", "right", "down", "up", "down", "right", "down", "right"] {
@@ -71,7 +46,7 @@ test "in windows of every shape, no label covers a curled star, however low it g
 // On reef 38, a star that's held open to the right meets fans, a manta and surges, in many mixes.
 test "each label keeps its place while the others come and go" {
   set_time_limit(5m)
-  tab = begin_reef_38()
+  tab = begin_night(38, :tiny)
   (width, height) = each((360, 640), (640, 360))
   tab.resize(width, height)
   tab.key_down("right")
@@ -92,10 +67,7 @@ test "each label keeps its place while the others come and go" {
 
 // A finger holds the star open downstream, where it catches the first of the food.
 fn steer_by_finger() -> BrowserTab {
-  tab = open_tab("/?reef=31")
-  tab.resize(390, 664)
-  tab.set_frame_rate(4)
-  tab.press("enter")
+  tab = begin_night(31, :phone)
   tab.finger_down(css(".sea"), 380.0, 330.0)
   wait(1s)
   tab
@@ -154,8 +126,7 @@ fn press(tab: BrowserTab, way: Press, button: Str) {
 
 test "each button acts just once for a press that's on it, however many fingers are down" {
   set_time_limit(120s)
-  tab = begin_reef_38()
-  tab.resize(390, 664)
+  tab = begin_night(38, :phone)
   others = each(0, 1, 2)
   for way in Press.all {
     acts = way is not (:slide_off | :slide_on)
