@@ -1,10 +1,10 @@
 // Lets go as a player would, by looking for the mark on the screen.
 import test_tabs { BrowserTab, becomes_true, css, wait }
-import ./hands { Device }
-import ./page_tools {
+import ../hands { Device }
+import ../sea/geometry { at }
+import ./tools {
   begin_with_right_held, find_mark, hint, is_holding, keep_on_mark, open_title, steer,
 }
-import ./sea/geometry { at }
 
 with test_tabs
 

@@ -1,8 +1,9 @@
 // What the page tests share: how to begin a night, steer the star and read the screen.
 import math { pi }
 import test_tabs { BoundingBox, BrowserTab, becomes_true, css, open_tab, role, wait }
-import ./hands { Device }
-import ./sea/geometry { Vector, at }
+import ../app  // Without this, `stet test` reports that no test reaches the page's modules.
+import ../hands { Device }
+import ../sea/geometry { Vector, at }
 
 // A small window and few frames make a test quick, and change nothing about the night. A whole
 // night is played in the tiny one. The small one has room to steer by pixels, and to look for them.

@@ -1,6 +1,6 @@
 // A press that was meant to steer mustn't close dawn.
 import test_tabs { BoundingBox, BrowserTab, css, wait }
-import ./page_tools { begin_night, time_left, use_screen }
+import ./tools { begin_night, time_left, use_screen }
 
 with test_tabs
 

@@ -1,12 +1,16 @@
+// What dawn shows of the night that was played, and what it saves.
 import test_tabs { BrowserTab, css, role, wait }
+import ../paint/chart
+import ../paint/portrait
+import ../rules/branches { arm_of, name_of }
+import ../sea/aim { Aim }
+import ../sea/geometry { Vector }
+import ../sea/night { Night }
+import ../sea/reef { Seed }
 import ./numerals
-import ./page_tools { begin_with_right_held, open_title, time_left }
-import ./paint/portrait
-import ./rules/branches { arm_of, name_of }
-import ./sea/aim { Aim }
-import ./sea/geometry { Vector }
-import ./sea/night { Night }
-import ./sea/reef { Seed }
+import ./tools {
+  begin_night, begin_with_right_held, curl_into_first_fan, hurry_to_dawn, open_title, time_left,
+}
 
 with test_tabs
 
@@ -297,4 +301,24 @@ test "a long night's chart opens on its start, is mostly sea, and can be dragged
 
   wait(1s)
   expect is_in_frame(tab, night, end)
+}
+
+test "on a phone, dawn shows the trail of a star that never left its first fan" {
+  set_time_limit(5m)
+  tab = begin_night(1, :small)
+  curl_into_first_fan(tab)
+  wait(1s)
+  hurry_to_dawn(tab)
+  tab.pointer_up()
+
+  // So short a trail is drawn in the middle of the chart, and may be at any depth.
+  (frame, chart) = (tab.bounding_box(css(".frame")), tab.bounding_box(css(".trail")))
+  expect frame.x < chart.x + 0.4 * chart.width
+    and chart.x + 0.6 * chart.width < frame.x + frame.width
+  expect chart.y.is_near(frame.y, 1.0) and chart.height.is_near(frame.height, 1.0)
+
+  // Turned on its side, the phone has room for the whole chart.
+  tab.resize(800, 360)
+  wait(1s)
+  expect tab.bounding_box(css(".trail")).width.is_near(tab.bounding_box(css(".frame")).width, 1.0)
 }
