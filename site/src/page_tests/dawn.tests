@@ -2,7 +2,7 @@
 import test_tabs { BrowserTab, css, role, wait }
 import ../paint/chart
 import ../paint/portrait
-import ../rules/branches { arm_of, name_of }
+import ../rules/branches { Branch, arm_of, name_of }
 import ../sea/aim { Aim }
 import ../sea/geometry { Vector }
 import ../sea/night { Night }
@@ -130,6 +130,15 @@ fn arm_total(expected: Expected, arm: Int) -> Int {
   total
 }
 
+// Returns what the caption then says.
+fn point_at_pearl(tab: BrowserTab, branch: Branch) -> Text {
+  canvas = css("#portrait")
+  scale = tab.bounding_box(canvas).width / portrait.side
+  pearl = portrait.lens.to_screen(portrait.pearl_of(branch)) * scale
+  tab.point_at(canvas, pearl.x, pearl.y)
+  tab.texts(css(".portrait figcaption")).join("")
+}
+
 // A pearl is green, and neither a bare branch nor the water behind it is.
 fn expect_portrait(tab: BrowserTab, expected: Expected) {
   canvas = css("#portrait")
@@ -146,10 +155,8 @@ fn expect_portrait(tab: BrowserTab, expected: Expected) {
   rim = portrait.lens.to_screen(portrait.pearl_of(best) + Vector { x: 0.0, y: 8.0 }) * scale
   expect tab.color_at(canvas, rim.x, rim.y).g > 230
 
-  pearl = portrait.lens.to_screen(portrait.pearl_of(2)) * scale
-  tab.point_at(canvas, pearl.x, pearl.y)
-  expect tab.texts(css(".portrait figcaption"))
-    == ["Branch C caught {expected.catches[2]}, and carried {arm_total(expected, 2)} inward."]
+  expect point_at_pearl(tab, 2)
+    == "Branch C caught {expected.catches[2]}, and carried {arm_total(expected, 2)} inward."
   expect tab.texts(css(".arms b")) == List.filled_by(5, arm => "{arm_total(expected, arm)}")
 }
 
@@ -217,11 +224,36 @@ test "dawn shows the night that was played, and the next night starts afresh" {
   expect tab.is_visible("Your best night: {expected.catches.sum()} morsels")
 }
 
-test "on reef 38, where nothing slips, dawn shows just what it did before there were slips" {
+test "on reef 38, Right held all night eats 524 morsels, and dawn shows where they were caught" {
   set_time_limit(5m)
   tab = play_with_right_held(night_with_right_held(38))
   expect tab.texts(css("h1")) == ["524 morsels eaten"]
   expect tab.texts(css(".figures dd")) == ["39.2 m", "7", "1", "12 s", "20"]
+  expect tab.texts(css(".arms b")) == ["152", "107", "134", "52", "79"]
+  expect point_at_pearl(tab, 2) == "Branch C caught 13, and carried 134 inward."
+  tab.click("Every branch")
+  expect tab.texts(css("tbody td"))[..6] == ["C-LLRL", "15", "15", "A-RLLR", "14", "14"]
+}
+
+test "a night that only ties the best score isn't a best night" {
+  set_time_limit(5m)
+  tab = begin_night(38, :tiny, saved: `{"best": 524}`)
+  tab.key_down("d")
+  hurry_to_dawn(tab)
+  expect tab.texts(css("h1")) == ["524 morsels eaten"]
+  expect tab.texts(css(".verdict")) == ["A good night's feeding. Your best is 524."]
+}
+
+test "Left and Right held together cancel, and a first night with no food sets no best score" {
+  set_time_limit(5m)
+  tab = begin_with_right_held(7, :tiny)
+  tab.key_down("left")
+  hurry_to_dawn(tab)
+  expect tab.texts(css("h1")) == ["0 morsels eaten"]
+    and tab.texts(css(".figures dd"))[0] == "19.2 m"
+  expect tab.texts(css(".verdict")) == ["A hungry night."]
+  tab.reload()
+  expect tab.is_visible("Begin the night") and not tab.has_text(css(".title"), "Your best night")
 }
 
 fn is_marked_torn(tab: BrowserTab, night: Night, point: Vector) -> Bool {
@@ -235,8 +267,8 @@ test "dawn neither counts nor marks a slip as a tear" {
   tab = play_with_right_held(expected)
   expect_figures(tab, expected)
   expect tab.texts(css("h1")) == ["741 morsels eaten"]
-  figures = tab.texts(css(".figures dd"))
-  expect figures[0] == "51.9 m" and figures[4] == "7"
+  expect tab.texts(css(".figures dd")) == ["51.9 m", "3", "2", "24 s", "7"]
+  expect tab.texts(css(".verdict")) == ["A feast. It's your best yet."]
   expect expected.night.trail.tears.all(point => is_marked_torn(tab, expected.night, point))
   expect expected.slips.map(point => is_marked_torn(tab, expected.night, point)) == [false, false]
 }

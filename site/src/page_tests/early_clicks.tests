@@ -42,6 +42,15 @@ test "dawn stays for a tap at 0.2 seconds and a touch from 0.8 to 1.2, but not a
   expect time_left(tab) == "1:30"
 }
 
+test "the keyboard doesn't have to wait, and begins a new night 0.2 seconds into dawn" {
+  set_time_limit(5m)
+  tab = just_before_dawn()
+  wait_for_dawns_first_frame(tab)
+  wait(200ms)
+  tab.press_in("Same reef again", "enter")
+  expect not is_dawn(tab) and time_left(tab) == "1:30"
+}
+
 type Presser = finger | mouse
 
 fn press(tab: BrowserTab, presser: Presser, target: Str, x: F64, y: F64) {

@@ -25,6 +25,18 @@ test "on reef 31, the mouse, a finger or the keys on the mark free the star with
   expect becomes_true(1s, () => not is_holding(tab)) and find_mark(tab) is none
 }
 
+test "on reef 31, a quarter of a second of Left and Up frees the star, and it drops clear" {
+  set_time_limit(120s)
+  tab = hang_on_reef_31()
+  expect tab.texts(css(".pull")) == ["Pull on 5 grips"]
+  tab.set_frame_rate(20)
+  for key in ["left", "up"] { tab.key_down(key) }
+  wait(250ms)
+  for key in ["left", "up"] { tab.key_up(key) }
+  expect not is_holding(tab)
+  expect not becomes_true(10s, () => is_holding(tab))
+}
+
 test "a star that's pointed at its fan feeds and hangs on, until the hint sends it to the mark" {
   set_time_limit(120s)
   tab = hang_on_reef_31()

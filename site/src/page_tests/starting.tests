@@ -1,6 +1,6 @@
 // The title, and the ways in which a night begins.
 import test_tabs { css, open_tab, wait }
-import ./tools { Area, begin_night, find_star, open_title, time_left }
+import ./tools { Area, begin_night, find_star, hurry_to_dawn, open_title, time_left }
 
 with test_tabs
 
@@ -46,6 +46,24 @@ test "starting over from a pause begins a whole night" {
   tab.click("Pause")
   tab.click("Start over")
   expect time_left(tab) == "1:30" and not tab.is_visible("Slack water")
+}
+
+test "a false start leaves no trace in the night that starts over" {
+  set_time_limit(5m)
+  tab = begin_night(9999, :tiny)
+  if each(true, false) {
+    tab.key_down("up")
+    wait(10s)
+    tab.key_up("up")
+    tab.press("p")
+    tab.click("Start over")
+  }
+
+  tab.key_down("right")
+  hurry_to_dawn(tab)
+  expect tab.is_visible("Dawn on reef 9999") and tab.texts(css("h1")) == ["939 morsels eaten"]
+  expect tab.texts(css(".figures dd")) == ["52.2 m", "12", "1", "1 s", "34"]
+  expect tab.texts(css(".verdict")) == ["A night that the reef will remember. It's your best yet."]
 }
 
 test "the page survives whatever is clicked and pressed" {
