@@ -49,7 +49,7 @@ test "when a rider slips off a fan, the meter is left with the manta's grips, an
     held = model.star.clinging.grips
   }
 
-  on_manta = held.all.count(grip => grip.hold is :spot(_, _))
+  on_manta = held.all.count(grip => grip.is_on_manta())
   expect 1 < on_manta < held.all.size
   tab = begin_with_right_held(7, :tiny)
   wait(Duration.from_ms(model.ticks * 1000 / 60 - 1000))

@@ -19,7 +19,14 @@ pub type Hold = twig(fan: Size, twig: Size) | spot(manta: MantaNumber, spot: Siz
 
 pub data Grip { tip: Tip, hold: Hold, strain: Strain = 0 }
 
-fn Grip.is_on_fan(self) -> Bool { @hold is :twig(_, _) }
+pub fn Grip.is_on_fan(self) -> Bool { @hold is :twig(_, _) }
+
+pub fn Grip.is_on_manta(self) -> Bool {
+  // This checks `is_on_fan` too, so other claims can rely on both.
+  claim result == (@hold is :spot(_, _))
+
+  not @is_on_fan()
+}
 
 // The grips are kept from oldest to newest.
 pub type Grips { pub readonly all: List<Grip> = [] }
@@ -88,16 +95,12 @@ pub fn Grips.set_strain(edit self, at: Size, strain: Strain) {
   @all[at].strain = strain
 }
 
-// Lets go with one tip, because the player has opened it.
-pub fn Grips.release(edit self, tip: Tip) {
-  claim not @has(tip)
-  claim every grip in old @all { grip.tip == tip or @all.has(grip) }
-
+// Opens the grips that are chosen.
+pub fn Grips.release(edit self, is_chosen: fn(Grip) -> Bool) {
   // No grip is added or changed, and the rest stay in order of age.
-  claim @all == (old @all).filter(grip => grip.tip != tip)
+  claim @all == (old @all).filter(grip => not is_chosen(grip))
 
-  at = @all.find_where(grip => grip.tip == tip) else return
-  _ = @all.remove(at)
+  @all.retain(grip => not is_chosen(grip))
 }
 
 // If a fan has snagged a ride, this slips every grip on a fan, and returns the most strained one.
@@ -105,13 +108,14 @@ pub fn Grips.slip(edit self) -> Grip? {
   claim (result is not none) == (is_snagged(old self) and not must_manta_go_first(old self))
   claim if result is none { identical(self, old self) }
   claim if result is some(worst) {
-    @all == (old @all).filter(grip => grip.hold is :spot(_, _))
+    @all == (old @all).filter(grip => grip.is_on_manta())
       and (old @all).has(worst)
-      and worst.hold is :twig(_, _)
+      and worst.is_on_fan()
   }
 
-  // A slip never opens a grip on a manta, and never leaves the star adrift.
-  claim every grip in old @all { grip.hold is :twig(_, _) or @all.has(grip) }
+  // Whatever the rule above becomes, a slip must never open a grip on a manta or leave the star
+  // adrift. No proof needs these two, which are here to catch a change that would spoil a ride.
+  claim every grip in old @all { grip.is_on_fan() or @all.has(grip) }
   claim @is_empty() == old @is_empty()
 
   // When the pull is too great, no grip that stays was more strained than all of those that slip.
@@ -124,10 +128,12 @@ pub fn Grips.slip(edit self) -> Grip? {
 
   // Under too great a pull the most strained grip has to go first, even if it's on the manta.
   if @pull() > @limit() and @all.any(grip => grip.strain > worst.strain) { return none }
-  @all.retain(grip => not grip.is_on_fan())
+  @release(grip => grip.is_on_fan())
   worst
 }
 
+// These two check `slip`, so they use none of its helpers or constants.
+//
 // The star holds both a fan and a manta, and the meter reads 71% or more.
 pub spec fn is_snagged(held: Grips) -> Bool {
   held.all.any(grip => grip.hold is :twig(_, _))

@@ -43,8 +43,8 @@ test "a tip takes one grip, and the star takes six" {
 
 test "opening one tip leaves the other grips" {
   var grips = strained([1, 2, 3])
-  grips.release(76)
-  grips.release(100)
+  grips.release(grip => grip.tip == 76)
+  grips.release(grip => grip.tip == 100)
   expect tips(grips) == [75, 77]
 }
 

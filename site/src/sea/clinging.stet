@@ -4,7 +4,7 @@ import ../rules/grips { Grip, Grips, Hold, Strain, is_snagged, most_grips, must_
 import ../rules/rides { MantaNumber, Rides }
 import ./aim { Aim }
 import ./event { Event }
-import ./geometry { Vector, mix }
+import ./geometry { Vector }
 import ./pose { Limb }
 import ./reef { Reef }
 
@@ -66,7 +66,6 @@ pub fn Clinging.pass_tick(edit self, reef: Reef, seconds: F64) -> Event? {
 
   // A shrug opens every grip on that manta, and no other. It numbs the star, but isn't a tear.
   claim @grips.all == (old @grips.all).filter(grip => not is_on_tired_manta(grip, @rides))
-  claim every grip in @grips.all { (old @grips).has(grip.tip) }
   claim if @grips.all.size < old @grips.all.size {
     result is some(:shrugged(_)) and @numb_for == numb_ticks
   } else {
@@ -75,19 +74,10 @@ pub fn Clinging.pass_tick(edit self, reef: Reef, seconds: F64) -> Event? {
 
   @numb_for = max(@numb_for - 1, 0)
   @rides.count_tick(@grips)
-  held = copy @grips.all
-  var shrug: Event? = none
-  for done, grip in held {
-    invariant @grips.all
-      == held[..done].filter(it => not is_on_tired_manta(it, @rides)) + held[done..]
-
-    if not is_on_tired_manta(grip, @rides) { continue }
-    @grips.release(grip.tip)
-    @numb_for = numb_ticks
-    shrug = :shrugged(anchor(grip, reef, seconds))
-  }
-
-  shrug
+  newest = copy try @grips.all.last_where(grip => is_on_tired_manta(grip, @rides))
+  @grips.release(grip => is_on_tired_manta(grip, @rides))
+  @numb_for = numb_ticks
+  :shrugged(anchor(newest, reef, seconds))
 }
 
 fn is_on_tired_manta(grip: Grip, so_far: Rides) -> Bool {
@@ -99,20 +89,15 @@ pub fn Clinging.let_go(edit self, aim: Aim, center: Vector, reef: Reef, seconds:
   claim @grips.all
     == (old @grips.all).filter(grip => not is_pointed_at(grip, aim, center, reef, seconds))
 
+  // That implies this, but without it the proof of `Star.advance` takes half a minute longer.
   claim every grip in @grips.all { (old @grips).has(grip.tip) }
 
   // Opening a grip numbs the star.
   claim @numb_for == if @grips.all.size < old @grips.all.size { numb_ticks } else { old @numb_for }
 
-  held = copy @grips.all
-  for done, grip in held {
-    invariant @grips.all
-      == held[..done].filter(it => not is_pointed_at(it, aim, center, reef, seconds)) + held[done..]
-
-    if not is_pointed_at(grip, aim, center, reef, seconds) { continue }
-    @grips.release(grip.tip)
-    @numb_for = numb_ticks
-  }
+  count = @grips.all.size
+  @grips.release(grip => is_pointed_at(grip, aim, center, reef, seconds))
+  if @grips.all.size < count { @numb_for = numb_ticks }
 }
 
 fn is_pointed_at(grip: Grip, aim: Aim, center: Vector, reef: Reef, seconds: F64) -> Bool {
@@ -226,7 +211,6 @@ pub fn Clinging.take_strain(
     @grips.all[at] == Grip { ..grip, strain: eased(grip.strain, load_of(tension)) }
   }
 
-  claim every tip: Tip { @grips.has(tip) == (old @grips).has(tip) }
   claim @numb_for == old @numb_for
 
   if @grips.is_empty() { return Tug {} }
@@ -286,10 +270,10 @@ pub fn Clinging.judge(edit self, reef: Reef, seconds: F64) -> List<Event> {
   claim identical(@rides, old @rides)
 
   // A snag ends at once, and if the manta's grips can bear their own pull, that's all that happens.
-  spec on_manta = (old @grips.all).filter(grip => grip.hold is :spot(_, _))
+  spec on_manta = (old @grips.all).filter(grip => grip.is_on_manta())
   claim if is_snagged(old @grips) and not must_manta_go_first(old @grips) {
     result.first() is some(:slipped(_))
-      and (every grip in @grips.all { grip.hold is :spot(_, _) })
+      and (every grip in @grips.all { grip.is_on_manta() })
       and (on_manta.sum(grip => Int(grip.strain)) > 100 * on_manta.size
         or result.size == 1 and @grips.all == on_manta)
   }
@@ -339,11 +323,10 @@ fn Clinging.slip(edit self, reef: Reef, seconds: F64) -> Event? {
   // A slip opens every grip on a fan, and no other. It numbs the star, but isn't a tear.
   claim if result is some(event) {
     event is :slipped(_)
-      and @grips.all == (old @grips.all).filter(grip => grip.hold is :spot(_, _))
+      and @grips.all == (old @grips.all).filter(grip => grip.is_on_manta())
       and @numb_for == numb_ticks
   }
 
-  claim every grip in @grips.all { (old @grips).has(grip.tip) }
   claim identical(@rides, old @rides)
 
   grip = try @grips.slip()

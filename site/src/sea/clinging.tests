@@ -1,6 +1,6 @@
 import math { pi }
 import ../rules/arms { Arms, Wish }
-import ./geometry { at }
+import ./geometry { at, mix }
 import ./manta
 import ./pose { Stance }
 import ./star { Star }

@@ -52,7 +52,7 @@ test "wherever the star has caught hold, pointing at the mark frees it within a 
       held = now.star.clinging.grips
       expect (mark(now) is none) == held.is_empty()
       if held.is_empty() { return }
-      spots = held.all.count(grip => grip.hold is :spot(_, _))
+      spots = held.all.count(grip => grip.is_on_manta())
       if spots == 0 {
         on_fan += 1
       } else if spots == held.all.size {
