@@ -1,8 +1,12 @@
+// Tests of clinging.stet, and of catching.stet, lines.stet and judging.stet, which share its rigs.
 import math { pi }
 import ../rules/arms { Arms, Wish }
+import ../rules/branches { Tip }
+import ./catching { is_ready_to_catch, take_hold, twig_at }
 import ./geometry { at, mix }
+import ./lines { take_strain }
 import ./manta
-import ./pose { Stance }
+import ./pose { Limb, Stance }
 import ./star { Star }
 
 const calm = 0.0
@@ -100,7 +104,7 @@ fn rigged(stretches: [F64]) -> Rig {
 
 fn Rig.strain(edit self, ticks: Int) {
   for _ in 0..ticks {
-    _ = @clinging.take_strain(@center, Vector {}, @limbs, @reef, calm)
+    _ = take_strain(edit @clinging, @center, Vector {}, @limbs, @reef, calm)
   }
 }
 
@@ -141,7 +145,7 @@ test "a steady pull that's only a little too great tears the grip" {
 fn Rig.ticks_until_catch(edit self) -> Int {
   @limbs[154].end = @reef.tall_fan(0).twig_end(100, calm)
   for tick in 0..100 {
-    if @clinging.take_hold([154], @limbs, @reef, calm) is not none { return tick }
+    if take_hold(edit @clinging, [154], @limbs, @reef, calm) is not none { return tick }
     _ = @clinging.pass_tick(@reef, calm)
   }
 
@@ -166,11 +170,11 @@ test "a tip on a twig doesn't light up until the numbness after a tear has worn 
   expect rig.clinging.give_way(rig.reef, calm) is not none
   rig.limbs[154].end = rig.reef.tall_fan(0).twig_end(100, calm)
   for _ in 0..36 {
-    expect not rig.clinging.is_ready_to_catch(154, rig.limbs[154], rig.reef, calm)
+    expect not is_ready_to_catch(rig.clinging, 154, rig.limbs[154], rig.reef, calm)
     _ = rig.clinging.pass_tick(rig.reef, calm)
   }
 
-  expect rig.clinging.is_ready_to_catch(154, rig.limbs[154], rig.reef, calm)
+  expect is_ready_to_catch(rig.clinging, 154, rig.limbs[154], rig.reef, calm)
 }
 
 test "only the grip that's pointed at opens" {
@@ -217,9 +221,9 @@ test "any tip catches a twig from 19 away, and none does from 21" {
   for tip in tips {
     var clinging = Clinging(), limbs = copy rig.limbs
     limbs[tip].end = top - at(0.0, 21.0)
-    expect clinging.take_hold(tips, limbs, rig.reef, calm) is none
+    expect take_hold(edit clinging, tips, limbs, rig.reef, calm) is none
     limbs[tip].end = top - at(0.0, 19.0)
-    expect clinging.take_hold(tips, limbs, rig.reef, calm) is some(:gripped(_, :twig(0, _)))
+    expect take_hold(edit clinging, tips, limbs, rig.reef, calm) is some(:gripped(_, :twig(0, _)))
     expect clinging.grips.has(tip)
   }
 }
@@ -262,10 +266,12 @@ test "a slip isn't reported as a tear, and no fan is caught for 0.6 seconds afte
 // Lays a tip on the first manta's back, and says whether it lights up.
 fn Rig.brush_manta(edit self, tip: Tip) -> Bool {
   @limbs[tip].end = @reef.mantas[0].position(calm)
-  @clinging.is_ready_to_catch(tip, @limbs[tip], @reef, calm)
+  is_ready_to_catch(@clinging, tip, @limbs[tip], @reef, calm)
 }
 
-fn Rig.curl(edit self, tips: [Tip]) -> Event? { @clinging.take_hold(tips, @limbs, @reef, calm) }
+fn Rig.curl(edit self, tips: [Tip]) -> Event? {
+  take_hold(edit @clinging, tips, @limbs, @reef, calm)
+}
 
 test "a tip lights up on a manta and catches it while a fan is held, unless there are six grips" {
   count = each(0..=6)
@@ -306,7 +312,7 @@ test "a tip that touches both a fan and a manta takes the manta, before any tip 
   }
 
   expect seconds < 12.0 and twig_at(rig.limbs[75], rig.reef, seconds) is not none
-  expect rig.clinging.take_hold([75, 154], rig.limbs, rig.reef, seconds)
+  expect take_hold(edit rig.clinging, [75, 154], rig.limbs, rig.reef, seconds)
     is some(:gripped(_, :spot(0, _)))
 }
 

@@ -4,9 +4,12 @@ import ../rules/branches { Branch, Tip, branch_count, first_tip, tip_count }
 import ../rules/grips { Grips }
 import ../rules/rides { MantaNumber }
 import ./aim { Aim, bearing, wish_at_fork }
-import ./clinging { Clinging, Tug }
+import ./catching { is_ready_to_catch, take_hold }
+import ./clinging { Clinging }
 import ./event { Event }
 import ./geometry { Vector, at, heading, mix }
+import ./judging { judge }
+import ./lines { Tug, take_strain }
 import ./pose { Limb, Stance }
 import ./reef { Reef, current_speed }
 
@@ -85,14 +88,14 @@ pub fn Star.advance(edit self, aim: Aim, reef: Reef, seconds: F64) -> List<Event
   claim before Clinging.pass_tick(held) { identical(held, old @clinging) }
 
   // The player's own aim decides which grips open, and every tip that's curling may take hold.
-  claim Clinging.let_go.calls.size == 1 and Clinging.take_hold.calls.size == 1
+  claim Clinging.let_go.calls.size == 1 and take_hold.calls.size == 1
   claim before Clinging.let_go(held, given, center) {
     (any Clinging.pass_tick(later) returned _ { identical(held, later) })
       and identical(given, aim)
       and identical(center, old @position)
   }
 
-  claim before Clinging.take_hold(_, offered) {
+  claim before take_hold(_, offered) {
     any Arms.flex(moved, wishes) returned _ {
       every tip: Tip {
         offered.has(tip) == (wishes[tip] == :curl and moved.openness[tip] > 0)
@@ -101,13 +104,13 @@ pub fn Star.advance(edit self, aim: Aim, reef: Reef, seconds: F64) -> List<Event
   }
 
   // The grips are strained once and then judged once, on just those strains, and that's final.
-  claim Clinging.take_strain.calls.size == 1 and Clinging.judge.calls.size == 1
-  claim before Clinging.judge(judged) {
-    any Clinging.take_strain(strained) returned _ { identical(judged, strained) }
+  claim take_strain.calls.size == 1 and judge.calls.size == 1
+  claim before judge(judged) {
+    any take_strain(strained) returned _ { identical(judged, strained) }
   }
 
-  claim every Clinging.judge(left) returned _ { identical(left, @clinging) }
-  claim before Clinging.take_strain(_, center, velocity) {
+  claim every judge(left) returned _ { identical(left, @clinging) }
+  claim before take_strain(_, center, velocity) {
     identical(center, old @position) and identical(velocity, old @velocity)
   }
 
@@ -115,7 +118,7 @@ pub fn Star.advance(edit self, aim: Aim, reef: Reef, seconds: F64) -> List<Event
   claim @clinging.grips.pull() <= @clinging.grips.limit() or result.any(event => event is :torn(_))
 
   // Only that judgment reports a tear.
-  claim every Clinging.judge(_) returned losses {
+  claim every judge(_) returned losses {
     result.count(event => event is :torn(_)) == losses.count(event => event is :torn(_))
   }
 
@@ -138,9 +141,9 @@ pub fn Star.advance(edit self, aim: Aim, reef: Reef, seconds: F64) -> List<Event
   curling = @move_arms(aim)
 
   limbs = pose.limbs(@arms, @stance(reef, seconds))
-  caught = @clinging.take_hold(curling, limbs, reef, seconds)
-  tug = @clinging.take_strain(@position, @velocity, limbs, reef, seconds)
-  lost = @clinging.judge(reef, seconds)
+  caught = take_hold(edit @clinging, curling, limbs, reef, seconds)
+  tug = take_strain(edit @clinging, @position, @velocity, limbs, reef, seconds)
+  lost = judge(edit @clinging, reef, seconds)
 
   @move_body(tug, reef, seconds)
   [shrug, caught].filter_map(event => event) + lost
@@ -236,7 +239,7 @@ pub fn Star.limbs(self, reef: Reef, stance: Stance) -> List<Limb> {
 pub fn Star.ready_tips(self, reef: Reef, seconds: F64) -> List<Tip> {
   limbs = pose.limbs(@arms, @stance(reef, seconds))
   List.filled_by(tip_count, index => Tip(first_tip + index)).filter(tip => {
-    @arms.openness[tip] > 0 and @clinging.is_ready_to_catch(tip, limbs[tip], reef, seconds)
+    @arms.openness[tip] > 0 and is_ready_to_catch(@clinging, tip, limbs[tip], reef, seconds)
   })
 }
 
