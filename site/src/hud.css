@@ -89,7 +89,6 @@
 }
 
 .hint, .surge, .ride {
-  grid-area: ride;
   margin: 0;
   padding: 0.4rem 1.1rem;
   border-radius: 1.2rem;

@@ -6,11 +6,11 @@ import ./game
 import ./paint/camera { Camera }
 import ./paint/drawing { Pen }
 import ./paint/effects { Effects }
-import ./paint/framing { Framing }
+import ./paint/framing { Framing, Shot }
 import ./paint/scene
 import ./sea/aim { Aim }
 import ./sea/autopilot
-import ./sea/geometry { Vector, at }
+import ./sea/geometry { Vector }
 
 // A frame that takes longer than this slows the night, so that a stutter can't skip part of it.
 const longest_frame = 0.25
@@ -62,17 +62,19 @@ fn is_moving() -> Bool {
 }
 
 fn Stage.play(edit self, pen: Pen, size: Vector, seconds: F64) {
+  shot = choose_shot()
+
   // When a new night begins, the camera cuts to it.
   is_new_night = game.tonight.ticks < (@ticks_shown else Int.max_value())
   if is_new_night {
-    self = Stage { framing: framing.cut_to(wanted_focus(size), game.tonight) }
+    self = Stage { framing: framing.cut_to(shot, game.tonight, game.spare_seconds, size) }
   }
 
   labels_top = page.rect(".advice")?.y else size.y
   aim = choose_aim(@framing.camera(game.tonight.star.position, size, labels_top))
   for event in game.advance(seconds, aim) { @effects.show(event) }
   @ticks_shown = game.tonight.ticks
-  @framing.follow(wanted_focus(size), game.tonight, seconds)
+  @framing.follow(shot, game.tonight, game.spare_seconds, size, seconds)
 
   lens = @framing.camera(game.tonight.star.position, size, labels_top)
   @effects.advance(game.tonight, lens, seconds)
@@ -84,16 +86,8 @@ fn choose_aim(lens: Camera) -> Aim {
   controls.aim_from(lens.to_screen(game.tonight.star.position), lens.scale)
 }
 
-// The camera looks ahead of the star, except when it has to leave room for the title.
-fn wanted_focus(size: Vector) -> Vector {
-  star = game.tonight.star
-  shift = if game.phase != :title {
-    at(0.12 * size.x, 0.0)
-  } else if Window.matches_media("(orientation: portrait)") {
-    at(-0.1 * size.x, 0.0)
-  } else {
-    at(-0.22 * size.x, 0.0)
-  }
-
-  star.position + star.velocity * game.spare_seconds + shift / camera.scale_for(size)
+// app.css puts the title at the foot of an upright window, and at the left of any other.
+fn choose_shot() -> Shot {
+  if game.phase != :title { return :playing }
+  if Window.matches_media("(orientation: portrait)") { :above_title } else { :beside_title }
 }

@@ -33,7 +33,7 @@ fn expect_in_sight(screen: Screen, lens: Camera, point: Vector, radius: F64) {
 test "all night, the star and the mark are in the window, and above the labels" {
   set_time_limit(5m)
   var now = Night(each(1, 2, 3, 4, 7, 38))
-  var framings = screens.map(_ => cut_to(now.star.position, now))
+  var framings = screens.map(screen => cut_to(:playing, now, 0.0, screen.size))
   while not now.is_over() {
     _ = now.advance(choose(now))
     star = now.star.position
@@ -43,8 +43,7 @@ test "all night, the star and the mark are in the window, and above the labels" 
     }
 
     for index, screen in screens {
-      ahead = at(0.12 * screen.size.x / camera.scale_for(screen.size), 0.0)
-      framings[index].follow(star + ahead, now, 1.0 / 60.0)
+      framings[index].follow(:playing, now, 0.0, screen.size, 1.0 / 60.0)
       lens = framings[index].camera(star, screen.size, screen.labels_top)
       expect_in_sight(screen, lens, star, 70.0 * lens.scale)
       if not screen.shows_whole_star { continue }
@@ -52,4 +51,14 @@ test "all night, the star and the mark are in the window, and above the labels" 
       if release.mark(now) is some(offset) { expect_in_sight(screen, lens, star + offset, 14.0) }
     }
   }
+}
+
+test "the usual depths stop the camera at the sky and at the seabed, on a screen of any shape" {
+  size = each(at(1280.0, 800.0), at(390.0, 800.0), at(200.0, 2000.0))
+  var high = Camera { center: at(0.0, -5000.0), size, scale: scale_for(size) }
+  var low = Camera { ..high, center: at(0.0, 5000.0) }
+  keep_to_usual_depths(edit high)
+  keep_to_usual_depths(edit low)
+  expect high.top_left().y.is_near(usual_top, 1e-6)
+  expect low.bottom_right().y.is_near(usual_bottom, 1e-6)
 }
