@@ -11,13 +11,16 @@ pub live device = @player.device
 
 pub fn aim_from(star: Vector, scale: F64) -> Aim { @player.aim_from(star, scale) }
 
+// The whole page reports moves, so that the mouse still aims while it's over a button.
 pub fn move_pointer(event: PointerEvent) { @player.move_pointer(event) }
+
+// Only the sea reports these three, so that a press on a button doesn't steer.
 pub fn press(event: PointerEvent) { @player.press(event) }
 pub fn lift(event: PointerEvent) { @player.lift(event) }
 
-pub fn drag(event: PointerEvent) {
+pub fn change_buttons(event: PointerEvent) {
   mouse = browser.event_of(event.handle)?.as<MouseEvent>() else return
-  @player.drag(event, mouse.buttons % 2 == 1)
+  @player.change_buttons(event, mouse.buttons)
 }
 
 pub fn key_down(event: KeyEvent) {
@@ -28,11 +31,3 @@ pub fn key_down(event: KeyEvent) {
 pub fn key_up(event: KeyEvent) { @player.key_up(event.code) }
 
 pub fn release_all() { @player.release_all() }
-
-// A key or a button that's let go in another window is never reported.
-task release_when_left {
-  loop {
-    await Window.wait_for(["blur", "visibilitychange"])
-    release_all()
-  }
-}

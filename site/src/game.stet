@@ -70,10 +70,13 @@ pub fn resume() {
   @phase = :playing
 }
 
-task pause_when_left {
+// Leaving the window pauses a night. On any screen it also releases whatever is held, since a key
+// or a button that's let go in another window is never reported.
+task stop_when_left {
   loop {
     await Window.wait_for(["blur", "visibilitychange"])
     pause()
+    controls.release_all()
   }
 }
 

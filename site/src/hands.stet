@@ -10,13 +10,18 @@ pub table Device | to_curl: Str       | to_let_go: Str {
   keys           | "release the keys" | "hold the keys that point to the yellow mark"
 }
 
+// A browser says which of the mouse's buttons has changed by its number, and which are down by a
+// bit for each.
+const left_button_number = 0
+const left_button_bit = 1
+
 data Finger { id: Int, pixel: Vector }
 
 pub type Hands {
   pub readonly device: Device,
   // A mouse aims wherever it rests, until a finger or a key takes over.
   mouse: Vector? = none,
-  is_pressed: Bool = false,
+  is_left_down: Bool = false,
   // Those that are down, from oldest to newest. The newest one aims.
   fingers: List<Finger> = [],
   // Keys go by their place on the keyboard, so that W, A, S and D make a cross on any layout.
@@ -35,7 +40,7 @@ table push_of(code: Str) -> Vector? {
 
 // `star` is where the star is on the screen, and `scale` is the camera's.
 pub fn Hands.aim_from(self, star: Vector, scale: F64) -> Aim {
-  if @is_pressed { return aim.curled }
+  if @is_left_down { return aim.curled }
   if not @held_keys.is_empty() { return @aim_of_keys() }
   pointer = if @fingers.last() is some(finger) { some(finger.pixel) } else { @mouse }
   pixel = pointer else return aim.curled
@@ -66,23 +71,22 @@ pub fn Hands.press(edit self, event: PointerEvent) {
     @device = :touch
     @mouse = none
   } else {
-    if event.button == 0 { @is_pressed = true }
+    if is_left_button(event) { @is_left_down = true }
     @move_pointer(event)
   }
 }
 
 // A browser only reports a press for the mouse's first button down, and a lift for its last one up.
 // Any change in between comes as a move that names its button.
-pub fn Hands.drag(edit self, event: PointerEvent, is_left_down: Bool) {
-  if event.button == 0 and not is_finger(event) { @is_pressed = is_left_down }
-  @move_pointer(event)
+pub fn Hands.change_buttons(edit self, event: PointerEvent, buttons_down: Int) {
+  if is_left_button(event) { @is_left_down = (buttons_down & left_button_bit) != 0 }
 }
 
 pub fn Hands.lift(edit self, event: PointerEvent) {
   if is_finger(event) {
     @fingers.retain(finger => finger.id != event.id)
   } else {
-    @is_pressed = false
+    @is_left_down = false
   }
 }
 
@@ -99,11 +103,15 @@ pub fn Hands.key_up(edit self, code: Str) { @held_keys.swap_remove(code) }
 
 pub fn Hands.release_all(edit self) {
   @held_keys = Set<Text>()
-  @is_pressed = false
+  @is_left_down = false
   @fingers.clear()
 }
 
 // A stylus may not be able to hover, so it steers as a finger does.
 pub fn is_finger(event: PointerEvent) -> Bool { event.touch or event.pen }
+
+fn is_left_button(event: PointerEvent) -> Bool {
+  event.button == left_button_number and not is_finger(event)
+}
 
 fn pixel_of(event: PointerEvent) -> Vector { at(event.client_x, event.client_y) }

@@ -7,8 +7,8 @@ type Gesture =
   | slide(Toucher, x: i8)
   | lift(Toucher)
   | move_mouse(x: i8)
-  | press_button
-  | release_button
+  | press_left_button
+  | release_left_button
   | toggle_right_button
   | press_up
   | release_up
@@ -25,11 +25,17 @@ fn touch_at(toucher: Toucher, x: i8) -> PointerEvent {
   PointerEvent { ..mouse_at(x), id: 2 + Int(toucher), touch: not is_stylus, pen: is_stylus }
 }
 
+// The sea hears a move first, and then the page does.
+fn move_over_sea(edit hands: Hands, event: PointerEvent, left: Bool, right: Bool) {
+  hands.change_buttons(event, (if left { 1 } else { 0 }) + (if right { 2 } else { 0 }))
+  hands.move_pointer(event)
+}
+
 test "whatever else comes and goes, the star obeys what the player is still holding" (
   gestures: List<Gesture>,
 ) {
   var hands = Hands(:mouse), down = List<(Toucher, i8)>()
-  var mouse_x: i8 = 0, is_button_held = false, is_up_held = false, is_mouse_aiming = false
+  var mouse_x: i8 = 0, is_left_held = false, is_up_held = false, is_mouse_aiming = false
   var is_right_held = false
   for gesture in gestures {
     is_mouse_free = down.is_empty() and not is_up_held
@@ -42,7 +48,7 @@ test "whatever else comes and goes, the star obeys what the player is still hold
       }
       // A stylus also slides while it's hovering.
       :slide(toucher, x) => {
-        hands.drag(touch_at(toucher, x), down.any(it => it.0 == toucher))
+        move_over_sea(edit hands, touch_at(toucher, x), down.any(it => it.0 == toucher), false)
         down = down.map(it => if it.0 == toucher { (toucher, x) } else { it })
       }
       :lift(toucher) => {
@@ -50,42 +56,42 @@ test "whatever else comes and goes, the star obeys what the player is still hold
         down.retain(it => it.0 != toucher)
       }
       :move_mouse(x) => {
-        hands.drag(mouse_at(x, button: -1), is_button_held)
+        move_over_sea(edit hands, mouse_at(x, button: -1), is_left_held, is_right_held)
         mouse_x = x
         is_mouse_aiming = is_mouse_free
       }
-      :press_button => {
+      :press_left_button => {
         if is_right_held {
-          hands.drag(mouse_at(mouse_x), true)
+          move_over_sea(edit hands, mouse_at(mouse_x), true, true)
         } else {
           hands.press(mouse_at(mouse_x))
         }
 
-        is_button_held = true
+        is_left_held = true
         is_mouse_aiming = is_mouse_free
       }
-      :release_button => {
+      :release_left_button => {
         if is_right_held {
-          hands.drag(mouse_at(mouse_x), false)
+          move_over_sea(edit hands, mouse_at(mouse_x), false, true)
           is_mouse_aiming = is_mouse_free
         } else {
           hands.lift(mouse_at(mouse_x))
         }
 
-        is_button_held = false
+        is_left_held = false
       }
       :toggle_right_button => {
         event = mouse_at(mouse_x, button: 2)
         is_right_held = not is_right_held
-        if is_button_held {
-          hands.drag(event, true)
+        if is_left_held {
+          move_over_sea(edit hands, event, true, is_right_held)
         } else if is_right_held {
           hands.press(event)
         } else {
           hands.lift(event)
         }
 
-        if is_button_held or is_right_held { is_mouse_aiming = is_mouse_free }
+        if is_left_held or is_right_held { is_mouse_aiming = is_mouse_free }
       }
       :press_up => {
         expect hands.key_down("ArrowUp")
@@ -98,7 +104,7 @@ test "whatever else comes and goes, the star obeys what the player is still hold
       }
     }
 
-    expected = if is_button_held {
+    expected = if is_left_held {
       aim.curled
     } else if is_up_held {
       Aim { direction: -pi / 2.0, width: 1.0 }

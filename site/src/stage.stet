@@ -25,7 +25,7 @@ pub view Sea() {
     aria-label="A basket star adrift over a reef at night"
     on.mount={await animate(element)}
     on.pointerdown={controls.press(event)}
-    on.pointermove={controls.drag(event)}
+    on.pointermove={controls.change_buttons(event)}
     on.pointerup={controls.lift(event)}
     on.contextmenu={event.prevent_default()}
     on.pointercancel={controls.lift(event)}
