@@ -73,7 +73,7 @@
 }
 
 .chart .drifting::before { background: #fffae2 }
-.chart .holding::before { background: #ffc440 }
+.chart .swinging::before { background: #ffc440 }
 .chart .riding::before { background: #28dcff }
 
 .chart .landing::before {

@@ -121,7 +121,7 @@ view TrailChart() {
     <figcaption>
       if @zoom.scale > 1.0 { <small>"Drag the chart to follow the trail."</small> }
       <span class="drifting">"Adrift"</span>
-      <span class="holding">"Swinging"</span>
+      <span class="swinging">"Swinging"</span>
       <span class="riding">"Riding a manta"</span>
       <span class="landing">"Caught a fan"</span>
       <span class="torn">"Grip torn"</span>
@@ -145,5 +145,5 @@ fn draw_trail(canvas: HTMLCanvasElement) {
     drawn = due
   }
 
-  chart.paint_marks(pen, lens, trail)
+  chart.paint_symbols(pen, lens, trail)
 }

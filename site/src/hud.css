@@ -1,4 +1,4 @@
-.hud, .advice {
+.hud, .labels {
   position: fixed;
   inset-inline: 0;
   display: grid;
@@ -59,7 +59,7 @@
 
 /* Each label has a place of its own, so none moves when another comes or goes. The camera keeps the
    star above all of this box, whichever of them are on show. */
-.advice {
+.labels {
   --hint-lines: 3;
   --hint-row: minmax(calc(var(--hint-lines) * 1.45em + 0.8rem), auto);
   --row: minmax(calc(1.45em + 0.8rem), auto);
@@ -125,7 +125,7 @@
 }
 
 @media (min-width: 35rem) {
-  .advice {
+  .labels {
     --hint-lines: 2;
     grid-template:
       "surge pull ride" var(--row)
@@ -145,13 +145,13 @@
 }
 
 @media (min-width: 56rem) {
-  .advice {
+  .labels {
     --hint-lines: 1;
   }
 }
 
 @media (max-height: 480px) {
-  .advice {
+  .labels {
     font-size: 0.9rem;
   }
 }

@@ -36,7 +36,7 @@ pub view Hud() {
       <Tool label="Pause" on.use={game.pause()}><Icon name={icons.pause}/></Tool>
     </div>
   </header>
-  <footer class="advice">
+  <footer class="labels">
     if @is_surging { <p class="surge"><Icon name={icons.waves}/>"Surge"</p> }
     <Ride/>
     <Pull/>
@@ -86,7 +86,7 @@ view Pull() {
   }
 }
 
-table wording(hint: Advice, device: Device) -> Text {
+table wording(advice: Advice, device: Device) -> Text {
   :unfurl  | :mouse => "Point where you want to go, and that side opens."
   :unfurl  | :touch => "Hold a finger where you want to go, and that side opens."
   :unfurl  | :keys  => "Hold an arrow key, and that side opens."

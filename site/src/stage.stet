@@ -70,7 +70,7 @@ fn Stage.play(edit self, pen: Pen, size: Vector, seconds: F64) {
     self = Stage { framing: framing.cut_to(shot, game.tonight, game.spare_seconds, size) }
   }
 
-  labels_top = page.rect(".advice")?.y else size.y
+  labels_top = page.rect(".labels")?.y else size.y
   aim = choose_aim(@framing.camera(game.tonight.star.position, size, labels_top))
   for event in game.advance(seconds, aim) { @effects.show(event) }
   @ticks_shown = game.tonight.ticks

@@ -25,9 +25,9 @@ data Expected {
   riding_ticks: Int = 0,
   tears: Int = 0,
   slips: List<Vector> = [],
-  // Places where the star was riding, where it was holding a fan, and where it was adrift.
+  // Places where the star was riding, where it was swinging from a fan, and where it was adrift.
   ridden: List<Vector> = [],
-  held: List<Vector> = [],
+  swung: List<Vector> = [],
   adrift: List<Vector> = [],
   distance: F64 = 0.0,
 }
@@ -49,7 +49,7 @@ fn night_with_right_held(seed: Seed) -> Expected {
       if expected.night.ticks % 5 == 0 { expected.ridden.push(was_at) }
     } else if expected.night.ticks % 20 == 0 {
       is_adrift = expected.night.star.clinging.grips.is_empty()
-      if is_adrift { expected.adrift.push(was_at) } else { expected.held.push(was_at) }
+      if is_adrift { expected.adrift.push(was_at) } else { expected.swung.push(was_at) }
     }
 
     expected.distance += (expected.night.star.position - was_at).length()
@@ -115,8 +115,8 @@ fn expect_trail(tab: BrowserTab, expected: Expected) {
     color.r < 100 and color.b > 220
   }) > expected.ridden.size
 
-  expect 2 * expected.held.count(point => chart_color(tab, night, point).b < 120)
-    > expected.held.size
+  expect 2 * expected.swung.count(point => chart_color(tab, night, point).b < 120)
+    > expected.swung.size
   expect 2 * expected.adrift.count(point => chart_color(tab, night, point).b > 200)
     > expected.adrift.size
 }
@@ -170,7 +170,7 @@ fn expect_digits(tab: BrowserTab, expected: Expected) {
     (width, height) = (24 * "{caught}".size, 32)
     corner = portrait.lens.to_screen(portrait.pearl_of(branch))
       - Vector { x: F64(width), y: F64(height) } * (pixel / 2.0)
-    loops = numerals.loops_in_marks(width, height, (x, y) => {
+    loops = numerals.loops_in_glyphs(width, height, (x, y) => {
       point = (corner + Vector { x: F64(x), y: F64(y) } * pixel) * scale
       tab.color_at(canvas, point.x, point.y).g < 120
     })
@@ -256,12 +256,12 @@ test "Left and Right held together cancel, and a first night with no food sets n
   expect tab.is_visible("Begin the night") and not tab.has_text(css(".title"), "Your best night")
 }
 
-fn is_marked_torn(tab: BrowserTab, night: Night, point: Vector) -> Bool {
+fn shows_tear(tab: BrowserTab, night: Night, point: Vector) -> Bool {
   color = chart_color(tab, night, point)
   color.r > 240 and color.g < 90
 }
 
-test "dawn neither counts nor marks a slip as a tear" {
+test "dawn neither counts nor draws a slip as a tear" {
   set_time_limit(5m)
   expected = night_with_right_held(7)
   tab = play_with_right_held(expected)
@@ -269,8 +269,8 @@ test "dawn neither counts nor marks a slip as a tear" {
   expect tab.texts(css("h1")) == ["741 morsels eaten"]
   expect tab.texts(css(".figures dd")) == ["51.9 m", "3", "2", "24 s", "7"]
   expect tab.texts(css(".verdict")) == ["A feast. It's your best yet."]
-  expect expected.night.trail.tears.all(point => is_marked_torn(tab, expected.night, point))
-  expect expected.slips.map(point => is_marked_torn(tab, expected.night, point)) == [false, false]
+  expect expected.night.trail.tears.all(point => shows_tear(tab, expected.night, point))
+  expect expected.slips.map(point => shows_tear(tab, expected.night, point)) == [false, false]
 }
 
 test "a night with nothing caught still has its dawn, which leaves the best score alone" {

@@ -12,18 +12,18 @@ pub fn loops_in_number(number: Int) -> List<Int> {
   })
 }
 
-// The loops in each mark, from left to right. Ink that touches the edge is background.
-pub fn loops_in_marks(width: Int, height: Int, is_inked: fn(Int, Int) -> Bool) -> List<Int> {
+// The loops in each glyph, from left to right. Ink that touches the edge is background.
+pub fn loops_in_glyphs(width: Int, height: Int, is_inked: fn(Int, Int) -> Bool) -> List<Int> {
   var all = List<Pixel>()
   for x in 0..width {
     for y in 0..height { all.push((x, y)) }
   }
 
-  marks = patches(all.filter(((x, y)) => is_inked(x, y)))
+  glyphs = patches(all.filter(((x, y)) => is_inked(x, y)))
     .filter(patch => patch.all(((x, y)) => 0 < x < width - 1 and 0 < y < height - 1))
 
-  // A mark cuts the rest of the picture into its loops and the outside.
-  marks.map(mark => patches(all.filter(pixel => not mark.has(pixel))).size - 1)
+  // A glyph cuts the rest of the picture into its loops and the outside.
+  glyphs.map(glyph => patches(all.filter(pixel => not glyph.has(pixel))).size - 1)
 }
 
 // Sorts pixels into groups that are joined side to side.
@@ -44,7 +44,7 @@ fn patches(pixels: [Pixel]) -> List<List<Pixel>> {
   found
 }
 
-test "marks are read from left to right, and a blot at the edge isn't one" {
+test "glyphs are read from left to right, and a blot at the edge isn't one" {
   rows = [
     "##...........",
     "...#.###.###.",
@@ -55,5 +55,5 @@ test "marks are read from left to right, and a blot at the edge isn't one" {
     ".............",
   ]
 
-  expect loops_in_marks(13, 7, (x, y) => rows[y][x] == '#') == loops_in_number(180)
+  expect loops_in_glyphs(13, 7, (x, y) => rows[y][x] == '#') == loops_in_number(180)
 }

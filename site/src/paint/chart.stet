@@ -18,7 +18,7 @@ const least_size = at(1200.0, 220.0)
 const margin = 350.0
 
 const drifting_color = rgb(255, 250, 226)
-const holding_color = rgb(255, 196, 64)
+const swinging_color = rgb(255, 196, 64)
 const riding_color = rgb(40, 220, 255)
 const torn_color = rgb(255, 60, 76)
 
@@ -89,7 +89,7 @@ pub fn paint_steps(pen: Pen, camera: Camera, steps: [Step]) {
     add_line(pen, steps[index - 1].position, steps[index].position)
     color = match steps[index].motion {
       :drifting => drifting_color
-      :swinging => holding_color
+      :swinging => swinging_color
       :riding => riding_color
     }
 
@@ -97,11 +97,12 @@ pub fn paint_steps(pen: Pen, camera: Camera, steps: [Step]) {
   }
 }
 
-pub fn paint_marks(pen: Pen, camera: Camera, trail: Trail) {
+// Shows where each fan was caught, where each grip tore, and where the star ended the night.
+pub fn paint_symbols(pen: Pen, camera: Camera, trail: Trail) {
   pixel = 1.0 / camera.scale
   pen.begin_path()
   for _, point in trail.landings { add_circle(pen, point, 3.2 * pixel) }
-  stroke(pen, holding_color.css(), 1.3 * pixel)
+  stroke(pen, swinging_color.css(), 1.3 * pixel)
 
   pen.begin_path()
   for point in trail.tears { add_circle(pen, point, 1.7 * pixel) }

@@ -5,8 +5,8 @@ import ../sea/geometry { Vector, at, mix, scatter }
 import ../sea/night { Night }
 import ./camera { Camera }
 import ./drawing { Color, Pen, add_circle, add_line, glow, rgb, stroke }
+import ./guides { easy_color, strained_color }
 import ./mantas { marking_color }
-import ./marks { easy_color, strained_color }
 import ./morsels { morsel_color }
 
 const fleck_count = 260

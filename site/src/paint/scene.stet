@@ -9,8 +9,8 @@ import ./chart
 import ./creature
 import ./drawing { Pen }
 import ./effects { Effects }
+import ./guides
 import ./mantas
-import ./marks
 import ./morsels
 import ./scenery
 import ./water
@@ -45,13 +45,13 @@ pub fn paint(pen: Pen, camera: Camera, night: Night, ahead: F64, aim: Aim, effec
 
   chart.paint_wake(pen, night.trail)
   morsels.paint_adrift(pen, camera, reef, night.food, night.swept + night.current() * ahead)
-  if night.is_dark() { marks.paint_aim(pen, stance.position, aim) }
+  if night.is_dark() { guides.paint_aim(pen, stance.position, aim) }
   creature.paint(pen, star.arms, limbs, stance)
-  marks.paint_touches(pen, night, limbs)
-  marks.paint_grips(pen, star.clinging.grips, limbs)
+  guides.paint_touches(pen, night, limbs)
+  guides.paint_grips(pen, star.clinging.grips, limbs)
   morsels.paint_carried(pen, night.food, limbs)
   effects.paint_ripples(pen, stance.position)
   scenery.paint_seabed(pen, camera, reef, seconds, daylight)
-  if night.is_dark() { marks.paint_way_ahead(pen, camera, night) }
-  marks.paint_release(pen, camera, night, stance.position)
+  if night.is_dark() { guides.paint_way_ahead(pen, camera, night) }
+  guides.paint_mark(pen, camera, night, stance.position)
 }

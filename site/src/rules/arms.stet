@@ -7,7 +7,7 @@ pub const fully_open = 6
 
 pub type Openness = Int where 0 <= it <= fully_open
 
-// What a branch is trying to do. A tip that's wrapped round a sea fan holds still.
+// What a branch is trying to do. A tip that's gripping a sea fan or a manta holds still.
 pub type Wish = open | curl | hold
 
 pub type Arms { pub readonly openness: List<Openness> }

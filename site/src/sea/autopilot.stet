@@ -8,24 +8,25 @@ import ./release
 
 pub fn choose_aim(now: Night) -> Aim { follow(advice.for_night(now), now) }
 
-// A hint can outlast what it was about, so this also looks at what the star is holding.
-pub fn follow(hint: Advice, now: Night) -> Aim {
+// Advice that stays on show can outlast what it was about, so this also looks at what the star is
+// holding.
+pub fn follow(advised: Advice, now: Night) -> Aim {
   grips = now.star.clinging.grips
   if grips.is_empty() {
-    return if hint is :chase | :hop | :ride { chase(now) } else { sail(now) }
+    return if advised is :chase | :hop | :ride { chase(now) } else { sail(now) }
   }
 
   is_riding = grips.ridden() is not none
-  if hint is :move_on | :hop and not is_riding { return let_go(now) }
+  if advised is :move_on | :hop and not is_riding { return let_go(now) }
 
   // It goes on curling until it has a good hold, and has caught up with any manta.
-  if hint is :curl | :chase and grips.all.size < 5 { return aim.curled }
+  if advised is :curl | :chase and grips.all.size < 5 { return aim.curled }
   if grips.ridden() is some(manta) {
     pace = now.reef.mantas[manta].velocity(now.seconds())
     if not now.star.velocity.is_within(170.0, pace) { return aim.curled }
   }
 
-  width = if hint == :brace { 0.4 } else { 1.0 }
+  width = if advised == :brace { 0.4 } else { 1.0 }
   if is_riding { open_away(now, width) } else { swing(now, width) }
 }
 

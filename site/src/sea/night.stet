@@ -142,17 +142,16 @@ fn Night.extend_trail(edit self, events: [Event]) {
   claim identical(self, Night { ..old self, trail: @trail })
   claim @trail.tears.size == old @trail.tears.size + tears_in(events)
 
-  held = @star.clinging.grips
-  holding = if held.ridden() is none { Motion.swinging } else { :riding }
-  @trail.extend(Step {
-    position: @star.position,
-    motion: if held.is_empty() { :drifting } else { holding },
-  })
-
+  @trail.extend(Step { position: @star.position, motion: @motion() })
   for event in events {
     if event is :gripped(point, :twig(fan, _)) { @trail.land(fan, point) }
     if event is :torn(point) { @trail.tear(point) }
   }
+}
+
+fn Night.motion(self) -> Motion {
+  held = @star.clinging.grips
+  if held.is_empty() { :drifting } else if held.ridden() is none { :swinging } else { :riding }
 }
 
 fn Night.snare_morsels(edit self) -> List<Event> {

@@ -151,7 +151,7 @@ test "a morsel is caught just when it shows and touches an open branch, and just
   expect night.food.morsels[plankton.first_in_cloud(0)..].any(morsel => morsel is not :adrift)
 }
 
-test "the trail marks where each fan was first caught, and where each grip tore" {
+test "the trail records where each fan was first caught, and where each grip tore" {
   var night = Night(5), landings = Map<Size, Vector>(), tears = List<Vector>()
   while night.seconds() < 40.0 {
     for event in night.advance(Aim { direction: 0.0, width: 1.0 }) {

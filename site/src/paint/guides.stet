@@ -1,5 +1,5 @@
-// Marks that guide the player: the side that is opening, how the grips are faring, where to point
-// to let go, and the way ahead.
+// What's painted to guide the player: the side that is opening, how the grips are faring, the mark
+// for letting go, and the way ahead.
 import browser
 import ../rules/grips { Grips, grip_strength }
 import ../sea/advice
@@ -14,7 +14,7 @@ import ./mantas { marking_color }
 
 pub const easy_color = rgb(255, 244, 200)
 pub const strained_color = rgb(255, 72, 84)
-const release_color = rgb(255, 228, 40)
+const mark_color = rgb(255, 228, 40)
 const outline_color = "rgb(5 16 38 / 0.8)"
 
 // A dotted arc round the open side, with a bead in the direction of the aim.
@@ -54,19 +54,19 @@ pub fn paint_grips(pen: Pen, grips: Grips, limbs: [Limb]) {
   }
 }
 
-// The place to point to let go is a target, which stays big enough for a finger on a small screen.
+// The mark looks like a target, which stays big enough for a finger on a small screen.
 // The knots show through it.
-pub fn paint_release(pen: Pen, camera: Camera, night: Night, center: Vector) {
+pub fn paint_mark(pen: Pen, camera: Camera, night: Night, center: Vector) {
   offset = release.mark(night) else return
   place = center + offset
   radius = max(20.0, 14.0 / camera.scale)
   pen.begin_path()
   add_circle(pen, place, radius)
   stroke(pen, outline_color, 0.36 * radius)
-  stroke(pen, release_color.css(), 0.18 * radius)
+  stroke(pen, mark_color.css(), 0.18 * radius)
   pen.begin_path()
   add_circle(pen, place, 0.4 * radius)
-  fill(pen, release_color.css())
+  fill(pen, mark_color.css())
 
   pen.font = "600 {(0.9 * radius).round()}px system-ui, sans-serif"
   pen.text_align = :center
