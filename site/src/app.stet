@@ -7,6 +7,7 @@ import ./controls
 import ./dawn
 import ./game
 import ./hud
+import ./rules/rides { ride_seconds }
 import ./saved
 import ./stage
 
@@ -103,7 +104,7 @@ view HowToPlay() {
       <Icon name={icons.fish}/>
       <p>
         <b>"Ride a manta. "</b>
-        "Catch it like a fan, and loop through its food for 12 seconds."
+        "Catch it like a fan, and loop through its food for {ride_seconds} seconds."
       </p>
     </li>
   </ul>

@@ -1,6 +1,7 @@
 // Which night is being played, and how far the player has got with it.
 import router
 import ./controls
+import ./rules/ticks { tick_seconds, ticks_per_second }
 import ./saved
 import ./sea/advice
 import ./sea/aim { Aim }
@@ -9,7 +10,6 @@ import ./sea/event { Event }
 import ./sea/hint { Hint }
 import ./sea/night { Night }
 import ./sea/reef { Seed }
-import ./sea/star { tick_seconds, ticks_per_second }
 import ./sound
 
 pub type Phase = title | playing | paused | dawn

@@ -3,10 +3,10 @@ import icons { Icon }
 import ./controls
 import ./game
 import ./hands { Device, is_finger }
+import ./rules/ticks { ticks_per_second }
 import ./saved
 import ./sea/advice { Advice }
 import ./sea/night { night_seconds }
-import ./sea/star { ticks_per_second }
 import ./sea/tide
 
 pub view Hud() {

@@ -12,6 +12,7 @@ test "a ride shows its time left, and warns for the last two seconds, whatever p
   var model = Night(38), shown = List<Text>()
   tab = open_title("/?reef=38", :tiny)
   expect tab.has_text(css(".how"), "Ride a manta.")
+  expect tab.has_text(css(".how"), "loop through its food for 12 seconds.")
   tab.press("enter")
   tab.key_down("right")
   while model.star.clinging.grips.ridden() is none {

@@ -30,9 +30,6 @@ pub fn Food.new(count: Size) -> Food {
 
 pub fn Food.is_adrift(self, morsel: Size) -> Bool { @morsels[morsel] is :adrift }
 
-// How many morsels are on their way to the mouth.
-pub fn Food.carried(self) -> Int { @morsels.count(morsel => morsel is :carried(_, _)) }
-
 // Sticks a morsel to a branch, and credits that branch with it. A morsel can only be caught once.
 pub fn Food.catch_on(edit self, morsel: Size, branch: Branch, progress: Progress) {
   require morsel < @morsels.size

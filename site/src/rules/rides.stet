@@ -1,11 +1,15 @@
 // How long each manta has carried the star tonight. None does so for more than twelve seconds.
 import ./grips { Grips }
+import ./ticks { ticks_per_second }
 
 pub const manta_count = 10
 
-// Twelve seconds, and the last two of them.
-const ride_ticks = 720
-const warning_ticks = 120
+// The claims below spell this out for themselves, so that they'd notice a change in it.
+pub const ride_seconds = 12
+const ride_ticks = ride_seconds * ticks_per_second
+
+// A manta is tiring for the last of that time.
+const warning_ticks = 2 * ticks_per_second
 
 pub type MantaNumber = Int where 0 <= it < manta_count
 
@@ -32,7 +36,7 @@ pub fn Rides.is_tired(self, manta: MantaNumber) -> Bool {
 pub fn Rides.mantas_ridden(self) -> Int { @carried.count(ticks => ticks > 0) }
 
 // All of the night's riding, to the nearest second.
-pub fn Rides.seconds(self) -> Int { (@carried.sum() + 30) / 60 }
+pub fn Rides.seconds(self) -> Int { (@carried.sum() + ticks_per_second / 2) / ticks_per_second }
 
 // Counts one tick for each manta that's held, by however many tips.
 pub fn Rides.count_tick(edit self, held: Grips) {

@@ -1,10 +1,10 @@
 // What a player would do well to do next.
 import ../rules/rides { MantaNumber, manta_count }
+import ../rules/ticks { ticks_per_second }
 import ./geometry { at }
 import ./night { Night }
 import ./plankton { morsels_per_stretch, ribbon_size }
 import ./reef { stretch_count }
-import ./star { ticks_per_second }
 import ./tide
 
 // Curling costs food, so it's only worth it when the pull meter is above this.

@@ -1,6 +1,6 @@
 // The advice that's on show, which stays for long enough to be read.
+import ../rules/ticks { ticks_per_second }
 import ./advice { Advice }
-import ./star { ticks_per_second }
 
 const reading_ticks = 3 * ticks_per_second / 2
 

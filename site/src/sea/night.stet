@@ -2,13 +2,14 @@
 import ../rules/arms { Arms, fully_open }
 import ../rules/branches { Branch }
 import ../rules/food { Food, Morsel, Progress, is_one_step, steps_left, ticks_per_branch }
+import ../rules/ticks { tick_seconds, ticks_per_second }
 import ./aim { Aim }
 import ./event { Event }
 import ./geometry { Vector, at, ramp }
 import ./plankton
 import ./pose { Limb }
 import ./reef { Reef, Seed, current_speed }
-import ./star { Star, tick_seconds, ticks_per_second }
+import ./star { Star }
 import ./tide
 import ./trail { Motion, Step, Trail }
 

@@ -10,6 +10,10 @@ fn played(seed: Seed, choose: fn(Night) -> Aim) -> Night {
   night
 }
 
+fn are_arms_empty(night: Night) -> Bool {
+  not night.food.morsels.any(morsel => morsel is :carried(_, _))
+}
+
 test "by dawn every morsel that a branch caught has been eaten, once" {
   set_time_limit(120s)
   var night = Night(1), snared = List.filled(branch_count, 0)
@@ -21,7 +25,7 @@ test "by dawn every morsel that a branch caught has been eaten, once" {
     }
   }
 
-  expect night.ticks == 94 * 60 and night.food.carried() == 0
+  expect night.ticks == 94 * 60 and are_arms_empty(night)
   expect night.food.catches == snared and night.food.eaten == snared.sum() and snared.sum() > 300
 }
 
@@ -107,7 +111,7 @@ test "food that's caught in the last of the dark is eaten, and none is caught af
   }
 
   expect 90 * 60 - 10 < last_catch <= 90 * 60
-  expect night.food.carried() == 0 and night.food.eaten == night.food.catches.sum()
+  expect are_arms_empty(night) and night.food.eaten == night.food.catches.sum()
 }
 
 // How far a point is from the straight line between a limb's ends.
@@ -247,7 +251,7 @@ test "a ride that begins three seconds before sunrise counts seven, and its food
 
   expect night.star.clinging.rides.carried[0] == 7 * 60 and night.star.clinging.rides.seconds() == 7
   expect night.trail.steps[caught_at..].all(step => step.motion == :riding)
-  expect night.food.carried() == 0 and night.food.eaten == night.food.catches.sum() > 0
+  expect are_arms_empty(night) and night.food.eaten == night.food.catches.sum() > 0
 }
 
 // On reef 2, the star catches the fan beside the first manta two seconds before this tick. From

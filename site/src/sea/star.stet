@@ -3,6 +3,7 @@ import ../rules/arms { Arms, Wish, fully_open, is_outermost, is_parent_open }
 import ../rules/branches { Branch, Tip, branch_count, first_tip, tip_count }
 import ../rules/grips { Grips }
 import ../rules/rides { MantaNumber }
+import ../rules/ticks { tick_seconds, ticks_per_second }
 import ./aim { Aim, bearing, wish_at_fork }
 import ./catching { is_ready_to_catch, take_hold }
 import ./clinging { Clinging }
@@ -12,9 +13,6 @@ import ./judging { judge }
 import ./lines { Tug, take_strain }
 import ./pose { Limb, Stance }
 import ./reef { Reef, current_speed }
-
-pub const ticks_per_second = 60
-pub const tick_seconds = 1.0 / F64(ticks_per_second)
 
 // The disc stays this far from the seabed and from the surface.
 const clearance = 30.0
