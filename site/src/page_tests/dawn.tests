@@ -3,7 +3,7 @@ import test_tabs { BrowserTab, css, role, wait }
 import ../paint/chart
 import ../paint/portrait
 import ../rules/branches { Branch, arm_of, name_of }
-import ../sea/aim { Aim }
+import ../sea/aims { right_held }
 import ../sea/geometry { Vector }
 import ../sea/night { Night }
 import ../sea/reef { Seed }
@@ -36,7 +36,7 @@ fn night_with_right_held(seed: Seed) -> Expected {
   var expected = Expected { night: Night(seed) }
   while not expected.night.is_over() {
     was_at: Vector = copy expected.night.star.position
-    for event in expected.night.advance(Aim { direction: 0.0, width: 1.0 }) {
+    for event in expected.night.advance(right_held) {
       if event is :snared(_, branch) { expected.catches[branch] += 1 }
       if event is :gripped(_, :twig(fan, _)) { expected.fans.add(fan) }
       if event is :gripped(_, :spot(manta, _)) { expected.mantas.add(manta) }

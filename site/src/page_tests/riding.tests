@@ -1,6 +1,6 @@
 // What the page shows of a ride on a manta.
 import test_tabs { becomes_true, css, wait }
-import ../sea/aim { Aim }
+import ../sea/aims { right_held }
 import ../sea/night { Night }
 import ./tools { begin_with_right_held, open_title }
 
@@ -15,9 +15,7 @@ test "a ride shows its time left, and warns for the last two seconds, whatever p
   expect tab.has_text(css(".how"), "loop through its food for 12 seconds.")
   tab.press("enter")
   tab.key_down("right")
-  while model.star.clinging.grips.ridden() is none {
-    _ = model.advance(Aim { direction: 0.0, width: 1.0 })
-  }
+  while model.star.clinging.grips.ridden() is none { _ = model.advance(right_held) }
 
   wait(Duration.from_ms(model.ticks * 1000 / 60 - 500))
   for _ in 0..56 {
@@ -44,9 +42,8 @@ test "a ride shows its time left, and warns for the last two seconds, whatever p
 // On reef 7, a star that's held open to the right is snagged by a fan late in its first ride.
 test "when a rider slips off a fan, the meter is left with the manta's grips, and the ride goes on" {
   set_time_limit(5m)
-  right = Aim { direction: 0.0, width: 1.0 }
   var model = Night(7), held = copy model.star.clinging.grips
-  while not model.advance(right).any(event => event is :slipped(_)) {
+  while not model.advance(right_held).any(event => event is :slipped(_)) {
     held = model.star.clinging.grips
   }
 

@@ -1,4 +1,5 @@
 import ../sea/aim { Aim }
+import ../sea/aims { open_toward }
 import ../sea/autopilot
 import ../sea/release
 
@@ -17,8 +18,8 @@ const screens = [
 fn choose(now: Night) -> Aim {
   if now.reef.seed % 2 == 0 { return autopilot.choose_aim(now) }
   match now.ticks / 60 % 20 {
-    0..=3 => Aim { direction: 1.2, width: 1.0 }
-    4..=13 => Aim { direction: -1.3, width: 1.0 }
+    0..=3 => open_toward(1.2)
+    4..=13 => open_toward(-1.3)
     else => aim.curled
   }
 }

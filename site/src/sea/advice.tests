@@ -1,4 +1,5 @@
 import ./aim { Aim }
+import ./aims { open_toward }
 import ./autopilot
 import ./geometry { ramp }
 
@@ -30,13 +31,11 @@ fn hanging_until(seconds: F64, held: Aim) -> Night {
 
 test "a star that's pulling hard is warned before the surge arrives" {
   var now = hanging_until(10.5, aim.curled)
-  while now.seconds() < 11.5 { _ = now.advance(Aim { direction: -1.0, width: 1.0 }) }
+  while now.seconds() < 11.5 { _ = now.advance(open_toward(-1.0)) }
   expect for_night(now) == :feed
 
   // A wide swing takes the meter past 70%.
-  while now.star.clinging.grips.percent() <= 70 {
-    _ = now.advance(Aim { direction: 1.0, width: 1.0 })
-  }
+  while now.star.clinging.grips.percent() <= 70 { _ = now.advance(open_toward(1.0)) }
 
   expect for_night(now) == :brace and tide.strength(now.seconds()) == 1.0
 }

@@ -2,9 +2,11 @@
 import math { pi }
 import ../rules/arms { Arms, Wish }
 import ../rules/branches { Tip }
+import ./aims { open_toward, right_held }
 import ./catching { is_ready_to_catch, take_hold, twig_at }
 import ./geometry { at, mix }
 import ./lines { take_strain }
+import ./loops { tallest_loop }
 import ./manta
 import ./pose { Limb, Stance }
 import ./star { Star }
@@ -22,8 +24,6 @@ fn Trial.play(edit self, ticks: Int, aim: Aim, seconds: F64) {
 fn Trial.grip_count(self) -> Int { @star.clinging.grips.all.size }
 fn Trial.tears(self) -> Int { @events.count(event => event is :torn(_)) }
 fn Trial.pull(self) -> Int { @star.clinging.grips.pull() }
-
-fn open_toward(direction: F64) -> Aim { Aim { direction, width: 1.0 } }
 
 fn over_first_fan() -> Trial {
   reef = Reef(1)
@@ -55,15 +55,15 @@ test "tips that curl in a fan catch it, and the star swings round to hang downst
 test "open arms pull much harder on the grips, which bear it in calm water" {
   var trial = hanging()
   curled_pull = trial.pull()
-  trial.play(400, open_toward(0.0), calm)
+  trial.play(400, right_held, calm)
   expect trial.pull() > 2 * curled_pull
   expect trial.tears() == 0
 }
 
 test "a surge tears an open star off one grip at a time, and leaves a curled one" {
   var open = hanging(), curled = hanging()
-  open.play(200, open_toward(0.0), calm)
-  open.play(120, open_toward(0.0), surge)
+  open.play(200, right_held, calm)
+  open.play(120, right_held, surge)
   expect open.grip_count() == 0 and open.tears() == 6
 
   curled.play(180, Aim {}, surge)
@@ -72,14 +72,14 @@ test "a surge tears an open star off one grip at a time, and leaves a curled one
 
 test "pointing back at the grips lets go without tearing" {
   var trial = hanging()
-  trial.play(200, open_toward(0.0), calm)
+  trial.play(200, right_held, calm)
   trial.play(90, open_toward(pi), calm)
   expect trial.grip_count() == 0 and trial.tears() == 0
 }
 
 test "the grips share the pull, so that none of them is slack" {
   var trial = hanging()
-  trial.play(400, open_toward(0.0), calm)
+  trial.play(400, right_held, calm)
   expect trial.star.clinging.grips.all.all(grip => 10 < grip.strain < 150)
 }
 
@@ -154,7 +154,7 @@ fn Rig.ticks_until_catch(edit self) -> Int {
 
 test "after a grip is opened or torn, no fan is caught for 0.6 seconds" {
   var kept = rigged([90.0]), opened = rigged([90.0]), torn = rigged([90.0])
-  kept.clinging.let_go(open_toward(0.0), kept.center, kept.reef, calm)
+  kept.clinging.let_go(right_held, kept.center, kept.reef, calm)
   expect kept.clinging.grips.all.size == 1 and kept.ticks_until_catch() == 0
 
   opened.clinging.let_go(open_toward(pi), opened.center, opened.reef, calm)
@@ -187,10 +187,10 @@ test "only the grip that's pointed at opens" {
 
 test "a grip tears on the very tick that the pull becomes too great" {
   var trial = hanging()
-  trial.play(200, open_toward(0.0), calm)
+  trial.play(200, right_held, calm)
   while trial.tears() == 0 {
     expect trial.pull() <= 100 * trial.grip_count()
-    trial.play(1, open_toward(0.0), surge)
+    trial.play(1, right_held, surge)
   }
 
   expect trial.grip_count() == 5
@@ -319,7 +319,7 @@ test "a tip that touches both a fan and a manta takes the manta, before any tip 
 // The star opens in clear water, and then curls as it comes up behind the first manta.
 fn riding() -> Trial {
   var trial = Trial { reef: Reef(1), star: Star(at(-3000.0, 600.0)) }
-  trial.play(30, open_toward(0.0), calm)
+  trial.play(30, right_held, calm)
   trial.star.position = trial.reef.mantas[0].position(0.0) - at(150.0, 0.0)
   trial.ride(0, 90, _ => Aim {})
   trial
@@ -413,7 +413,17 @@ test "a star that hangs on is carried for just twelve seconds, and then shrugged
     and trial.events.last() is some(:shrugged(_))
 }
 
-pub fn with_tired_mantas() -> Clinging { Clinging { rides: rides.all_tired() } }
+// A star that holds nothing, and that every manta has already carried for twelve seconds.
+pub fn with_tired_mantas() -> Clinging {
+  var clinging = Clinging()
+  for number in 0..rides.manta_count {
+    var held = Grips()
+    expect held.add(Grip { tip: 75, hold: :spot(number, 0) })
+    for _ in 0..12 * 60 { clinging.rides.count_tick(held) }
+  }
+
+  clinging
+}
 
 // A star with these grips, whose manta has already carried it for some ticks.
 pub fn with_grips(held: [Grip], ticks: Int) -> Clinging {
@@ -421,25 +431,6 @@ pub fn with_grips(held: [Grip], ticks: Int) -> Clinging {
   for grip in held { expect clinging.grips.add(grip) }
   for _ in 0..ticks { clinging.rides.count_tick(clinging.grips) }
   clinging
-}
-
-// The height of the tallest stretch of a path that ends where it crosses itself.
-fn tallest_loop(path: [Vector]) -> F64 {
-  var tallest = 0.0
-  for end in 3..path.size {
-    var top = path[end].y, bottom = path[end].y
-    for start in reverse 1..end - 1 {
-      top = min(top, path[start].y)
-      bottom = max(bottom, path[start].y)
-      (a, b, c, d) = (path[start - 1], path[start], path[end - 1], path[end])
-      if (b - a).cross(c - a) * (b - a).cross(d - a) < 0.0
-          and (d - c).cross(a - c) * (d - c).cross(b - c) < 0.0 {
-        tallest = max(tallest, bottom - top)
-      }
-    }
-  }
-
-  tallest
 }
 
 // From the highest tip to the lowest, with every branch open.
@@ -465,7 +456,7 @@ test "a full ride draws a loop that's taller than the open star, however the sta
     for number in 0..3 {
       var trial = Trial { reef: Reef(seed), star: Star(at(-3000.0, 600.0)) }
       ray = copy trial.reef.mantas[number]
-      trial.play(30, open_toward(0.0), calm)
+      trial.play(30, right_held, calm)
       trial.star.position = ray.position(0.0) - at(150.0, 0.0)
       var path: List<Vector> = [trial.star.position - at(900.0, 0.0)]
       for tick in 0..15 * 60 {
@@ -474,7 +465,7 @@ test "a full ride draws a loop that's taller than the open star, however the sta
         away = Aim { direction: (trial.star.position - ray.position(seconds)).angle(), width }
         trial.play(
           1,
-          if tick < 90 { Aim {} } else if tick <= 720 { away } else { open_toward(0.0) },
+          if tick < 90 { Aim {} } else if tick <= 720 { away } else { right_held },
           seconds,
         )
         if tick % 5 == 0 { path.push(trial.star.position) }

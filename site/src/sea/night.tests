@@ -1,8 +1,9 @@
 import ../rules/branches { branch_count }
 import ../rules/grips { Grip }
+import ./aims { open_toward, right_held }
 import ./autopilot
+import ./clinging { Clinging }
 import ./reef { stretch_count, stretch_length }
-import ./clinging
 
 fn played(seed: Seed, choose: fn(Night) -> Aim) -> Night {
   var night = Night(seed)
@@ -36,17 +37,13 @@ test "a star that stays curled eats nothing" {
 
 test "stopping at the fans feeds a star far better than sailing past them" {
   set_time_limit(120s)
-  sailing = played(3, _ => Aim { direction: -0.3, width: 1.0 })
+  sailing = played(3, _ => open_toward(-0.3))
   expect played(3, autopilot.choose_aim).food.eaten > 2 * sailing.food.eaten
 }
 
 test "the quickest water can't carry a star off the end of the reef" {
   set_time_limit(120s)
-  night = played(4, it => Aim {
-    direction: if it.star.position.y > 35.0 { -1.0 } else { -0.1 },
-    width: 1.0,
-  })
-
+  night = played(4, it => open_toward(if it.star.position.y > 35.0 { -1.0 } else { -0.1 }))
   expect night.star.position.x < F64(stretch_count - 2) * stretch_length
 }
 
@@ -77,14 +74,13 @@ test "a night that's over stays as it ended" {
 }
 
 test "at sunrise the star curls up in half a second, though the player holds it open" {
-  wide = Aim { direction: 0.0, width: 1.0 }
   var night = Night { ..Night(1), ticks: 89 * 60 }
-  for _ in 0..60 { _ = night.advance(wide) }
+  for _ in 0..60 { _ = night.advance(right_held) }
   expect night.star.arms.openness[75..].count(openness => openness == 6) > 30
-  for _ in 0..30 { _ = night.advance(wide) }
+  for _ in 0..30 { _ = night.advance(right_held) }
   while not night.is_over() {
     expect night.star.arms.openness.all(openness => openness == 0)
-    _ = night.advance(wide)
+    _ = night.advance(right_held)
   }
 }
 
@@ -106,7 +102,7 @@ test "food that's caught in the last of the dark is eaten, and none is caught af
   while not night.is_over() {
     night.star.position = night.reef.tall_fan(0).heart()
     if night.ticks == 90 * 60 - 1 { night.food.catch_on(plankton.morsel_count - 1, 154, 0) }
-    events = night.advance(Aim { direction: 0.0, width: 1.0 })
+    events = night.advance(right_held)
     if events.any(event => event is :snared(_, _)) { last_catch = night.ticks }
   }
 
@@ -158,7 +154,7 @@ test "a morsel is caught just when it shows and touches an open branch, and just
 test "the trail records where each fan was first caught, and where each grip tore" {
   var night = Night(5), landings = Map<Size, Vector>(), tears = List<Vector>()
   while night.seconds() < 40.0 {
-    for event in night.advance(Aim { direction: 0.0, width: 1.0 }) {
+    for event in night.advance(right_held) {
       if event is :gripped(point, :twig(fan, _)) and not landings.has(fan) { landings[fan] = point }
       if event is :torn(point) { tears.push(point) }
     }
@@ -168,13 +164,14 @@ test "the trail records where each fan was first caught, and where each grip tor
   expect tears.size > 1 and night.trail.tears == tears
 }
 
-pub fn tire_mantas(edit night: Night) { star.tire_mantas(edit night.star) }
+// Replaces the star's grips, and its record of rides.
+pub fn set_clinging(edit night: Night, held: Clinging) { star.set_clinging(edit night.star, held) }
 
 // Opens the star, and then moves it to where it can curl its tips round something.
 fn curl_at(edit night: Night, place: fn(Night) -> Vector) {
   for _ in 0..30 {
     night.star.position = at(-3000.0, 600.0)
-    _ = night.advance(Aim { direction: 0.0, width: 1.0 })
+    _ = night.advance(right_held)
   }
 
   night.star.position = place(night) - at(150.0, 0.0)
@@ -189,7 +186,7 @@ fn curl_onto_manta(edit night: Night) {
   curl_at(edit night, it => it.reef.mantas[0].position(it.seconds()))
 }
 
-test "on reef 7, a star that never opens drifts just as it did before there were mantas" {
+test "on reef 7, a star that never opens drifts 19.2 meters, and catches no food, fan or manta" {
   set_time_limit(120s)
   night = played(7, _ => aim.curled)
   rides = night.star.clinging.rides
@@ -217,7 +214,7 @@ test "two rides on one manta count it once, with twelve seconds, no fan and no t
   while night.star.clinging.rides.carried[0] < 5 * 60 - 1 { _ = night.advance(aim.curled) }
   line = clinging.anchor(night.star.clinging.grips.all[0], night.reef, night.seconds())
     - night.star.position
-  _ = night.advance(Aim { direction: line.angle(), width: 1.0 })
+  _ = night.advance(open_toward(line.angle()))
   expect night.star.clinging.grips.is_empty() and night.star.clinging.rides.seconds() == 5
 
   for _ in 0..10 { _ = night.advance(aim.curled) }
@@ -234,7 +231,7 @@ test "two rides on one manta count it once, with twelve seconds, no fan and no t
   left = night.food.morsels[first..].count(morsel => morsel is :adrift)
   for _ in 0..90 {
     night.star.position = night.reef.mantas[0].circuit(night.reef.mantas[0].far_end)
-    _ = night.advance(Aim { direction: 0.0, width: 1.0 })
+    _ = night.advance(right_held)
   }
 
   expect night.food.morsels[first..].count(morsel => morsel is :adrift) < left
@@ -284,7 +281,7 @@ fn snag(edit night: Night, on_fan: [Int], on_manta: [Int]) {
     })
   }
 
-  star.set_clinging(edit night.star, clinging.with_grips(held, 4 * 60 - 1))
+  set_clinging(edit night, clinging.with_grips(held, 4 * 60 - 1))
 }
 
 // Plays a tick, and says how grips were lost in it, and what strains are left.

@@ -97,8 +97,8 @@ test "a morsel is always among the numbers for the place where it is" {
   }
 }
 
-// This sum was taken before there were mantas.
-test "the ribbons and rings are where they always were" {
+// A link to a reef has to go on opening the same one. This sum pins where these morsels are.
+test "reef 7 keeps its layout of ribbons and rings" {
   sea = Reef(7)
   places = List.filled_by(4200, morsel => speck(sea, morsel, 450.0).position)
   expect places.sum(place => (place.x + place.y).to_int_clamped()) == 74142210

@@ -32,8 +32,8 @@ test "a twig is found where it's leaning, and open water has none" {
   expect sea_fan.twig_near(sea_fan.root + at(0.0, 60.0), 20.0, seconds) is none
 }
 
-// These sums were taken before there were mantas.
-test "each reef has the fans and eddies that it always had" {
+// A link to a reef has to go on opening the same one. These sums pin where its fans and eddies are.
+test "reefs 1, 7 and 9999 keep their layout of fans and eddies" {
   (seed, fans, eddies) = each((1, 1089627, -1926), (7, 1087984, 3516), (9999, 1089437, -4529))
   reef = Reef(seed)
   expect reef.fans.sum(it => (it.root.x + it.root.y + it.twigs[200].to.x).to_int_clamped()) == fans

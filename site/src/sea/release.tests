@@ -1,8 +1,8 @@
-import math { pi, tau }
+import math { tau }
 import random
 import ./aim { Aim }
+import ./aims { by_keys, right_held }
 import ./autopilot
-import ./geometry { heading }
 import ./reef { Seed }
 
 // A sloppy pointer lands a fifth of the way to the star, or as far off in any other direction.
@@ -12,7 +12,7 @@ fn aim_at(place: Vector, steering: Steering, ticks: Int) -> Aim {
   match steering {
     :pointer => aim.toward(place)
     :sloppy_pointer => aim.toward(place + heading(F64(ticks)) * (place.length() / 5.0))
-    :keys => Aim { direction: (place.angle() * 4.0 / pi).round() * pi / 4.0, width: 1.0 }
+    :keys => by_keys(aim.toward(place))
   }
 }
 
@@ -33,7 +33,7 @@ fn is_freed_in_a_second(start: Night, steering: Steering, reaction: Int) -> Bool
 // Plays a night, on a third of reefs by the hints, on a third with Right held, and on the rest at
 // random.
 fn each_third_of_a_second(seed: Seed, look: fn(Night)) {
-  var now = Night(seed), rng = random.new(seed), held = Aim { direction: 0.0, width: 1.0 }
+  var now = Night(seed), rng = random.new(seed), held = right_held
   while now.seconds_left() > 1 {
     if seed % 3 == 2 and now.ticks % 40 == 0 {
       held = Aim { direction: tau * rng.float(), width: F64(rng.below(3)) / 2.0 }
@@ -89,7 +89,7 @@ fn keep_on_mark_for_a_second(edit now: Night, steering: Steering) {
 
 test "from the upstream edge of reef 31's first fan, the mark frees the star with nothing torn" {
   var now = Night(31)
-  hold(edit now, 4 * 60, Aim { direction: 0.0, width: 1.0 })
+  hold(edit now, 4 * 60, right_held)
   hold(edit now, 2 * 60, aim.curled)
   expect mark(now) is not none and now.star.position.x < now.reef.tall_fan(0).heart().x
   steering = each(Steering.pointer, :keys)
@@ -103,9 +103,7 @@ test "from the upstream edge of reef 31's first fan, the mark frees the star wit
 
 test "on reef 38, the mark ends a ride that has six seconds left, and the manta isn't tired" {
   var now = Night(38)
-  while now.star.clinging.rides.ticks_left(0) > 6 * 60 {
-    hold(edit now, 1, Aim { direction: 0.0, width: 1.0 })
-  }
+  while now.star.clinging.rides.ticks_left(0) > 6 * 60 { hold(edit now, 1, right_held) }
 
   keep_on_mark_for_a_second(edit now, :pointer)
   expect now.star.clinging.grips.is_empty() and now.star.clinging.rides.ticks_left(0) > 5 * 60
@@ -113,7 +111,7 @@ test "on reef 38, the mark ends a ride that has six seconds left, and the manta 
 
 test "the mark goes at sunrise, though the star hangs on" {
   var now = Night(31)
-  hold(edit now, 4 * 60, Aim { direction: 0.0, width: 1.0 })
+  hold(edit now, 4 * 60, right_held)
   hold(edit now, 86 * 60 - 1, aim.curled)
   expect mark(now) is not none
   hold(edit now, 1, aim.curled)

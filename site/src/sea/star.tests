@@ -1,4 +1,5 @@
 import math { pi }
+import ./aims { open_toward, right_held }
 
 // Lets go of a star in clear water, well upstream of the first eddy.
 fn after(seconds: Int, aim: Aim) -> Star {
@@ -8,15 +9,13 @@ fn after(seconds: Int, aim: Aim) -> Star {
   star
 }
 
-fn open_toward(direction: F64) -> Aim { Aim { direction, width: 1.0 } }
-
 test "a curled star drops" {
   star = after(3, Aim {})
   expect star.position.y > 900.0 and star.spin == 0.0
 }
 
 test "a star that opens downstream sails twice as fast as a ball, and hardly sinks" {
-  star = after(3, open_toward(0.0))
+  star = after(3, right_held)
   expect star.velocity.x > 2.0 * after(3, Aim {}).velocity.x
   expect star.velocity.y.abs() < 50.0
 }
@@ -47,7 +46,7 @@ test "an eddy carries an open star right round, and then lets it go" {
   var star = Star(eddy.center - at(150.0, 0.0)), turned = 0.0
   for tick in 0..12 * 60 {
     was_at = star.position - eddy.center
-    aim = if tick < 6 * 60 { open_toward((-was_at).angle()) } else { open_toward(0.0) }
+    aim = if tick < 6 * 60 { open_toward((-was_at).angle()) } else { right_held }
     _ = star.advance(aim, sea, F64(tick) / 60.0)
     now_at = star.position - eddy.center
     turned += was_at.cross(now_at).atan2(was_at.dot(now_at))
@@ -56,9 +55,8 @@ test "an eddy carries an open star right round, and then lets it go" {
   expect turned * eddy.turn > 2.0 * pi and star.position.x > eddy.center.x + 200.0
 }
 
-pub fn tire_mantas(edit body: Star) { body.clinging = clinging.with_tired_mantas() }
-
-// Gives the star other grips, and winds up every tip that's left free.
+// Replaces what the star holds, and winds up every tip that's left free. Only a module's own tests
+// may write its fields, so night.tests does that through here.
 pub fn set_clinging(edit body: Star, held: Clinging) {
   body.clinging = held
   for _ in 0..30 { _ = body.move_arms(aim.curled) }
