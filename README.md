@@ -54,24 +54,24 @@ Each arm forks four times, which makes 155 branches and 80 tips. These rules are
 
 These rules are proved:
 - The star has at most six grips, on fans and mantas together, and no tip holds two things.
-- If there's room for a grip, and free tips are curling on a fan or on a manta that isn't tired, one of them takes hold. A manta comes before a fan.
 - After the star loses a grip in any way, it catches nothing for 0.6 seconds, so that it can get clear.
+- Otherwise, if there's room for a grip, and free tips are curling on a fan or on a manta that isn't tired, one of them takes hold. A manta comes before a fan.
 - Letting go opens just the grips that the player points at.
 - The game has a place for the mark exactly when the star holds something before sunrise.
 
 These rules are only tested:
 - Touch goes by where a tip would lie if the star held nothing. A grip lasts until it's let go, torn, slipped or shrugged off.
-- There's one mark, labeled "Let go". It lies toward the largest bunch of grips, and moves on to any that are left. Following it frees the star within a second, from a fan, a manta or both. Opening away from the grips keeps hold, so a star can feed across its fan.
+- There's one mark, labeled "Let go". It lies toward the largest bunch of grips, and moves on to any that are left. Following it frees the star within a second, from a fan, a manta or both. An aim has to be toward a grip to point at it, so a star can feed by opening across its fan.
 - A freed star that curls at once drops clear. One that stays open can catch the same fan again as it drifts through.
 
-A tip lights up when curling it would catch a manta, or would stop a drifting star on a fan. That's proved for the instant at which it's lit, and so is that no other tip could catch a manta then.
+A tip lights up when curling it would catch a manta, or would stop a drifting star on a fan. It's proved that a tip which meets that rule would bring a grip if it curled in that instant, and that no tip catches a manta without meeting it.
 
 ### Tears and slips
 
 Each grip has a *strain*, and the *pull* is their total. The pull is *too great* when it's more than 100 for each grip held, which is a full meter. So a strained grip holds for as long as the others have strength to spare. These rules are proved:
 - On each tick, every strain moves toward the load on its grip, and never past it. Tears and slips go by those new strains.
-- **When the pull is too great, the most strained grip lets go first.** That's a *tear*, and it happens at no other time. Only one grip tears in a tick, its own strain is over 100, and of those that tie it's the oldest.
-- When the star holds both a fan and a manta, and the meter reads 71% or more, every grip on a fan opens at once, and those on the manta stay. That's a *slip*. It doesn't matter which was caught first, or whether the sun is rising. The meter rounds down, so 70.9% holds.
+- **When the pull is too great, the most strained grip lets go first.** Unless it slips, that's a *tear*, and nothing tears at any other time. Only one grip tears in a tick, its own strain is over 100, and of those that tie it's the oldest.
+- When the star holds both a fan and a manta, and the meter reads 71% or more, every grip on a fan opens at once, and those on the manta stay. That's a *slip*, and nothing else causes one. It doesn't matter which was caught first, or whether the sun is rising. The meter rounds down, so 70.9% holds.
 - A slip comes before a tear, which then goes by the grips that are left. So if the manta's grips can't bear their own pull, one tears in the same tick, and that can end the ride.
 - The exception is when the pull is too great, and a grip on the manta is more strained than any on a fan. That grip tears first, and the rest then slip if they still should.
 - The night's count of torn grips goes up by one for each tear, and not for a slip or anything else.
@@ -131,7 +131,7 @@ It's proved that, given the catches, dawn's picture of the star writes each one 
 - The proofs are about the game's own figures. That the page plays sixty ticks a second, and shows and saves those figures, is only tested. The proof about the pearls stops at the call to the canvas, and rests on Stet's experimental model of pages.
 - The proofs take the limit of six grips and the night's length from the code, so only tests would notice a change in those. They say nothing about a tick that crashes, and a star that never caught a morsel would keep the rules about food.
 - The tests try samples. The mark is tried on 18 nights, the loops and the worth of riding on 20 reefs, and the labels in seven windows. A test reads the pearls' numbers from 1 to 12 back from the pixels, but can't tell a 2 from a 3. The stylus, which steers as a finger does, is tested against a plain model and not in the page.
-- Nothing checks the sound, the ripples, the scenery, the arrows, how a manta is painted, or that the right tips are painted as lit.
+- Nothing checks the sound, the ripples, the scenery, the arrows, how a manta is painted, that the right tips are painted as lit, or which of several branches gets a morsel.
 
 ## Known limits
 
